@@ -1,0 +1,191 @@
+// Reads an assembly from its JSON file, which is in millimeters and degrees, as CAD programs are.
+// Everything that can be wrong with the file's contents is refused here.
+import json { Json }
+import scan
+import vectors { vec3 }
+import extra/space
+import ./assembly {
+  Assembly, Connection, Joint, Limits, Matrix, Milligrams, Motion, Motor, Part, Vector,
+}
+
+pub data InvalidAssembly { message: Text }
+
+// Beyond this an angle has no usable sine. It also keeps every product that we form finite.
+type Number = F64 where -1e15 <= it <= 1e15, "must be from -1e15 to 1e15"
+type Positive = F64 where 0.0 < it <= 1e15, "must be above 0 and at most 1e15"
+type Triple = [Number; 3]
+type Name = Text where is_name(it), "must be printable text that isn't blank"
+
+type Travel = [Number; 2]
+  where it[0] <= 0.0 <= it[1] and it[0] < it[1],
+    "must be a lower and a higher limit, which include 0, where the joint is drawn"
+
+data AssemblyEntry is Json {
+  name: Name,
+  base: Name,
+  parts: List<PartEntry>,
+  connections: List<ConnectionEntry> = [],
+}
+
+data PartEntry {
+  name: Name,
+  mass_mg: Milligrams,
+  position_mm: Triple = [0.0, 0.0, 0.0],
+  rotation_deg: Triple = [0.0, 0.0, 0.0],
+  center_mm: Triple = [0.0, 0.0, 0.0],
+  inertia_kg_mm2: InertiaEntry? = none,
+  mesh: Name? = none,
+}
+
+data InertiaEntry {
+  xx: Number,
+  yy: Number,
+  zz: Number,
+  xy: Number = 0.0,
+  xz: Number = 0.0,
+  yz: Number = 0.0,
+}
+
+type ConnectionEntry = fixed(FixedEntry) | hinge(HingeEntry) | slider(SliderEntry)
+ConnectionEntry is Json { tag = :member("type") }
+
+data FixedEntry { name: Name, parts: [Name; 2] }
+
+data HingeEntry {
+  name: Name,
+  parts: [Name; 2],
+  point_mm: Triple,
+  axis: Triple,
+  limits_deg: Travel? = none,
+  motor: HingeMotor? = none,
+}
+
+// URDF has no slider without limits.
+data SliderEntry {
+  name: Name,
+  parts: [Name; 2],
+  point_mm: Triple,
+  axis: Triple,
+  limits_mm: Travel,
+  motor: SliderMotor? = none,
+}
+
+data HingeMotor { torque_nm: Positive, speed_deg_s: Positive }
+data SliderMotor { force_n: Positive, speed_mm_s: Positive }
+
+// Names go in the report and in XML, which has no way to write U+FFFE or U+FFFF.
+fn is_name(text: Str) -> Bool {
+  not text.is_blank()
+    and text.chars.all(c => not c.is_unsafe_to_print() and Int(c) is not 0xFFFE | 0xFFFF)
+}
+
+fn invalid(message: Str) -> InvalidAssembly { InvalidAssembly { message } }
+
+fn meters(millimeters: F64) -> F64 { millimeters / 1000.0 }
+
+fn vector(triple: Triple) -> Vector { vec3(triple[0], triple[1], triple[2]) }
+
+fn InertiaEntry.matrix(self) -> Matrix {
+  space.Mat3 { x: vec3(@xx, @xy, @xz), y: vec3(@xy, @yy, @yz), z: vec3(@xz, @yz, @zz) } / 1e6
+}
+
+fn PartEntry.part(self) -> Part {
+  var part = Part {
+    name: @name,
+    mass: @mass_mg,
+    position: vector(@position_mm).map(meters),
+    rotation: vector(@rotation_deg).map(F64.to_radians),
+    center: vector(@center_mm).map(meters),
+    mesh: @mesh,
+  }
+
+  if @inertia_kg_mm2 is some(inertia) { part.inertia = inertia.matrix() }
+  part
+}
+
+fn unit_axis(connection: Str, axis: Triple) -> Vector {
+  vector(axis).normalize() else fail invalid("connection \"{connection}\" has an axis of no length")
+}
+
+fn HingeEntry.joint(self) -> Joint {
+  Joint {
+    motion: :hinge,
+    point: vector(@point_mm).map(meters),
+    axis: unit_axis(@name, @axis),
+    limits: @limits_deg.map(ends => Limits {
+      lower: ends[0].to_radians(),
+      upper: ends[1].to_radians(),
+    }),
+    motor: @motor.map(motor => Motor {
+      effort: motor.torque_nm,
+      speed: motor.speed_deg_s.to_radians(),
+    }),
+  }
+}
+
+fn SliderEntry.joint(self) -> Joint {
+  Joint {
+    motion: :slider,
+    point: vector(@point_mm).map(meters),
+    axis: unit_axis(@name, @axis),
+    limits: Limits { lower: meters(@limits_mm[0]), upper: meters(@limits_mm[1]) },
+    motor: @motor.map(motor => Motor { effort: motor.force_n, speed: meters(motor.speed_mm_s) }),
+  }
+}
+
+// Maps each name to its position in the list.
+fn number_names(plural: Str, names: [Text]) -> Map<Text, Size> {
+  var numbers = Map<Text, Size>()
+  for number, name in names {
+    if numbers.has(name) { fail invalid("two {plural} are named \"{name}\"") }
+    numbers[name] = number
+  }
+
+  numbers
+}
+
+fn connect(name: Str, ends: [Name; 2], joint: Joint?, parts: Map<Text, Size>) -> Connection {
+  numbers = ends.map(end => {
+    parts.get(end) else fail invalid("connection \"{name}\" names \"{end}\", which isn't a part")
+  })
+
+  if ends[0] == ends[1] {
+    fail invalid("connection \"{name}\" joins \"{ends[0]}\" to itself")
+  }
+
+  Connection { name, first: numbers[0], second: numbers[1], joint }
+}
+
+fn ConnectionEntry.connection(self, parts: Map<Text, Size>) -> Connection {
+  match self {
+    :fixed(entry) => connect(entry.name, entry.parts, none, parts)
+    :hinge(entry) => connect(entry.name, entry.parts, entry.joint(), parts)
+    :slider(entry) => connect(entry.name, entry.parts, entry.joint(), parts)
+  }
+}
+
+fn check_total_mass(parts: [Part]) {
+  var total = 0
+  for part in parts {
+    total = total.checked_add(part.mass) else fail invalid("the total mass is too large to count")
+  }
+}
+
+fn decode(source: Str) -> AssemblyEntry {
+  json.decode_strict<AssemblyEntry>(source, accepts_non_finite: false) catch e {
+    offset = e.offset else fail invalid("{e}")
+    fail invalid("line {scan.position(source, offset).line}: {e}")
+  }
+}
+
+pub fn read(source: [u8]) -> Assembly {
+  text = source.utf8() else fail invalid("the assembly isn't UTF-8 text")
+  entry = decode(text)
+  parts = entry.parts.map(part => part.part())
+  check_total_mass(parts)
+  part_numbers = number_names("parts", parts.map(part => part.name))
+  base = part_numbers.get(entry.base) else fail invalid("the base \"{entry.base}\" isn't a part")
+  connections = entry.connections.map(each => each.connection(part_numbers))
+  _ = number_names("connections", connections.map(each => each.name))
+  Assembly { name: entry.name, base, parts, connections }
+}
