@@ -38,6 +38,10 @@ pub data Joint {
 // `first` and `second` are positions in the list of parts. A fixed connection has no joint.
 pub data Connection { name: Text, first: Size, second: Size, joint: Joint? = none }
 
+pub fn Connection.is_fixed(self) -> Bool { @joint is none }
+
+pub fn Connection.is_powered(self) -> Bool { @joint is some(joint) and joint.motor is not none }
+
 pub data Assembly { name: Text, base: Size, parts: List<Part>, connections: List<Connection> }
   where base < parts.size
     and connections.all(each => each.first < parts.size and each.second < parts.size)

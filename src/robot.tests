@@ -1,0 +1,98 @@
+import ./samples { assembly_of, fixed, hinge, powered, slider }
+
+test "fixed parts are fused, and joints hang from the side that's nearer the base" {
+  robot = build(assembly_of(5, [fixed(3, 1), hinge(1, 2), fixed(0, 2), slider(3, 4)]))
+  expect robot.links == [
+    Link { parts: [0, 2], mass: 5_000_000 },
+    Link { parts: [1, 3], mass: 10_000_000 },
+    Link { parts: [4], mass: 16_000_000 },
+  ]
+  expect robot.mounts == [Mount { connection: 1, parent: 0 }, Mount { connection: 3, parent: 1 }]
+  expect robot.cuts.is_empty() and robot.locked.is_empty()
+}
+
+test "a loop is cut at its last unpowered joint" {
+  robot = build(assembly_of(4, [hinge(0, 1), hinge(1, 2), hinge(2, 3), powered(hinge(3, 0))]))
+  expect robot.cuts.map(cut => cut.connection) == [2]
+  expect robot.cuts[0].way_around.map(leg => leg.edge) == [1, 0, 3]
+}
+
+test "a motor whose sides are bolted together is unsupported, with the bolts named" {
+  _ = build(assembly_of(3, [powered(hinge(0, 2)), fixed(0, 1), fixed(1, 2)])) catch e {
+    :unsupported([only]) = e else panic("expected one unsupported loop")
+    expect only.connection == 0 and only.way_around.map(leg => leg.edge) == [1, 2]
+    return
+  }
+
+  expect false
+}
+
+const part_count = 5
+
+type PartNumber = Int where 0 <= it < part_count
+type Kind = bolt | pin | motor
+
+// Whether a chain of the allowed connections leads from one part to the other.
+fn is_joined(design: Assembly, start: Int, end: Int, is_allowed: fn(Int) -> Bool) -> Bool {
+  var reached = Set.of([start])
+  for _ in design.parts {
+    for index, each in design.connections {
+      if is_allowed(index) and (reached.has(each.first) or reached.has(each.second)) {
+        reached.extend([Int(each.first), Int(each.second)])
+      }
+    }
+  }
+
+  reached.has(end)
+}
+
+test "matches a model of the spec" (base: PartNumber, drawn: List<(PartNumber, PartNumber, Kind)>) {
+  listed = drawn.filter(((first, second, _)) => first != second).first_items(9)
+  kinds = listed.map(((_, _, kind)) => kind)
+  var design = assembly_of(part_count, listed.map(((first, second, kind)) => match kind {
+    :bolt => fixed(first, second)
+    :pin => hinge(first, second)
+    :motor => powered(hinge(first, second))
+  }))
+
+  design.base = base
+
+  var loose = List<Size>(), has_no_choice = false
+  for part in 0..part_count {
+    if not is_joined(design, base, part, _ => true) { loose.push(part) }
+  }
+
+  for index, each in design.connections {
+    is_bypassed =
+      is_joined(design, each.first, each.second, other => other != index and kinds[other] != :pin)
+    if kinds[index] == :motor and is_bypassed { has_no_choice = true }
+  }
+
+  robot = build(design) catch e {
+    match e {
+      :unattached(parts) => expect parts == loose and not loose.is_empty()
+      :unsupported(_) => expect has_no_choice and loose.is_empty()
+    }
+
+    return
+  }
+
+  expect loose.is_empty() and not has_no_choice
+  expect robot.links[0].parts.has(base)
+  for a in 0..part_count {
+    for b in 0..part_count {
+      expect robot.links.any(link => link.parts.has(a) and link.parts.has(b))
+        == is_joined(design, a, b, index => kinds[index] == :bolt)
+    }
+  }
+
+  for index, each in design.connections {
+    if kinds[index] == :bolt { continue }
+    is_locked = is_joined(design, each.first, each.second, other => kinds[other] == :bolt)
+    is_spare = kinds[index] == :pin
+      and is_joined(design, each.first, each.second, other => other < index or kinds[other] != :pin)
+    expect robot.locked.has(index) == is_locked
+    expect robot.cuts.any(cut => cut.connection == index) == (is_spare and not is_locked)
+    expect robot.mounts.any(mount => mount.connection == index) == not is_spare
+  }
+}

@@ -1,0 +1,43 @@
+// Short ways to write assemblies in tests. Parts are named a, b, c and so on, and a is the base.
+import vectors { vec3 }
+import ./assembly { Assembly, Connection, Joint, Limits, Motor, Part, Vector }
+
+pub const x_axis: Vector = vec3(1.0, 0.0, 0.0)
+pub const y_axis: Vector = vec3(0.0, 1.0, 0.0)
+pub const z_axis: Vector = vec3(0.0, 0.0, 1.0)
+
+pub fn fixed(first: Size, second: Size) -> Connection { Connection { name: "", first, second } }
+
+pub fn hinge(
+  first: Size,
+  second: Size,
+  point: Vector = Vector.zero(),
+  axis: Vector = z_axis,
+) -> Connection {
+  Connection { name: "", first, second, joint: Joint { motion: :hinge, point, axis } }
+}
+
+pub fn slider(first: Size, second: Size, axis: Vector = x_axis) -> Connection {
+  limits = Limits { lower: -0.1, upper: 0.2 }
+  Connection {
+    name: "",
+    first,
+    second,
+    joint: Joint { motion: :slider, point: Vector.zero(), axis, limits },
+  }
+}
+
+pub fn powered(take connection: Connection) -> Connection {
+  if edit connection.joint is some(joint) { joint.motor = Motor { effort: 2.0, speed: 3.0 } }
+  connection
+}
+
+// The parts weigh 1 kg, 2 kg, 4 kg and so on, and the connections are named c0, c1 and so on.
+pub fn assembly_of(part_count: Size, take connections: List<Connection>) -> Assembly {
+  for index in 0..connections.size { connections[index].name = "c{index}" }
+  parts = List.filled_by(part_count, index => {
+    Part { name: "{Char(u8('a' + u8(index)))}", mass: 1_000_000 << index }
+  })
+
+  Assembly { name: "sample", base: 0, parts, connections }
+}
