@@ -1,6 +1,7 @@
 // Turns an assembly into a tree of rigid links: which parts are fused, which link hangs from which,
 // and which joints are cut. It only looks at what's connected to what, and never at a position.
 import ./assembly { Assembly, Connection, Milligrams, Part }
+import ./rules
 import ./spanning { Edge, Leg }
 
 pub data Link { parts: List<Size> = [], mass: Milligrams = 0 }
@@ -39,7 +40,20 @@ fn role(connection: Connection) -> Role {
   }
 }
 
+spec fn spans(design: Assembly, tree: spanning.Tree) -> Bool {
+  tree.root == design.base
+    and tree.turns.size == design.parts.size
+    and tree.edges.size == design.connections.size
+    and every index, connection in design.connections {
+      tree.edges[index].first == connection.first
+        and tree.edges[index].second == connection.second
+        and tree.edges[index].rank == role(connection).rank
+    }
+}
+
 fn span(design: Assembly) -> spanning.Tree {
+  claim if succeeds { spans(design, result) }
+
   edges = design.connections.map(each => {
     Edge { first: each.first, second: each.second, rank: role(each).rank }
   })
@@ -48,6 +62,14 @@ fn span(design: Assembly) -> spanning.Tree {
 }
 
 fn unsupported_loops(design: Assembly, tree: spanning.Tree) -> List<Loop> {
+  proved require spans(design, tree)
+  claim every found in result { rules.has_no_choice(design, found) }
+  claim if result.is_empty() {
+    every index, connection in design.connections {
+      if rules.has_motor(connection) { tree.has(index) }
+    }
+  }
+
   var loops = List<Loop>()
   for index, connection in design.connections {
     if connection.is_powered() and not tree.has(index) {
@@ -60,8 +82,64 @@ fn unsupported_loops(design: Assembly, tree: spanning.Tree) -> List<Loop> {
 
 // Follows the branches out from the base, and starts a new link at each joint.
 fn mount_links(design: Assembly, tree: spanning.Tree) -> (List<Size>, List<Mount>) {
+  proved require spans(design, tree)
+  claim result.0.size == design.parts.size and result.0[design.base] == 0
+  claim every link in result.0 { link <= result.1.size }
+  claim every k, mount in result.1 {
+    mount.parent <= k and rules.holds(design, result.0, mount, k + 1)
+  }
+
+  claim every branch in tree.branches {
+    design.connections[branch.edge].joint is none
+      or any mount in result.1 { mount.connection == branch.edge }
+  }
+
+  claim rules.keeps_fixed_together(design, result.0)
+  claim every marks: List<Size> {
+    if rules.keeps_fixed_together(design, marks) { rules.follows_marks(result.0, marks) }
+  }
+
   var link_of: List<Size> = List.filled(design.parts.size, 0), mounts = List<Mount>()
-  for branch in tree.branches {
+  spec var newest = 0
+  for turn, branch in tree.branches {
+    invariant link_of.size == design.parts.size and link_of[design.base] == 0
+    invariant every link in link_of { link <= mounts.size }
+    invariant every k, mount in mounts {
+      mount.parent <= k
+        and rules.holds(design, link_of, mount, k + 1)
+        and tree.turns[design.connections[mount.connection].first] <= turn
+        and tree.turns[design.connections[mount.connection].second] <= turn
+    }
+
+    invariant every done in tree.branches[..turn] {
+      design.connections[done.edge].joint is none
+        or any mount in mounts { mount.connection == done.edge }
+    }
+
+    invariant every marks: List<Size> {
+      if rules.keeps_fixed_together(design, marks) {
+        every a in 0..link_of.size {
+          every b in 0..link_of.size {
+            if tree.turns[a] <= turn and tree.turns[b] <= turn and link_of[a] == link_of[b] {
+              marks[a] == marks[b]
+            }
+          }
+        }
+      }
+    }
+
+    // Fixed connections are taken first, so a part that has one leading out is in the newest link.
+    invariant every connection in design.connections {
+      if connection.joint is none {
+        if tree.turns[connection.first] <= turn and tree.turns[connection.second] <= turn {
+          link_of[connection.first] == link_of[connection.second]
+        } else {
+          (tree.turns[connection.first] > turn or link_of[connection.first] == newest)
+            and (tree.turns[connection.second] > turn or link_of[connection.second] == newest)
+        }
+      }
+    }
+
     parent = link_of[branch.start]
     if design.connections[branch.edge].is_fixed() {
       link_of[branch.end] = parent
@@ -69,14 +147,34 @@ fn mount_links(design: Assembly, tree: spanning.Tree) -> (List<Size>, List<Mount
       mounts.push(Mount { connection: branch.edge, parent })
       link_of[branch.end] = mounts.size
     }
+
+    spec newest = link_of[branch.end]
   }
 
   (link_of, mounts)
 }
 
+// Whether the link has just its own share of the first `count` parts, and weighs what they do.
+spec fn has_its_parts(parts: [Part], link_of: [Size], link: Link, number: Int, count: Int) -> Bool {
+  link.mass == link.parts.sum(part => parts.get(part)?.mass else 0)
+    and (every part in link.parts { part < count })
+    and every part in 0..link_of.size {
+      link.parts.count_of(part) == if part < count and link_of[part] == number { 1 } else { 0 }
+    }
+}
+
 fn gather_parts(parts: [Part], link_of: [Size], link_count: Size) -> List<Link> {
+  proved require link_of.size == parts.size and every link in link_of { link < link_count }
+  claim result.size == link_count
+  claim result.sum(link => link.mass) == parts.sum(part => part.mass)
+  claim every number, link in result { has_its_parts(parts, link_of, link, number, parts.size) }
+
   var links = List.filled(link_count, Link {})
   for index, part in parts {
+    invariant links.size == link_count
+    invariant links.sum(link => link.mass) == parts[..index].sum(each => each.mass)
+    invariant every number, link in links { has_its_parts(parts, link_of, link, number, index) }
+
     edit link = links[link_of[index]]
     link.parts.push(index)
     link.mass += part.mass
@@ -86,6 +184,22 @@ fn gather_parts(parts: [Part], link_of: [Size], link_count: Size) -> List<Link> 
 }
 
 pub fn build(design: Assembly) -> Robot {
+  claim if succeeds { rules.has_each_part_once(design, result) }
+  claim if succeeds { rules.keeps_mass(design, result) }
+  claim if succeeds { rules.is_tree(design, result) }
+  claim if succeeds { rules.keeps_motors(design, result) }
+  claim if succeeds { rules.keeps_fixed_together(design, result.link_of) }
+  claim every marks: List<Size> {
+    if succeeds and rules.keeps_fixed_together(design, marks) {
+      rules.follows_marks(result.link_of, marks)
+    }
+  }
+
+  claim if succeeds { rules.accounts_for_every_joint(design, result) }
+  claim if fails Refusal.unsupported(found) {
+    not found.is_empty() and every each in found { rules.has_no_choice(design, each) }
+  }
+
   tree = span(design) catch e { fail Refusal.unattached(e.nodes) }
   loops = unsupported_loops(design, tree)
   if not loops.is_empty() { fail Refusal.unsupported(loops) }

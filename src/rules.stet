@@ -1,0 +1,98 @@
+// The rules in NOTES.md, in the form that `robot.build` claims them. None of this is ever run.
+import ./assembly { Assembly, Connection }
+import ./robot { Loop, Mount, Robot }
+import ./spanning
+
+pub spec fn has_motor(connection: Connection) -> Bool {
+  connection.joint is some(joint) and joint.motor is not none
+}
+
+// A part is listed once in its own link, and in no other. Links list nothing else.
+pub spec fn has_each_part_once(design: Assembly, built: Robot) -> Bool {
+  built.link_of.size == design.parts.size
+    and (every link in built.link_of { link < built.links.size })
+    and (every number, link in built.links {
+      (every part in link.parts { part < design.parts.size })
+        and every part in 0..design.parts.size {
+          link.parts.count_of(part) == if built.link_of[part] == number { 1 } else { 0 }
+        }
+    })
+}
+
+pub spec fn keeps_mass(design: Assembly, built: Robot) -> Bool {
+  built.links.sum(link => link.mass) == design.parts.sum(part => part.mass)
+    and every link in built.links {
+      link.mass == link.parts.sum(part => design.parts.get(part)?.mass else 0)
+    }
+}
+
+// Whether the mount is a joint of the assembly, between its parent and this child.
+pub spec fn holds(design: Assembly, link_of: [Size], mount: Mount, child: Int) -> Bool {
+  connection = design.connections.get(mount.connection) else return false
+  first = link_of.get(connection.first) else return false
+  second = link_of.get(connection.second) else return false
+  connection.joint is not none
+    and ((first == mount.parent and second == child) or (first == child and second == mount.parent))
+}
+
+// Each link but the base has one mount. Its parent comes before it, so parents lead to the base.
+pub spec fn is_tree(design: Assembly, built: Robot) -> Bool {
+  built.links.size == built.mounts.size + 1
+    and built.link_of.get(design.base) == 0
+    and every k, mount in built.mounts {
+      mount.parent <= k and holds(design, built.link_of, mount, k + 1)
+    }
+}
+
+pub spec fn keeps_motors(design: Assembly, built: Robot) -> Bool {
+  (every index, connection in design.connections {
+    if has_motor(connection) {
+      any mount in built.mounts { mount.connection == index }
+    }
+  })
+    and every cut in built.cuts {
+      design.connections.get(cut.connection) is some(connection)
+        and connection.joint is some(joint)
+        and joint.motor is none
+    }
+}
+
+// Whether the marks are the same at both ends of each fixed connection.
+pub spec fn keeps_fixed_together(design: Assembly, marks: [Size]) -> Bool {
+  marks.size == design.parts.size and every connection in design.connections {
+    if connection.joint is none { marks[connection.first] == marks[connection.second] }
+  }
+}
+
+// Whether parts that share a link have the same mark. If that's so for every marking that keeps
+// fixed parts together, then parts only share a link when a chain of fixed connections joins them.
+pub spec fn follows_marks(link_of: [Size], marks: [Size]) -> Bool {
+  marks.size == link_of.size and every a in 0..link_of.size {
+    every b in 0..link_of.size {
+      if link_of[a] == link_of[b] { marks[a] == marks[b] }
+    }
+  }
+}
+
+pub spec fn accounts_for_every_joint(design: Assembly, built: Robot) -> Bool {
+  every index, connection in design.connections {
+    connection.joint is none
+      or (any mount in built.mounts { mount.connection == index })
+      or (any cut in built.cuts { cut.connection == index })
+      or built.locked.has(index)
+  }
+}
+
+// Whether this is a real loop through a powered joint, with no unpowered joint on it.
+pub spec fn has_no_choice(design: Assembly, found: Loop) -> Bool {
+  closing = design.connections.get(found.connection) else return false
+  has_motor(closing)
+    and spanning.is_walk(found.way_around, closing.first, closing.second)
+    and every leg in found.way_around {
+      leg.edge != found.connection
+        and design.connections.get(leg.edge) is some(crossed)
+        and (crossed.joint is none or has_motor(crossed))
+        and ((crossed.first == leg.start and crossed.second == leg.end)
+          or (crossed.first == leg.end and crossed.second == leg.start))
+    }
+}
