@@ -7,6 +7,7 @@ import extra/space
 import ./assembly {
   Assembly, Connection, Joint, Limits, Matrix, Milligrams, Motion, Motor, Part, Vector,
 }
+import ./balance
 
 pub data InvalidAssembly { message: Text }
 
@@ -100,6 +101,10 @@ fn PartEntry.part(self) -> Part {
   }
 
   if @inertia_kg_mm2 is some(inertia) { part.inertia = inertia.matrix() }
+  if not balance.is_possible(part.inertia) {
+    fail invalid("part \"{@name}\" has an inertia that no real body has")
+  }
+
   part
 }
 

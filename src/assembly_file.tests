@@ -75,6 +75,7 @@ test "numbers are checked as they come in" {
   expect refusal("1000}", "9223372036854775807}") == "the total mass is too large to count"
   expect refusal("[10, 20", each("[1e16, 20", "[1e999, 20", `["NaN", 20`))
     .contains("position_mm[0]")
+  expect refusal(`"xy": -1`, `"xy": -9`) == `part "arm" has an inertia that no real body has`
   expect refusal("[0, 2, 0]", "[0, 0, 0]") == `connection "pin" has an axis of no length`
   expect refusal("[0, 250]", each("[0, 0]", "[5, 250]", "[250, -1]")).contains("which include 0")
   expect refusal(`"force_n": 40`, `"force_n": 0`).contains("must be above 0")

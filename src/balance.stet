@@ -1,0 +1,57 @@
+// Combines the balance points and inertias of parts that are fused.
+import vectors { vec3 }
+import extra/space
+import ./assembly { Matrix, Part, Vector }
+
+// Both are in the assembly's frame, and the inertia is about the center.
+pub data Balance { center: Vector, inertia: Matrix }
+
+// Rotates from the part's own frame to the assembly's.
+fn orientation(part: Part) -> Matrix {
+  Matrix.from_quat(space.Quat.from_euler(:zyx, part.rotation.z, part.rotation.y, part.rotation.x))
+}
+
+fn center_in_assembly(part: Part) -> Vector { part.position + orientation(part).apply(part.center) }
+
+fn kilograms(part: Part) -> F64 { F64(part.mass) / 1e6 }
+
+// The inertia of one kilogram at this offset, for the parallel axis theorem.
+fn point_inertia(offset: Vector) -> Matrix {
+  outer = Matrix { x: offset * offset.x, y: offset * offset.y, z: offset * offset.z }
+  Matrix.identity() * offset.length_squared() - outer
+}
+
+// Returns none if the parts have no mass, and so no balance point.
+pub fn combine(parts: [Part]) -> Balance? {
+  var mass = 0.0, moment: Vector = Vector.zero()
+  for part in parts {
+    mass += kilograms(part)
+    moment += center_in_assembly(part) * kilograms(part)
+  }
+
+  if mass == 0.0 { return none }
+  center = moment / mass
+  var inertia = Matrix.from_scale(vec3(0.0, 0.0, 0.0))
+  for part in parts {
+    turn = orientation(part)
+    inertia += turn.times(part.inertia).times(turn.transpose())
+    inertia += point_inertia(center_in_assembly(part) - center) * kilograms(part)
+  }
+
+  Balance { center, inertia }
+}
+
+fn trace(matrix: Matrix) -> F64 { matrix.x.x + matrix.y.y + matrix.z.z }
+
+// Whether all the eigenvalues of a symmetric matrix are above `floor`, by Sylvester's criterion.
+fn exceeds(matrix: Matrix, floor: F64) -> Bool {
+  rest = matrix - Matrix.identity() * floor
+  rest.x.x > 0.0 and rest.x.x * rest.y.y > rest.x.y * rest.y.x and rest.determinant() > 0.0
+}
+
+// No real body has a principal moment above the other two together. A thin plate is at that bound,
+// so 1% is allowed for rounding.
+pub fn is_possible(inertia: Matrix) -> Bool {
+  inertia == Matrix.from_scale(Vector.zero())
+    or exceeds(Matrix.identity() * (trace(inertia) / 2.0) - inertia, -0.005 * trace(inertia).abs())
+}
