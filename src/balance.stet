@@ -55,3 +55,9 @@ pub fn is_possible(inertia: Matrix) -> Bool {
   inertia == Matrix.from_scale(Vector.zero())
     or exceeds(Matrix.identity() * (trace(inertia) / 2.0) - inertia, -0.005 * trace(inertia).abs())
 }
+
+// A simulator divides by the inertia. That of a point, or of points in a row, is 0 about some axis,
+// apart from rounding.
+pub fn resists_every_turn(inertia: Matrix) -> Bool {
+  exceeds(inertia, 1e-9 * trace(inertia) + 1e-18)
+}

@@ -1,0 +1,137 @@
+// Tells the reader what became of each part and joint, and what the simulator won't know.
+import unicode
+import ./assembly { Assembly, Milligrams }
+import ./balance
+import ./frames { Frame }
+import ./numbers { decimal, triple }
+import ./robot { Loop, Robot }
+
+fn section(title: Str, paragraphs: [Text]) -> Text {
+  if paragraphs.is_empty() { "" } else { "\n{title}\n{paragraphs.join("")}" }
+}
+
+fn milligrams(mass: Milligrams) -> Text { "{mass.with_commas()} mg" }
+
+fn summary(design: Assembly, built: Robot) -> Text {
+  counts = [
+    design.parts.size.with_noun("part", "parts"),
+    built.links.size.with_noun("link", "links"),
+    "{built.mounts.size.with_noun("joint", "joints")} kept",
+    "{built.cuts.size} cut",
+    "{built.locked.size} locked",
+  ]
+  in_parts = milligrams(design.parts.sum(part => part.mass))
+  in_links = milligrams(built.links.sum(link => link.mass))
+  "{design.name}: {counts.join(", ")}\nMass: {in_parts} in the parts, {in_links} in the links\n"
+}
+
+// Has a row for each part. A link's own columns are filled in on its first row.
+fn link_table(design: Assembly, built: Robot, link_frames: [Frame]) -> Text {
+  var rows: List<List<Text>> = [["Link", "Parent", "Joint", "Mass", "Parts"]]
+  for number, link in built.links {
+    var cells: List<Text> = [link_frames[number].name, "-", "-", milligrams(link.mass)]
+    if number > 0 {
+      mount = built.mounts[number - 1]
+      cells[1] = link_frames[mount.parent].name
+      cells[2] = design.connections[mount.connection].name
+    }
+
+    for part in link.parts {
+      rows.push(cells + [design.parts[part].name])
+      cells = ["", "", "", ""]
+    }
+  }
+
+  unicode.format_table(rows, [:left, :left, :left, :right])
+}
+
+fn heading(design: Assembly, index: Size) -> Text {
+  connection = design.connections[index]
+  motion = frames.joint_at(design, index).motion
+  (first, second) = (design.parts[connection.first].name, design.parts[connection.second].name)
+  "  {connection.name}: a {motion.name} between the parts {first} and {second}\n"
+}
+
+fn describe_cut(design: Assembly, built: Robot, link_frames: [Frame], cut: Loop) -> Text {
+  connection = design.connections[cut.connection]
+  joint = frames.joint_at(design, cut.connection)
+  others = cut.way_around.filter(leg => not design.connections[leg.edge].is_fixed())
+  lost = match joint.motion {
+    :hinge => "the two points stay together, and the links only turn about the axis"
+    :slider => "the two points only part along the axis, and the links don't turn"
+  }
+
+  var text = heading(design, cut.connection)
+  text += "    Rest of its loop: {others.map(leg => design.connections[leg.edge].name).join(", ")}\n"
+  text += "    No longer enforced: {lost}\n"
+  for part in [connection.first, connection.second] {
+    frame = link_frames[built.link_of[part]]
+    text += "    Point in link {frame.name}: {triple(frame.local(joint.point))} m\n"
+  }
+
+  text += "    Axis in both links: {triple(joint.axis)}\n"
+  if joint.limits is some(limits) {
+    unit = match joint.motion {
+      :hinge => "rad"
+      :slider => "m"
+    }
+
+    text += "    Limits lost: {decimal(limits.lower)} to {decimal(limits.upper)} {unit}\n"
+  }
+
+  text
+}
+
+fn warnings(design: Assembly, built: Robot, link_frames: [Frame]) -> List<Text> {
+  var lines = List<Text>()
+  for number, link in built.links {
+    name = link_frames[number].name
+    combined = balance.combine(link.parts.map(part => design.parts[part])) else {
+      lines.push("  Link {name} has no mass, so a simulator may drop it.\n")
+      continue
+    }
+
+    if not balance.resists_every_turn(combined.inertia) {
+      lines.push("  Link {name} has no inertia about some axis. Give its parts inertia_kg_mm2.\n")
+    }
+  }
+
+  lines
+}
+
+pub fn of_robot(design: Assembly, built: Robot) -> Text {
+  link_frames = frames.of_links(design, built)
+  cuts = built.cuts.map(cut => describe_cut(design, built, link_frames, cut))
+  locked = built.locked.map(index => heading(design, index))
+  "{summary(design, built)}\n{link_table(design, built, link_frames)}"
+    + section("Cut joints", cuts)
+    + section("Locked joints, whose parts can't move against each other and are fused", locked)
+    + section("Warnings", warnings(design, built, link_frames))
+}
+
+fn describe_unsupported(design: Assembly, found: Loop) -> Text {
+  var text = heading(design, found.connection)
+  for leg in found.way_around {
+    connection = design.connections[leg.edge]
+    kind = if connection.is_fixed() { "fixed" } else { "powered" }
+    (start, end) = (design.parts[leg.start].name, design.parts[leg.end].name)
+    text += "    {start} to {end} by {connection.name} ({kind})\n"
+  }
+
+  text
+}
+
+pub fn of_refusal(design: Assembly, refusal: robot.Refusal) -> Text {
+  reasons = match refusal {
+    :unattached(parts) => section(
+      "Parts that aren't connected to the base, {design.parts[design.base].name}",
+      parts.map(part => "  {design.parts[part].name}\n"),
+    )
+    :unsupported(loops) => section(
+      "Unsupported loops: each of these powered joints closes one with no unpowered joint to cut",
+      loops.map(found => describe_unsupported(design, found)),
+    )
+  }
+
+  "{design.name}: can't be made into a tree\n{reasons}"
+}

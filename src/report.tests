@@ -1,0 +1,75 @@
+import vectors { vec3 }
+import ./assembly { Matrix }
+import ./samples { assembly_of, fixed, hinge, powered, slider }
+
+fn report_for(design: Assembly) -> Text {
+  built = robot.build(design) catch refusal { return of_refusal(design, refusal).trim() }
+  of_robot(design, built).trim()
+}
+
+test "the report lists links, cut joints, locked joints and warnings" {
+  var design = assembly_of(5, [
+    powered(hinge(0, 1, vec3(-1.0, 0.0, 0.0))),
+    hinge(1, 2, vec3(-1.0, 1.0, 0.0)),
+    fixed(2, 3),
+    hinge(2, 3),
+    hinge(3, 4, vec3(2.0, 0.0, 0.0)),
+    slider(0, 4),
+  ])
+  design.parts[0].inertia = Matrix.identity()
+  design.parts[1].inertia = Matrix.identity()
+  design.parts[3].position = vec3(0.1, 0.2, 0.3)
+  design.parts[4].mass = 0
+  expect report_for(design) == `
+    sample: 5 parts, 4 links, 3 joints kept, 1 cut, 1 locked
+    Mass: 15,000,000 mg in the parts, 15,000,000 mg in the links
+
+    Link  Parent  Joint           Mass  Parts
+    a     -       -       1,000,000 mg  a
+    b     a       c0      2,000,000 mg  b
+    d     b       c1     12,000,000 mg  c
+                                        d
+    e     d       c4              0 mg  e
+
+    Cut joints
+      c5: a slider between the parts a and e
+        Rest of its loop: c0, c1, c4
+        No longer enforced: the two points only part along the axis, and the links don't turn
+        Point in link a: 0 0 0 m
+        Point in link e: -2 0 0 m
+        Axis in both links: 1 0 0
+        Limits lost: -0.1 to 0.2 m
+
+    Locked joints, whose parts can't move against each other and are fused
+      c3: a hinge between the parts c and d
+
+    Warnings
+      Link d has no inertia about some axis. Give its parts inertia_kg_mm2.
+      Link e has no mass, so a simulator may drop it.
+    `
+}
+
+test "each unsupported loop is traced from part to part" {
+  design =
+    assembly_of(3, [powered(hinge(0, 1)), fixed(2, 1), powered(slider(0, 2)), powered(hinge(1, 2))])
+  expect report_for(design) == `
+    sample: can't be made into a tree
+
+    Unsupported loops: each of these powered joints closes one with no unpowered joint to cut
+      c2: a slider between the parts a and c
+        a to b by c0 (powered)
+        b to c by c1 (fixed)
+      c3: a hinge between the parts b and c
+        b to c by c1 (fixed)
+    `
+}
+
+test "parts that float free are named" {
+  expect report_for(assembly_of(4, [fixed(0, 2), hinge(1, 3)])) == `
+    sample: can't be made into a tree
+
+    Parts that aren't connected to the base, a
+      b
+      d
+    `
+}
