@@ -1,13 +1,55 @@
-// joint-tree ASSEMBLY
+// joint-tree ASSEMBLY --out URDF
+//
+// Saves the robot description, and prints the report. Only this module touches the outside world.
 import cli
 import io
 import system
 import ./assembly_file
+import ./report
+import ./robot
+import ./urdf
 
-// Turns a mechanical assembly into a tree of links and joints.
-data Options { assembly: cli.File }
+// Turns a mechanical assembly into a tree of links and joints, and prints a report on it.
+data Options {
+  assembly: cli.File,  // the parts and connections, in JSON
+  out: cli.File,       // where to save the robot description, in URDF
+}
 
-Options is cli.Cli { assembly as "ASSEMBLY" }
+Options is cli.Cli { assembly as "ASSEMBLY", out as "-o --out URDF" }
+
+// The ways that a run can fail. Those with text hold the message for the user.
+type Failure = not_a_tree | bad_input(Text) | write_failed(Text)
+
+fn read_source(options: Options) -> List<u8> {
+  {
+    if io.is_same_file(options.assembly.path(), options.out.path()) {
+      fail Failure.bad_input("--out would overwrite the assembly")
+    }
+
+    io.read(options.assembly.path())
+  } catch io.Error(e) {
+    fail Failure.bad_input("{e}")
+  }
+}
+
+fn print_report(text: Str) {
+  io.write_stdout(text) catch e { fail Failure.write_failed("the report is incomplete: {e}") }
+}
+
+fn run(options: Options) {
+  source = read_source(options)
+  design = assembly_file.read(source) catch e { fail Failure.bad_input(e.message) }
+  built = robot.build(design) catch refusal {
+    print_report(report.of_refusal(design, refusal))
+    fail Failure.not_a_tree
+  }
+
+  io.save(options.out.path(), urdf.write(design, built)) catch e {
+    fail Failure.write_failed("{e}")
+  }
+
+  print_report(report.of_robot(design, built))
+}
 
 // Prints the message on standard error, with any control characters escaped, and returns the code.
 fn report_error(exit_code: u8, message: Str) -> u8 {
@@ -16,8 +58,13 @@ fn report_error(exit_code: u8, message: Str) -> u8 {
 
 fn main() -> u8 {
   options = cli.read<Options>("joint-tree") catch e { return cli.report(e) }
-  source = io.read(options.assembly.path()) catch e { return report_error(2, "{e}") }
-  design = assembly_file.read(source) catch e { return report_error(2, e.message) }
-  Console.print("{design.name}: {design.parts.size.with_noun("part", "parts")}")
+  run(options) catch failure {
+    return match failure {
+      :not_a_tree => report_error(1, "no robot description was saved, and the report says why")
+      :bad_input(message) => report_error(2, message)
+      :write_failed(message) => report_error(3, message)
+    }
+  }
+
   0
 }

@@ -1,13 +1,62 @@
 // These tests run the real main on a simulated machine.
-import server/scenarios { CommandResult, run_command }
+import server/scenarios {
+  CommandResult, check_all_or_nothing, check_concurrent, read_file, run_command, write_file,
+}
+
+const scoop: Str = embed "../examples/scoop.json"
 
 const brick = `{"name": "brick", "base": "a", "parts": [{"name": "a", "mass_mg": 5}]}`
 
-test "an assembly is read, and a missing or invalid one is refused" with scenarios {
-  scenarios.run(main, autostart: false, files: [("brick.json", brick), ("bad.json", "[]")], () => {
-    expect run_command("brick.json") == CommandResult { stdout: "brick: 1 part\n" }
-    expect run_command("x")
-      == CommandResult { exit_code: 2, stderr: "joint-tree: \"x\": no such file or folder\n" }
-    expect run_command("bad.json").exit_code == 2
+fn with_tool(scene: fn()) {
+  files = [("scoop.json", scoop), ("brick.json", brick), ("robot.urdf", "old")]
+  scenarios.run(main, autostart: false, files: files.map(x => (x.0, x.1.bytes)), scene)
+}
+
+test "the description is saved, and the report is printed" with scenarios {
+  with_tool(() => {
+    outcome = run_command("scoop.json --out robot.urdf")
+    expect outcome.exit_code == 0 and outcome.stderr == ""
+    expect outcome.stdout.contains("Mass: 2,866,500 mg in the parts, 2,866,500 mg in the links")
+    expect outcome.stdout.contains("Cut joints\n  rocker_pin: a hinge")
+    saved = read_file("robot.urdf") else ""
+    expect saved.contains(`<joint name="lift" type="revolute">`)
+      and not saved.contains("rocker_pin")
   })
+}
+
+test "an unsupported loop is reported, and the old description is left alone" with scenarios {
+  with_tool(() => {
+    bolt = `{"name": "oops", "type": "fixed", "parts": ["crank", "chassis"]},`
+    write_file("bolted.json", scoop.replace(`"connections": [`, `"connections": [` + bolt))
+    outcome = run_command("bolted.json --out robot.urdf")
+    expect outcome.exit_code == 1
+    expect outcome.stdout.contains("Unsupported loops")
+      and outcome.stdout.contains("by oops (fixed)")
+    expect read_file("robot.urdf") == "old"
+  })
+}
+
+fn failure(exit_code: u8, message: Str) -> CommandResult {
+  CommandResult { exit_code, stderr: "joint-tree: {message}\n" }
+}
+
+test "bad input exits with 2, and a failed save with 3" with scenarios {
+  with_tool(() => {
+    write_file("bad.json", brick.replace(`"base": "a"`, `"base": "b"`))
+    expect run_command("bad.json -o robot.urdf") == failure(2, `the base "b" isn't a part`)
+    expect run_command("x -o robot.urdf") == failure(2, `"x": no such file or folder`)
+    expect run_command("brick.json -o ./brick.json")
+      == failure(2, "--out would overwrite the assembly")
+    expect run_command("brick.json").exit_code == 2
+    expect run_command("brick.json -o no/robot.urdf").exit_code == 3
+    expect read_file("robot.urdf") == "old" and read_file("brick.json") == brick
+  })
+}
+
+test "whatever fails, the description is the old one or the new one" with scenarios {
+  with_tool(() => check_all_or_nothing("brick.json --out robot.urdf"))
+}
+
+test "two runs at once leave one whole description" with scenarios {
+  with_tool(() => check_concurrent("brick.json --out robot.urdf", "scoop.json --out robot.urdf"))
 }

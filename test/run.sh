@@ -19,10 +19,14 @@ expect_text() {
 }
 
 echo '{"name": "brick", "base": "a", "parts": [{"name": "a", "mass_mg": 5}]}' > brick.json
-expect_exit 0 "$PROGRAM" brick.json
-expect_text out '1 part'
+expect_exit 0 "$PROGRAM" brick.json --out brick.urdf
+expect_text out '1 part, 1 link'
+expect_text brick.urdf '<mass value="0.000005"/>'
 
-expect_exit 2 "$PROGRAM" missing
+expect_exit 2 "$PROGRAM" brick.json --out brick.json
+expect_text err 'would overwrite'
+
+expect_exit 2 "$PROGRAM" missing --out brick.urdf
 expect_text err 'no such file or folder'
 
 expect_exit 0 "$PROGRAM" --help
