@@ -1,0 +1,64 @@
+// Solves a system of linear equations whose right sides are all 0, by Gauss-Jordan elimination. It
+// always pivots on the largest entry that's left, so that rounding in the input isn't magnified
+// until it passes for another equation.
+
+pub data Solution {
+  rank: Size,            // How many of the equations are independent.
+  can_vary: List<Bool>,  // For each unknown, whether some solution has it away from 0.
+}
+
+// An equation's coefficients, and the column of the largest.
+data Row { entries: List<F64>, peak: Size }
+
+fn Row.new(take entries: List<F64>) -> Row {
+  var row = Row { entries, peak: 0 }
+  row.find_peak()
+  row
+}
+
+fn Row.height(self) -> F64 { @entries[@peak].abs() }
+
+fn Row.find_peak(edit self) {
+  var height = 0.0
+  for column, entry in @entries {
+    if entry.abs() > height {
+      height = entry.abs()
+      @peak = column
+    }
+  }
+}
+
+// Subtracts enough of the pivot to clear the pivot's column. Returns whether that changed anything.
+fn Row.eliminate(edit self, pivot: Row) -> Bool {
+  factor = @entries[pivot.peak] / pivot.entries[pivot.peak]
+  if factor == 0.0 { return false }
+  for column, entry in pivot.entries { @entries[column] -= factor * entry }
+  @entries[pivot.peak] = 0.0
+  true
+}
+
+// An equation with no coefficient above `tolerance` is taken to say nothing.
+pub fn solve(take equations: List<List<F64>>, unknown_count: Size, tolerance: F64) -> Solution {
+  require unknown_count > 0 and equations.all(entries => entries.size == unknown_count)
+
+  var open = List<Row>(), pivots = List<Row>()
+  for entries in take equations { open.push(Row(entries)) }
+  loop {
+    open.retain(row => row.height() > tolerance)
+    pivot = open.swap_remove(open.find_max_by(row => row.height()) else break)
+    for edit row in open {
+      if row.eliminate(pivot) { row.find_peak() }
+    }
+
+    for edit row in pivots { _ = row.eliminate(pivot) }
+    pivots.push(pivot)
+  }
+
+  // Each pivot now gives its own unknown in terms of the free ones, which have no pivot.
+  var can_vary = List.filled(unknown_count, true)
+  for row in pivots {
+    can_vary[row.peak] = row.entries.count(entry => entry.abs() > tolerance * row.height()) > 1
+  }
+
+  Solution { rank: pivots.size, can_vary }
+}
