@@ -1,8 +1,9 @@
 // Tells the reader what became of each part and joint, and what the simulator won't know.
 import unicode
-import ./assembly { Assembly, Milligrams }
+import ./assembly { Assembly, Milligrams, Motion }
 import ./balance
 import ./frames { Frame }
+import ./mobility
 import ./numbers { decimal, triple }
 import ./robot { Loop, Robot }
 
@@ -52,18 +53,21 @@ fn heading(design: Assembly, index: Size) -> Text {
   "  {connection.name}: a {motion.name} between the parts {first} and {second}\n"
 }
 
+table describe_loss(motion: Motion, count: Int) -> Text {
+  _       | 0 => "none, as the rest of the loop allows just the same motion"
+  :hinge  | _ => "{count}, which kept these points together and these axes in line"
+  :slider | _ => "{count}, which kept these points on the axis and the links from turning"
+}
+
 fn describe_cut(design: Assembly, built: Robot, link_frames: [Frame], cut: Loop) -> Text {
   connection = design.connections[cut.connection]
   joint = frames.joint_at(design, cut.connection)
-  others = cut.way_around.filter(leg => not design.connections[leg.edge].is_fixed())
-  lost = match joint.motion {
-    :hinge => "the two points stay together, and the links only turn about the axis"
-    :slider => "the two points only part along the axis, and the links don't turn"
-  }
+  others = built.joints_around(cut).map(index => design.connections[index].name)
+  lost = mobility.constraints_lost(design, built, cut)
 
   var text = heading(design, cut.connection)
-  text += "    Rest of its loop: {others.map(leg => design.connections[leg.edge].name).join(", ")}\n"
-  text += "    No longer enforced: {lost}\n"
+  text += "    Rest of its loop: {others.join(", ")}\n"
+  text += "    Constraints lost: {describe_loss(joint.motion, lost)}\n"
   for part in [connection.first, connection.second] {
     frame = link_frames[built.link_of[part]]
     text += "    Point in link {frame.name}: {triple(frame.local(joint.point))} m\n"

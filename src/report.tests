@@ -34,7 +34,7 @@ test "the report lists links, cut joints, locked joints and warnings" {
     Cut joints
       c5: a slider between the parts a and e
         Rest of its loop: c0, c1, c4
-        No longer enforced: the two points only part along the axis, and the links don't turn
+        Constraints lost: 2, which kept these points on the axis and the links from turning
         Point in link a: 0 0 0 m
         Point in link e: -2 0 0 m
         Axis in both links: 1 0 0

@@ -21,6 +21,11 @@ pub data Robot {
   locked: List<Size>,  // The joints that can't move, since both of their parts are in one link.
 }
 
+// The joints that remain of a cut loop, in order.
+pub fn Robot.joints_around(self, cut: Loop) -> List<Size> {
+  cut.way_around.filter(leg => @link_of[leg.start] != @link_of[leg.end]).map(leg => leg.edge)
+}
+
 pub type Refusal = unattached(parts: List<Size>) | unsupported(loops: List<Loop>)
 
 // A loop is opened at its connection of the highest rank.
