@@ -28,46 +28,45 @@ pub fn Robot.joints_around(self, cut: Loop) -> List<Size> {
 
 pub type Refusal = unattached(parts: List<Size>) | unsupported(loops: List<Loop>)
 
-// A loop is opened at its connection of the highest rank.
-table Role  | rank: Int {
-  fixed     | 0
-  powered   | 1
-  unpowered | 2
+// A loop is opened at its connection of the highest rank. Powered joints rank below rigid ones, so
+// that no mistake in the geometry can push one out of the tree.
+table Role  | rank: Int | fuses: Bool {
+  fixed     | 0         | true
+  powered   | 1         | false
+  rigid     | 2         | true
+  unpowered | 3         | false
 }
 
-fn role(connection: Connection) -> Role {
-  if connection.is_fixed() {
-    :fixed
-  } else if connection.is_powered() {
-    :powered
-  } else {
-    :unpowered
-  }
+fn role(connection: Connection, is_rigid: Bool) -> Role {
+  if connection.is_fixed() { return :fixed }
+  if connection.is_powered() { return :powered }
+  if is_rigid { :rigid } else { :unpowered }
 }
 
-spec fn spans(design: Assembly, tree: spanning.Tree) -> Bool {
+spec fn spans(design: Assembly, rigid: Set<Size>, tree: spanning.Tree) -> Bool {
   tree.root == design.base
     and tree.turns.size == design.parts.size
     and tree.edges.size == design.connections.size
     and every index, connection in design.connections {
       tree.edges[index].first == connection.first
         and tree.edges[index].second == connection.second
-        and tree.edges[index].rank == role(connection).rank
+        and tree.edges[index].rank == role(connection, rigid.has(index)).rank
     }
 }
 
-fn span(design: Assembly) -> spanning.Tree {
-  claim if succeeds { spans(design, result) }
+fn span(design: Assembly, rigid: Set<Size>) -> spanning.Tree {
+  claim if succeeds { spans(design, rigid, result) }
 
-  edges = design.connections.map(each => {
-    Edge { first: each.first, second: each.second, rank: role(each).rank }
+  edges = List.filled_by(design.connections.size, index => {
+    each = design.connections[index]
+    Edge { first: each.first, second: each.second, rank: role(each, rigid.has(index)).rank }
   })
 
   spanning.grow(design.parts.size, design.base, edges)
 }
 
-fn unsupported_loops(design: Assembly, tree: spanning.Tree) -> List<Loop> {
-  proved require spans(design, tree)
+fn unsupported_loops(design: Assembly, rigid: Set<Size>, tree: spanning.Tree) -> List<Loop> {
+  proved require spans(design, rigid, tree)
   claim every found in result { rules.has_no_choice(design, found) }
   claim if result.is_empty() {
     every index, connection in design.connections {
@@ -85,9 +84,19 @@ fn unsupported_loops(design: Assembly, tree: spanning.Tree) -> List<Loop> {
   loops
 }
 
-// Follows the branches out from the base, and starts a new link at each joint.
-fn mount_links(design: Assembly, tree: spanning.Tree) -> (List<Size>, List<Mount>) {
-  proved require spans(design, tree)
+spec fn is_fused(design: Assembly, rigid: Set<Size>, link_of: [Size], branch: Leg) -> Bool {
+  connection = design.connections.get(branch.edge) else return false
+  role(connection, rigid.has(branch.edge)).fuses
+    and link_of.get(branch.start) == link_of.get(branch.end)
+}
+
+// Follows the branches out from the base, and starts a new link at each joint that moves.
+fn mount_links(
+  design: Assembly,
+  rigid: Set<Size>,
+  tree: spanning.Tree,
+) -> (List<Size>, List<Mount>) {
+  proved require spans(design, rigid, tree)
   claim result.0.size == design.parts.size and result.0[design.base] == 0
   claim every link in result.0 { link <= result.1.size }
   claim every k, mount in result.1 {
@@ -95,13 +104,13 @@ fn mount_links(design: Assembly, tree: spanning.Tree) -> (List<Size>, List<Mount
   }
 
   claim every branch in tree.branches {
-    design.connections[branch.edge].joint is none
+    is_fused(design, rigid, result.0, branch)
       or any mount in result.1 { mount.connection == branch.edge }
   }
 
   claim rules.keeps_fixed_together(design, result.0)
   claim every marks: List<Size> {
-    if rules.keeps_fixed_together(design, marks) { rules.follows_marks(result.0, marks) }
+    if rules.keeps_rigid_together(design, rigid, marks) { rules.follows_marks(result.0, marks) }
   }
 
   var link_of: List<Size> = List.filled(design.parts.size, 0), mounts = List<Mount>()
@@ -117,12 +126,12 @@ fn mount_links(design: Assembly, tree: spanning.Tree) -> (List<Size>, List<Mount
     }
 
     invariant every done in tree.branches[..turn] {
-      design.connections[done.edge].joint is none
+      is_fused(design, rigid, link_of, done)
         or any mount in mounts { mount.connection == done.edge }
     }
 
     invariant every marks: List<Size> {
-      if rules.keeps_fixed_together(design, marks) {
+      if rules.keeps_rigid_together(design, rigid, marks) {
         every a in 0..link_of.size {
           every b in 0..link_of.size {
             if tree.turns[a] <= turn and tree.turns[b] <= turn and link_of[a] == link_of[b] {
@@ -146,7 +155,7 @@ fn mount_links(design: Assembly, tree: spanning.Tree) -> (List<Size>, List<Mount
     }
 
     parent = link_of[branch.start]
-    if design.connections[branch.edge].is_fixed() {
+    if role(design.connections[branch.edge], rigid.has(branch.edge)).fuses {
       link_of[branch.end] = parent
     } else {
       mounts.push(Mount { connection: branch.edge, parent })
@@ -188,14 +197,16 @@ fn gather_parts(parts: [Part], link_of: [Size], link_count: Size) -> List<Link> 
   links
 }
 
-pub fn build(design: Assembly) -> Robot {
+// `rigid` has the unpowered joints that are known not to move, which are fused as if they were
+// fixed.
+pub fn build(design: Assembly, rigid: Set<Size> = Set()) -> Robot {
   claim if succeeds { rules.has_each_part_once(design, result) }
   claim if succeeds { rules.keeps_mass(design, result) }
   claim if succeeds { rules.is_tree(design, result) }
   claim if succeeds { rules.keeps_motors(design, result) }
   claim if succeeds { rules.keeps_fixed_together(design, result.link_of) }
   claim every marks: List<Size> {
-    if succeeds and rules.keeps_fixed_together(design, marks) {
+    if succeeds and rules.keeps_rigid_together(design, rigid, marks) {
       rules.follows_marks(result.link_of, marks)
     }
   }
@@ -205,11 +216,11 @@ pub fn build(design: Assembly) -> Robot {
     not found.is_empty() and every each in found { rules.has_no_choice(design, each) }
   }
 
-  tree = span(design) catch e { fail Refusal.unattached(e.nodes) }
-  loops = unsupported_loops(design, tree)
+  tree = span(design, rigid) catch e { fail Refusal.unattached(e.nodes) }
+  loops = unsupported_loops(design, rigid, tree)
   if not loops.is_empty() { fail Refusal.unsupported(loops) }
 
-  (link_of, mounts) = mount_links(design, tree)
+  (link_of, mounts) = mount_links(design, rigid, tree)
   var cuts = List<Loop>(), locked = List<Size>()
   for index, connection in design.connections {
     if connection.is_fixed() { continue }

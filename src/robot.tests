@@ -27,6 +27,13 @@ test "a motor whose sides are bolted together is unsupported, with the bolts nam
   expect false
 }
 
+test "rigid joints are fused, but a powered one never is" {
+  design = assembly_of(4, [hinge(0, 1), hinge(1, 2), hinge(2, 0), powered(hinge(2, 3))])
+  robot = build(design, Set.of([0, 1, 2, 3]))
+  expect robot.links.map(link => link.parts) == [[0, 1, 2], [3]]
+  expect robot.locked == [0, 1, 2] and robot.cuts.is_empty()
+}
+
 const part_count = 5
 
 type PartNumber = Int where 0 <= it < part_count

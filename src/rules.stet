@@ -64,8 +64,17 @@ pub spec fn keeps_fixed_together(design: Assembly, marks: [Size]) -> Bool {
   }
 }
 
-// Whether parts that share a link have the same mark. If that's so for every marking that keeps
-// fixed parts together, then parts only share a link when a chain of fixed connections joins them.
+pub spec fn keeps_rigid_together(design: Assembly, rigid: Set<Size>, marks: [Size]) -> Bool {
+  marks.size == design.parts.size and every index, connection in design.connections {
+    if connection.joint is none or rigid.has(index) {
+      marks[connection.first] == marks[connection.second]
+    }
+  }
+}
+
+// Whether parts that share a link have the same mark. If that's so for all marks that keep rigid
+// parts together, then parts only share a link when a chain of fixed connections and rigid joints
+// joins them.
 pub spec fn follows_marks(link_of: [Size], marks: [Size]) -> Bool {
   marks.size == link_of.size and every a in 0..link_of.size {
     every b in 0..link_of.size {
