@@ -1,9 +1,11 @@
 // Works out from their geometry how loops can move. Going once around a loop, the joints'
 // velocities have to cancel, which makes six linear equations. These hold in the pose that's drawn.
+import graph
 import ./assembly { Assembly, Joint, Vector }
 import ./equations
 import ./frames
 import ./robot { Loop, Robot }
+import ./spanning { Edge }
 
 // A drawing's numbers are rounded, so a misalignment of less than this counts as none. It's in
 // radians, or is a fraction of the loop's size. If it's too large, a rigid loop is only cut and
@@ -70,4 +72,89 @@ pub fn constraints_lost(design: Assembly, built: Robot, cut: Loop) -> Int {
 
   // One equation only gives the velocity of the cut joint itself.
   solve(design, [Circuit(design, crossings)]).solution.rank - 1
+}
+
+// Returns loops of the chosen joints, enough that any other loop of them is a sum of these.
+fn circuits_among(design: Assembly, bolted: Robot, chosen: Set<Size>) -> List<Circuit> {
+  joints = bolted.moving_joints()
+  edges = joints.map(index => Edge {
+    first: bolted.link_of[design.connections[index].first],
+    second: bolted.link_of[design.connections[index].second],
+    rank: if chosen.has(index) { 0 } else { 1 },
+  })
+
+  tree = spanning.grow(bolted.links.size, 0, edges) catch _ {
+    panic("a robot's links are connected")
+  }
+
+  var circuits = List<Circuit>()
+  for edge, connection in joints {
+    if not chosen.has(connection) or tree.has(edge) { continue }
+    crossings = tree.way_around(edge).map(leg => Crossing {
+      connection: joints[leg.edge],
+      sign: if leg.start == edges[leg.edge].first { 1.0 } else { -1.0 },
+    })
+
+    circuits.push(Circuit(design, crossings + [Crossing { connection, sign: -1.0 }]))
+  }
+
+  circuits
+}
+
+// Loops that share no joints don't affect each other, so they're solved apart.
+fn mechanisms_among(design: Assembly, bolted: Robot, chosen: Set<Size>) -> List<Mechanism> {
+  circuits = circuits_among(design, bolted, chosen)
+  var groups = graph.UnionFind.new()
+  for circuit in circuits {
+    for each in circuit.crossings {
+      _ = groups.union(circuit.crossings[0].connection, each.connection)
+    }
+  }
+
+  labels = groups.labels(design.connections.size)
+  circuits
+    .group_by(circuit => labels[circuit.crossings[0].connection])
+    .values()
+    .map(group => solve(design, group))
+}
+
+// The joints of loops that can't move at all.
+pub data Rigidity {
+  rigid: Set<Size> = Set(),  // Those to fuse.
+  jammed: List<Size> = [],   // Powered ones. Fusing their loops would lose them, so those are cut.
+}
+
+// `bolted` is the robot with only its fixed connections fused.
+//
+// A joint that has no velocity in the drawn pose may still move, as a piston does from the end of
+// its stroke. So this drops the joints that do have one and solves again, and only calls a
+// mechanism rigid when none of its own joints can move.
+pub fn find_rigid(design: Assembly, bolted: Robot) -> Rigidity {
+  var found = Rigidity {}, suspects = Set.of(bolted.moving_joints())
+  while not suspects.is_empty() {
+    var still = Set<Size>()
+    for mechanism in mechanisms_among(design, bolted, suspects) {
+      motors = mechanism.joints.filter(index => design.connections[index].is_powered())
+      if mechanism.solution.rank < mechanism.joints.size {
+        for column, index in mechanism.joints {
+          if not mechanism.solution.can_vary[column] { still.add(index) }
+        }
+      } else if motors.is_empty() {
+        found.rigid.extend(mechanism.joints)
+      } else {
+        found.jammed.append(motors)
+      }
+    }
+
+    suspects = still
+  }
+
+  found.jammed.sort()
+  found
+}
+
+// How many independent ways the robot could move from the drawn pose, if no joint were cut.
+pub fn degrees_of_freedom(design: Assembly, built: Robot) -> Int {
+  joints = Set.of(built.moving_joints())
+  joints.size - mechanisms_among(design, built, joints).sum(each => each.solution.rank)
 }

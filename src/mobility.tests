@@ -1,6 +1,7 @@
 import vectors { vec3 }
+import extra/space
 import ./assembly { Connection }
-import ./samples { assembly_of, hinge, slider, x_axis, y_axis, z_axis }
+import ./samples { assembly_of, fixed, hinge, powered, slider, x_axis, y_axis, z_axis }
 
 // Hinges about z at these points, each joining a part to the next, and the last back to the first.
 fn flat_ring(points: [(F64, F64)]) -> List<Connection> {
@@ -32,4 +33,168 @@ test "cutting a loop of seven skew hinges loses all five" {
   })
 
   expect lost_by_cuts(7, ring) == [5]
+}
+
+fn rigidity(part_count: Size, connections: [Connection]) -> Rigidity {
+  design = assembly_of(part_count, connections)
+  find_rigid(design, robot.build(design))
+}
+
+fn rigid_joints(part_count: Size, connections: [Connection]) -> List<Size> {
+  rigidity(part_count, connections).rigid.keys().sorted()
+}
+
+fn freedoms(part_count: Size, connections: [Connection]) -> Int {
+  design = assembly_of(part_count, connections)
+  degrees_of_freedom(design, robot.build(design))
+}
+
+fn triangle() -> List<Connection> { flat_ring([(0.0, 0.0), (0.3, 0.0), (0.0, 0.4)]) }
+
+test "a pinned triangle is rigid, and so is a plate with two pins or crossed rails" {
+  expect rigid_joints(3, triangle()) == [0, 1, 2]
+  expect rigid_joints(2, [hinge(0, 1), hinge(0, 1, vec3(0.005, 0.0, 0.0))]) == [0, 1]
+  expect rigid_joints(2, [slider(0, 1, x_axis), slider(0, 1, y_axis)]) == [0, 1]
+  expect rigid_joints(3, [hinge(0, 1), fixed(1, 2), slider(2, 0, z_axis)]) == [0, 2]
+}
+
+test "a four-bar moves until it's braced" {
+  expect rigid_joints(4, four_bar()) == [] and freedoms(4, four_bar()) == 1
+  braced = four_bar() + [hinge(0, 4, vec3(0.0, -0.2, 0.0)), hinge(4, 2, vec3(0.6, 0.6, 0.0))]
+  expect rigid_joints(5, braced) == [0, 1, 2, 3, 4, 5] and freedoms(5, braced) == 0
+}
+
+test "a triangle is rigid even as one bar of a linkage that moves" {
+  bracket = [
+    hinge(1, 4, vec3(-0.1, 0.1, 0.0)),
+    hinge(4, 5, vec3(-0.2, 0.3, 0.0)),
+    hinge(5, 1, vec3(0.0, 0.3, 0.0)),
+  ]
+  linkage = [hinge(0, 1), hinge(4, 2, vec3(0.1, 0.2, 0.0))] + four_bar()[2..] + bracket
+  expect rigid_joints(6, linkage) == [4, 5, 6] and freedoms(6, linkage) == 1
+}
+
+test "a piston that's drawn at the end of its stroke isn't rigid" {
+  engine = [
+    hinge(0, 1),
+    hinge(1, 2, vec3(0.1, 0.0, 0.0)),
+    hinge(2, 3, vec3(0.4, 0.0, 0.0)),
+    slider(3, 0),
+  ]
+  expect rigid_joints(4, engine) == []
+}
+
+test "a motor in a rigid loop is jammed, and its loop isn't fused" {
+  expect rigidity(3, [powered(triangle()[0])] + triangle()[1..]) == Rigidity { jammed: [0] }
+}
+
+// Counting bars and joints would call each of these rigid.
+table Linkage  | part_count: Size {
+  flat         | 4
+  spherical    | 4
+  sarrus       | 6
+  three_cranks | 5
+  door         | 2
+}
+
+fn Linkage.connections(self) -> List<Connection> {
+  match self {
+    :flat => four_bar()
+    :spherical => {
+      axes = [x_axis, vec3(0.6, 0.8, 0.0), vec3(0.0, 0.6, 0.8), z_axis]
+      List.filled_by(4, k => hinge(k, (k + 1) % 4, axes[k] * 0.2, axes[k]))
+    }
+    :sarrus => [
+      hinge(0, 1, vec3(0.1, 0.0, 0.0), y_axis),
+      hinge(1, 2, vec3(0.2, 0.0, 0.1), y_axis),
+      hinge(2, 3, vec3(0.1, 0.0, 0.2), y_axis),
+      hinge(0, 4, vec3(0.0, 0.1, 0.0), x_axis),
+      hinge(4, 5, vec3(0.0, 0.2, 0.1), x_axis),
+      hinge(5, 3, vec3(0.0, 0.1, 0.2), x_axis),
+    ]
+    :three_cranks => List.filled_by(6, k => {
+      (crank, end) = (k / 2, k % 2)
+      hinge(end, 2 + crank, vec3(0.3 * F64(crank) + 0.05 * F64(end), 0.1 * F64(end), 0.0))
+    })
+    :door => [hinge(0, 1), hinge(0, 1, vec3(0.0, 0.0, 2.0))]
+  }
+}
+
+// Turns and moves a drawing, and rounds it as an export might: points to 0.01 mm, and axes to four
+// places. The bits of `swaps` say which connections list their parts the other way around.
+fn redrawn(take connections: List<Connection>, angles: [u8; 3], swaps: u8) -> List<Connection> {
+  turn = space.Quat.from_euler(:xyz, F64(angles[0]), F64(angles[1]), F64(angles[2]))
+  for k in 0..connections.size {
+    edit connection = connections[k]
+    if (swaps >> k) & 1 == 1 { swap(edit connection.first, edit connection.second) }
+    edit joint = connection.joint else continue
+    joint.point = (turn.rotate(joint.point) + vec3(30.0, -20.0, 5.0)).map(x => x.round_to(5))
+    joint.axis = turn.rotate(joint.axis).map(x => x.round_to(4))
+  }
+
+  connections
+}
+
+test "a linkage moves, however it's turned and rounded" (
+  linkage: Linkage,
+  angles: [u8; 3],
+  swaps: u8,
+) {
+  connections = redrawn(linkage.connections(), angles, swaps)
+  expect rigid_joints(linkage.part_count, connections) == []
+  expect freedoms(linkage.part_count, connections) == 1
+}
+
+test "a triangle is rigid, however it's turned and rounded" (angles: [u8; 3], swaps: u8) {
+  expect rigid_joints(3, redrawn(triangle(), angles, swaps)) == [0, 1, 2]
+}
+
+// In a flat mechanism with no special alignments, a body has three freedoms and a hinge takes two.
+// So this merges the smallest set of bodies that has enough hinges inside it, until there is none.
+fn bodies_by_counting(hinges: [Connection]) -> List<Int> {
+  var body: List<Int> = [0, 1, 2, 3, 4]
+  sets = List
+    .filled_by(32, bits => body.filter(each => (bits >> each) & 1 == 1))
+    .sorted_by(set => set.size)
+  loop {
+    merged = sets.first_where(set => {
+      inside = hinges.count(each => {
+        body[each.first] != body[each.second]
+          and set.has(body[each.first])
+          and set.has(body[each.second])
+      })
+
+      set.size > 1 and 2 * inside >= 3 * (set.size - 1)
+    }) else return body
+
+    body = body.map(each => if merged.has(each) { merged[0] } else { each })
+  }
+}
+
+test "every way to hinge five flat parts gives the rigid bodies that counting does" {
+  var pairs = List<Connection>()
+  for second in 0..5 {
+    for first in 0..second {
+      angle = F64(pairs.size * pairs.size)
+      pairs.push(
+        hinge(first, second, vec3(angle.cos(), angle.sin(), 0.0) * (0.3 + 0.05 * F64(pairs.size)))
+      )
+    }
+  }
+
+  for bits in 0..1024 {
+    var hinges = List<Connection>()
+    for k, pair in pairs {
+      if (bits >> k) & 1 == 1 { hinges.push(pair) }
+    }
+
+    design = assembly_of(5, hinges)
+    bolted = robot.build(design) catch :unattached(_) { continue }
+    built = robot.build(design, find_rigid(design, bolted).rigid)
+    body = bodies_by_counting(hinges)
+    for pair in pairs {
+      expect (built.link_of[pair.first] == built.link_of[pair.second])
+        == (body[pair.first] == body[pair.second])
+    }
+  }
 }

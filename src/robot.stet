@@ -21,6 +21,11 @@ pub data Robot {
   locked: List<Size>,  // The joints that can't move, since both of their parts are in one link.
 }
 
+// The joints between different links, whether they're kept or cut.
+pub fn Robot.moving_joints(self) -> List<Size> {
+  @mounts.map(mount => mount.connection) + @cuts.map(cut => cut.connection)
+}
+
 // The joints that remain of a cut loop, in order.
 pub fn Robot.joints_around(self, cut: Loop) -> List<Size> {
   cut.way_around.filter(leg => @link_of[leg.start] != @link_of[leg.end]).map(leg => leg.edge)

@@ -99,7 +99,7 @@ fn cheapest_way_out(edges: [Edge], turns: [Size]) -> Leg? {
 
 pub fn grow(node_count: Size, root: Size, take edges: List<Edge>) -> Tree {
   require root < node_count
-  proved require every edge in edges { edge.first < node_count and edge.second < node_count }
+  require edges.all(edge => edge.first < node_count and edge.second < node_count)
   claim if succeeds {
     result.edges == old edges and result.root == root and result.turns.size == node_count
   }
