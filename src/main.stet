@@ -5,8 +5,8 @@ import cli
 import io
 import system
 import ./assembly_file
+import ./conversion
 import ./report
-import ./robot
 import ./urdf
 
 // Turns a mechanical assembly into a tree of links and joints, and prints a report on it.
@@ -39,16 +39,16 @@ fn print_report(text: Str) {
 fn run(options: Options) {
   source = read_source(options)
   design = assembly_file.read(source) catch e { fail Failure.bad_input(e.message) }
-  built = robot.build(design) catch refusal {
+  converted = conversion.convert(design) catch refusal {
     print_report(report.of_refusal(design, refusal))
     fail Failure.not_a_tree
   }
 
-  io.save(options.out.path(), urdf.write(design, built)) catch e {
+  io.save(options.out.path(), urdf.write(design, converted.built)) catch e {
     fail Failure.write_failed("{e}")
   }
 
-  print_report(report.of_robot(design, built))
+  print_report(report.of_conversion(design, converted))
 }
 
 // Prints the message on standard error, with any control characters escaped, and returns the code.

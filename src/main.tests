@@ -16,6 +16,7 @@ test "the description is saved, and the report is printed" with scenarios {
   with_tool(() => {
     outcome = run_command("scoop.json --out robot.urdf")
     expect outcome.exit_code == 0 and outcome.stderr == ""
+    expect outcome.stdout.starts_with("scoop: 9 parts, 5 links, 4 joints kept, 2 cut, 3 locked\n")
     expect outcome.stdout.contains("Mass: 2,866,500 mg in the parts, 2,866,500 mg in the links")
     expect outcome.stdout.contains("Cut joints\n  rocker_pin: a hinge")
     saved = read_file("robot.urdf") else ""

@@ -2,6 +2,7 @@
 import unicode
 import ./assembly { Assembly, Milligrams, Motion }
 import ./balance
+import ./conversion { Conversion }
 import ./frames { Frame }
 import ./mobility
 import ./numbers { decimal, triple }
@@ -23,7 +24,10 @@ fn summary(design: Assembly, built: Robot) -> Text {
   ]
   in_parts = milligrams(design.parts.sum(part => part.mass))
   in_links = milligrams(built.links.sum(link => link.mass))
-  "{design.name}: {counts.join(", ")}\nMass: {in_parts} in the parts, {in_links} in the links\n"
+  freedoms = mobility.degrees_of_freedom(design, built)
+  "{design.name}: {counts.join(", ")}\n"
+    + "Mass: {in_parts} in the parts, {in_links} in the links\n"
+    + "Degrees of freedom: {freedoms} in the assembly as drawn, {built.mounts.size} in the tree\n"
 }
 
 // Has a row for each part. A link's own columns are filled in on its first row.
@@ -86,7 +90,7 @@ fn describe_cut(design: Assembly, built: Robot, link_frames: [Frame], cut: Loop)
   text
 }
 
-fn warnings(design: Assembly, built: Robot, link_frames: [Frame]) -> List<Text> {
+fn mass_warnings(design: Assembly, built: Robot, link_frames: [Frame]) -> List<Text> {
   var lines = List<Text>()
   for number, link in built.links {
     name = link_frames[number].name
@@ -103,14 +107,20 @@ fn warnings(design: Assembly, built: Robot, link_frames: [Frame]) -> List<Text> 
   lines
 }
 
-pub fn of_robot(design: Assembly, built: Robot) -> Text {
+fn jam_warning(design: Assembly, index: Size) -> Text {
+  "  Powered joint {design.connections[index].name} can move in the tree, but the assembly jams it.\n"
+}
+
+pub fn of_conversion(design: Assembly, converted: Conversion) -> Text {
+  built = converted.built
   link_frames = frames.of_links(design, built)
   cuts = built.cuts.map(cut => describe_cut(design, built, link_frames, cut))
   locked = built.locked.map(index => heading(design, index))
+  jams = converted.jammed.map(index => jam_warning(design, index))
   "{summary(design, built)}\n{link_table(design, built, link_frames)}"
     + section("Cut joints", cuts)
     + section("Locked joints, whose parts can't move against each other and are fused", locked)
-    + section("Warnings", warnings(design, built, link_frames))
+    + section("Warnings", jams + mass_warnings(design, built, link_frames))
 }
 
 fn describe_unsupported(design: Assembly, found: Loop) -> Text {

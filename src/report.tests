@@ -3,8 +3,8 @@ import ./assembly { Matrix }
 import ./samples { assembly_of, fixed, hinge, powered, slider }
 
 fn report_for(design: Assembly) -> Text {
-  built = robot.build(design) catch refusal { return of_refusal(design, refusal).trim() }
-  of_robot(design, built).trim()
+  converted = conversion.convert(design) catch refusal { return of_refusal(design, refusal).trim() }
+  of_conversion(design, converted).trim()
 }
 
 test "the report lists links, cut joints, locked joints and warnings" {
@@ -23,6 +23,7 @@ test "the report lists links, cut joints, locked joints and warnings" {
   expect report_for(design) == `
     sample: 5 parts, 4 links, 3 joints kept, 1 cut, 1 locked
     Mass: 15,000,000 mg in the parts, 15,000,000 mg in the links
+    Degrees of freedom: 1 in the assembly as drawn, 3 in the tree
 
     Link  Parent  Joint           Mass  Parts
     a     -       -       1,000,000 mg  a
@@ -47,6 +48,12 @@ test "the report lists links, cut joints, locked joints and warnings" {
       Link d has no inertia about some axis. Give its parts inertia_kg_mm2.
       Link e has no mass, so a simulator may drop it.
     `
+}
+
+test "a motor whose bearing is out of line is kept, with a warning" {
+  text = report_for(assembly_of(2, [hinge(0, 1, vec3(0.01, 0.0, 0.0)), powered(hinge(0, 1))]))
+  expect text.contains("1 joint kept, 1 cut, 0 locked") and text.contains("Cut joints\n  c0:")
+  expect text.contains("Powered joint c1 can move in the tree, but the assembly jams it.")
 }
 
 test "each unsupported loop is traced from part to part" {

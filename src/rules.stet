@@ -1,4 +1,4 @@
-// The rules in NOTES.md, in the form that `robot.build` claims them. None of this is ever run.
+// The rules in NOTES.md, in the form that the conversion claims them. None of this is ever run.
 import ./assembly { Assembly, Connection }
 import ./robot { Loop, Mount, Robot }
 import ./spanning

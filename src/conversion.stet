@@ -1,0 +1,26 @@
+// The whole conversion, which joins what's known from the connections and from their geometry.
+import ./assembly { Assembly }
+import ./mobility
+import ./robot { Robot }
+import ./rules
+
+pub data Conversion {
+  built: Robot,
+  jammed: List<Size>,  // The powered joints that can turn in the tree, but not in the assembly.
+}
+
+pub fn convert(design: Assembly) -> Conversion {
+  claim if succeeds { rules.has_each_part_once(design, result.built) }
+  claim if succeeds { rules.keeps_mass(design, result.built) }
+  claim if succeeds { rules.is_tree(design, result.built) }
+  claim if succeeds { rules.keeps_motors(design, result.built) }
+  claim if succeeds { rules.keeps_fixed_together(design, result.built.link_of) }
+  claim if succeeds { rules.accounts_for_every_joint(design, result.built) }
+  claim if fails robot.Refusal.unsupported(loops) {
+    not loops.is_empty() and every found in loops { rules.has_no_choice(design, found) }
+  }
+
+  bolted = robot.build(design)
+  rigidity = mobility.find_rigid(design, bolted)
+  Conversion { built: robot.build(design, rigidity.rigid), jammed: rigidity.jammed }
+}
