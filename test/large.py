@@ -1,0 +1,51 @@
+#!/usr/bin/env python3
+"""Runs the built program, $PROGRAM, on the shapes of assembly that are the most work for it."""
+import json
+import math
+import os
+import subprocess
+import sys
+import time
+
+SIZE = int(sys.argv[1]) if len(sys.argv) > 1 else 1000
+
+
+def hinge(first, second, x, y):
+    return {"type": "hinge", "parts": [str(first), str(second)], "point_mm": [x, y, 0], "axis": [0, 0, 1]}
+
+
+def expect(name, part_count, connections, summary):
+    with open("assembly.json", "w") as file:
+        json.dump({
+            "name": name,
+            "base": "0",
+            "parts": [{"name": str(number), "mass_mg": 1000} for number in range(part_count)],
+            "connections": [{"name": f"c{k}", **each} for k, each in enumerate(connections)],
+        }, file)
+    started = time.monotonic()
+    command = [os.environ["PROGRAM"], "assembly.json", "--out", "robot.urdf"]
+    report = subprocess.run(command, check=True, stdout=subprocess.PIPE, text=True).stdout
+    print(f"{name}: {time.monotonic() - started:.2f} s")
+    assert summary in report, report[:300]
+
+
+bolts = [{"type": "fixed", "parts": [str(k), str(k + 1)]} for k in range(SIZE - 1)]
+expect("bolted stack", SIZE, bolts, "1 link, 0 joints kept, 0 cut, 0 locked")
+
+angles = [math.tau * k / SIZE for k in range(SIZE)]
+track = [hinge(k, (k + 1) % SIZE, 500 * math.cos(a), 500 * math.sin(a)) for k, a in enumerate(angles)]
+expect("track", SIZE, track, f"{SIZE - 3} in the assembly as drawn, {SIZE - 1} in the tree")
+
+# Each part is pinned to the two before it, so all the loops are one rigid mechanism.
+truss = [hinge(0, 1, 0, -50)]
+for k in range(2, SIZE):
+    truss += [hinge(k - 1, k, 40 * k, 60 * (k % 2)), hinge(k - 2, k, 40 * k - 20, 150 - 240 * (k % 2))]
+expect("truss", SIZE, truss, f"1 link, 0 joints kept, 0 cut, {len(truss)} locked")
+
+# Parts 2k and 2k + 1 cross at their middles, and are pinned at their ends to the pair below.
+scissors = []
+for k in range(SIZE // 2):
+    scissors.append(hinge(2 * k, 2 * k + 1, 0, 100 * k + 50))
+    if k > 0:
+        scissors += [hinge(2 * k - 2, 2 * k + 1, 80, 100 * k), hinge(2 * k - 1, 2 * k, -80, 100 * k)]
+expect("scissor lift", SIZE, scissors, f"0 locked\nMass: {SIZE * 1000:,} mg in the parts")

@@ -1,0 +1,146 @@
+#!/usr/bin/env python3
+"""Converts a random assembly of 900 parts with the built program, $PROGRAM, and reads the URDF back.
+
+The assembly and the robot are then put in the same random pose, each by its own rules. They have to
+have the same balance point and inertia, which a wrong origin, axis, sign or fusion would change.
+"""
+import json
+import math
+import os
+import random
+import subprocess
+import xml.etree.ElementTree as xml
+from decimal import Decimal
+
+random.seed(1)
+AXES = range(3)
+
+
+def times(a, b):
+    return [[sum(x * y for x, y in zip(row, column)) for column in zip(*b)] for row in a]
+
+
+def shift(offset):
+    return [[float(i == j) for j in AXES] + [offset[i]] for i in AXES] + [[0, 0, 0, 1]]
+
+
+def turn(axis, angle):
+    x, y, z = axis
+    cross = [[0, -z, y], [z, 0, -x], [-y, x, 0]]
+    cos, sin = math.cos(angle), math.sin(angle)
+    return [
+        [cos * (i == j) + sin * cross[i][j] + (1 - cos) * axis[i] * axis[j] for j in AXES] + [0]
+        for i in AXES
+    ] + [[0, 0, 0, 1]]
+
+
+def motion(is_slider, axis, travel):
+    unit = [each / math.hypot(*axis) for each in axis]
+    return shift([each * travel for each in unit]) if is_slider else turn(unit, travel)
+
+
+def moments(pose, mass, inertia):
+    """A body's pseudo-inertia matrix, which holds its mass, balance point and inertia, and adds up."""
+    tensor = [[inertia["".join(sorted(row + column))] for column in "xyz"] for row in "xyz"]
+    half_trace = sum(tensor[i][i] for i in AXES) / 2
+    own = [[half_trace * (i == j) - tensor[i][j] for j in AXES] + [0] for i in AXES]
+    return times(times(pose, own + [[0, 0, 0, mass]]), list(zip(*pose)))
+
+
+def triple(size):
+    return [random.uniform(-size, size) for _ in AXES]
+
+
+def meters(millimeters):
+    return [each / 1000 for each in millimeters]
+
+
+def random_part(name):
+    inertia = {key: random.uniform(900, 1100) for key in ("xx", "yy", "zz")}
+    inertia.update({key: random.uniform(-90, 90) for key in ("xy", "xz", "yz")})
+    return {
+        "name": name, "mass_mg": random.randrange(1, 900_000), "position_mm": triple(400),
+        "rotation_deg": triple(180), "center_mm": triple(50), "inertia_kg_mm2": inertia,
+    }
+
+
+def part_moments(part, moved):
+    pose = times(moved, shift(meters(part["position_mm"])))
+    for axis in reversed(AXES):
+        pose = times(pose, turn([i == axis for i in AXES], math.radians(part["rotation_deg"][axis])))
+    inertia = {key: value / 1e6 for key, value in part["inertia_kg_mm2"].items()}
+    return moments(times(pose, shift(meters(part["center_mm"]))), part["mass_mg"] / 1e6, inertia)
+
+
+# Each part hangs from an earlier one. `moved` is how far the pose takes it from where it's drawn.
+parts = [random_part(f"भाग <{number}> & co") for number in range(900)]
+moved, connections, travels = [shift([0, 0, 0])], [], {}
+for number in range(1, len(parts)):
+    earlier, name = random.randrange(number), f"c{number}"
+    kind = random.choice(["fixed"] * 4 + ["hinge", "slider"])
+    sign = random.choice([1, -1])
+    ends = [parts[earlier]["name"], parts[number]["name"]][::sign]
+    connection = {"name": name, "type": kind, "parts": ends}
+    connections.append(connection)
+    if kind == "fixed":
+        moved.append(moved[earlier])
+        continue
+
+    connection.update(point_mm=triple(400), axis=triple(1))
+    if kind == "slider":
+        connection["limits_mm"] = [-1000, 1000]
+    elif random.random() < 0.5:
+        # A motor, and a bearing on the same axis, which is to be cut wherever it's listed.
+        connections.append({**connection, "name": f"bearing{number}"})
+        connection["motor"] = {"torque_nm": 1, "speed_deg_s": 90}
+    travels[name] = random.uniform(-1, 1)
+    point = meters(connection["point_mm"])
+    step = times(shift(point), motion(kind == "slider", connection["axis"], sign * travels[name]))
+    moved.append(times(moved[earlier], times(step, shift([-each for each in point]))))
+
+expected = [part_moments(part, pose) for part, pose in zip(parts, moved)]
+base = parts[0]["name"]
+random.shuffle(parts)
+random.shuffle(connections)
+with open("assembly.json", "w") as file:
+    json.dump({"name": "random", "base": base, "parts": parts, "connections": connections}, file)
+command = [os.environ["PROGRAM"], "assembly.json", "--out", "robot.urdf"]
+report = subprocess.run(command, check=True, stdout=subprocess.PIPE, encoding="utf-8").stdout
+
+robot = xml.parse("robot.urdf").getroot()
+links, joints = robot.findall("link"), robot.findall("joint")
+joint_of = {joint.find("child").get("link"): joint for joint in joints}
+assert sorted(joint.get("name") for joint in joints) == sorted(travels)
+assert sorted([base, *joint_of]) == sorted(link.get("name") for link in links)
+assert len(joint_of) == len(joints)
+masses = [Decimal(link.find("inertial/mass").get("value")) for link in links]
+assert sum(masses) * 1_000_000 == sum(part["mass_mg"] for part in parts)
+assert all(report.count(f"  {part['name']}\n") == 1 for part in parts)
+bearings = [each["name"] for each in connections if each["name"].startswith("bearing")]
+assert all(f"\n  {name}: a hinge" in report for name in bearings)
+assert report.count("Constraints lost: none") == len(bearings)
+
+
+def xyz(element):
+    assert element.get("rpy", "0 0 0") == "0 0 0"
+    return [float(each) for each in element.get("xyz").split()]
+
+
+def link_pose(name):
+    if name == base:
+        return shift([0, 0, 0])
+    joint = joint_of[name]
+    origin = times(link_pose(joint.find("parent").get("link")), shift(xyz(joint.find("origin"))))
+    is_slider = joint.get("type") == "prismatic"
+    return times(origin, motion(is_slider, xyz(joint.find("axis")), travels[joint.get("name")]))
+
+
+actual = []
+for link, mass in zip(links, masses):
+    pose = times(link_pose(link.get("name")), shift(xyz(link.find("inertial/origin"))))
+    inertia = {key[1:]: float(value) for key, value in link.find("inertial/inertia").items()}
+    actual.append(moments(pose, float(mass), inertia))
+for i in range(4):
+    for j in range(4):
+        gap = sum(each[i][j] for each in actual) - sum(each[i][j] for each in expected)
+        assert abs(gap) < 1e-5, f"entry {i},{j} is off by {gap}"
