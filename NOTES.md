@@ -5,6 +5,11 @@
   description is URDF, which ROS, Gazebo, PyBullet and MuJoCo read.
 - **Is a fixed connection ever a place to cut?** We say no. So a powered joint whose two sides are
   also bolted together is an unsupported loop.
+- **Which parts "cannot move relative to each other"?** Those that are fixed together, and also those
+  in loops of unpowered joints that can't move at all, such as a pinned triangle.
+- **What if such a rigid loop has a motor in it?** Fusing it would lose the motor, and it does have an
+  unpowered joint. So it's cut there, no loop that shares joints with it is fused, and the report
+  warns that the motor is jammed.
 
 ## Rules that must always hold
 1. Every part belongs to exactly one link.
@@ -14,3 +19,25 @@
 5. Parts that are fixed together share a link, and parts that can move against each other never do.
 6. No joint vanishes silently: it's in the robot description, or the report says what became of it.
 7. The robot has its joints, axes and balance points where the assembly has them.
+
+## Other rules
+- A misalignment under 0.001 radians, a thousandth of a loop's size or 0.1 mm counts as none.
+- Motion is judged in the pose that's drawn. A linkage that's drawn at a dead point may show more
+  degrees of freedom and fewer lost constraints than it has elsewhere, but isn't fused for that. A
+  rigid loop that's drawn at one, such as a flat triangle, is cut and not fused.
+- Two parts that only hold each other still through a third that can spin aren't fused. Their loop is cut.
+- Each cut's lost constraints are counted for its own loop, so those of two cuts may overlap. The
+  degrees of freedom give the total.
+- The base link has the base part's name and the assembly's frame. Any other link has the name of its
+  heaviest part, the first in the file if there's a tie. Its frame is at its joint, with the
+  assembly's directions.
+- A joint keeps its name, its limits and the sign of its travel, whichever of its parts is the parent.
+- An unpowered joint with limits is written with an effort of 0 and a velocity of 1000.
+- A link with no mass has no inertial element. It gets a warning, as does one with no inertia about
+  some axis.
+- The file is refused for an unknown field, a blank or unprintable name, a name that two parts or two
+  connections share, a part that's connected to itself, an axis of no length, limits that are equal or
+  leave out 0, a motor figure that isn't above 0, or an inertia that no real body has.
+- A mass can't be negative, and the total has to be under 2^63 mg. Other numbers are within ±1e15.
+- If some parts aren't connected to the base, unsupported loops aren't looked for until they are.
+- A run that exits with 1 or 2 leaves an earlier URDF as it was. `--out` can't be the assembly itself.
