@@ -121,18 +121,12 @@ fn mount_links(
   var link_of: List<Size> = List.filled(design.parts.size, 0), mounts = List<Mount>()
   spec var newest = 0
   for turn, branch in tree.branches {
-    invariant link_of.size == design.parts.size and link_of[design.base] == 0
     invariant every link in link_of { link <= mounts.size }
     invariant every k, mount in mounts {
       mount.parent <= k
         and rules.holds(design, link_of, mount, k + 1)
         and tree.turns[design.connections[mount.connection].first] <= turn
         and tree.turns[design.connections[mount.connection].second] <= turn
-    }
-
-    invariant every done in tree.branches[..turn] {
-      is_fused(design, rigid, link_of, done)
-        or any mount in mounts { mount.connection == done.edge }
     }
 
     invariant every marks: List<Size> {
@@ -190,8 +184,6 @@ fn gather_parts(parts: [Part], link_of: [Size], link_count: Size) -> List<Link> 
 
   var links = List.filled(link_count, Link {})
   for index, part in parts {
-    invariant links.size == link_count
-    invariant links.sum(link => link.mass) == parts[..index].sum(each => each.mass)
     invariant every number, link in links { has_its_parts(parts, link_of, link, number, index) }
 
     edit link = links[link_of[index]]

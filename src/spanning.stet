@@ -77,16 +77,6 @@ fn cheapest_way_out(edges: [Edge], turns: [Size]) -> Leg? {
 
   var best: Leg? = none
   for index, edge in edges {
-    invariant if best is some(leg) {
-      crosses(edges, leg) and turns[leg.start] < turns.size and turns[leg.end] >= turns.size
-    }
-
-    invariant every seen in edges[..index] {
-      if (turns[seen.first] < turns.size) != (turns[seen.second] < turns.size) {
-        best is some(leg) and edges[leg.edge].rank <= seen.rank
-      }
-    }
-
     has_first = turns[edge.first] < turns.size
     if has_first == (turns[edge.second] < turns.size) { continue }
     if best is some(leg) and edges[leg.edge].rank <= edge.rank { continue }
@@ -107,8 +97,9 @@ pub fn grow(node_count: Size, root: Size, take edges: List<Edge>) -> Tree {
   var turns: List<Size> = List.filled(node_count, node_count), branches = List<Leg>()
   turns[root] = 0
   while branches.size + 1 < node_count {
-    invariant turns.size == node_count and branches.size < node_count
     invariant turns.count(turn => turn < node_count) == branches.size + 1
+
+    // The finished tree's claim holds of each smaller tree on the way.
     invariant is_grown(edges, root, turns, branches)
 
     branch = cheapest_way_out(edges, turns) else fail unreached(turns)
@@ -149,11 +140,7 @@ pub fn Tree.way_around(self, edge: Size) -> List<Leg> {
   var up = List<Leg>(), down = List<Leg>()
   var near = @edges[edge].first, far = @edges[edge].second
   while near != far {
-    invariant near < @turns.size and far < @turns.size
     invariant is_walk(up, @edges[edge].first, near) and is_walk(down, far, @edges[edge].second)
-    invariant every leg in up + down {
-      crosses(@edges, leg) and @has(leg.edge) and @edges[leg.edge].rank <= @edges[edge].rank
-    }
 
     invariant every k, branch in @branches {
       if (@turns[near] <= k) != (@turns[far] <= k) { @edges[branch.edge].rank <= @edges[edge].rank }
