@@ -21,7 +21,7 @@
 7. The robot has its joints, axes and balance points where the assembly has them.
 
 ## Other rules
-- A misalignment under 0.001 radians, a thousandth of a loop's size or 0.1 mm counts as none.
+- A misalignment under about 0.001 radians, a thousandth of a loop's size or 0.1 mm counts as none.
 - Motion is judged in the pose that's drawn. A linkage that's drawn at a dead point may show more
   degrees of freedom and fewer lost constraints than it has elsewhere, but isn't fused for that. A
   rigid loop that's drawn at one, such as a flat triangle, is cut and not fused.
