@@ -16,6 +16,12 @@ pub fn convert(design: Assembly) -> Conversion {
   claim if succeeds { rules.keeps_motors(design, result.built) }
   claim if succeeds { rules.keeps_fixed_together(design, result.built.link_of) }
   claim if succeeds { rules.accounts_for_every_joint(design, result.built) }
+  claim if fails robot.Refusal.unattached(parts) {
+    rules.lists_loose_parts(design, parts)
+  } else {
+    rules.is_one_piece(design)
+  }
+
   claim if fails robot.Refusal.unsupported(loops) {
     not loops.is_empty() and every found in loops { rules.has_no_choice(design, found) }
   }

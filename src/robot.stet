@@ -60,7 +60,8 @@ spec fn spans(design: Assembly, rigid: Set<Size>, tree: spanning.Tree) -> Bool {
 }
 
 fn span(design: Assembly, rigid: Set<Size>) -> spanning.Tree {
-  claim if succeeds { spans(design, rigid, result) }
+  claim if succeeds { spans(design, rigid, result) and rules.is_one_piece(design) }
+  claim if fails spanning.Unreached(e) { rules.lists_loose_parts(design, e.nodes) }
 
   edges = List.filled_by(design.connections.size, index => {
     each = design.connections[index]
@@ -209,6 +210,12 @@ pub fn build(design: Assembly, rigid: Set<Size> = Set()) -> Robot {
   }
 
   claim if succeeds { rules.accounts_for_every_joint(design, result) }
+  claim if fails Refusal.unattached(parts) {
+    rules.lists_loose_parts(design, parts)
+  } else {
+    rules.is_one_piece(design)
+  }
+
   claim if fails Refusal.unsupported(found) {
     not found.is_empty() and every each in found { rules.has_no_choice(design, each) }
   }

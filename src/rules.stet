@@ -92,6 +92,34 @@ pub spec fn accounts_for_every_joint(design: Assembly, built: Robot) -> Bool {
   }
 }
 
+// Whether no connection leads into or out of the group of parts.
+pub spec fn is_closed(design: Assembly, group: [Size]) -> Bool {
+  every connection in design.connections {
+    group.has(connection.first) == group.has(connection.second)
+  }
+}
+
+// Whether a chain of connections joins the part to the base, so that no closed group separates
+// them.
+pub spec fn is_attached(design: Assembly, part: Int) -> Bool {
+  every group: List<Size> {
+    if is_closed(design, group) { group.has(part) == group.has(design.base) }
+  }
+}
+
+pub spec fn is_one_piece(design: Assembly) -> Bool {
+  every part in 0..design.parts.size { is_attached(design, part) }
+}
+
+// Whether some parts aren't attached, and the list has each of them once, and nothing else.
+pub spec fn lists_loose_parts(design: Assembly, loose: [Size]) -> Bool {
+  not loose.is_empty()
+    and (every part in loose { part < design.parts.size })
+    and every part in 0..design.parts.size {
+      loose.count_of(part) == if is_attached(design, part) { 0 } else { 1 }
+    }
+}
+
 // Whether this is a real loop through a powered joint, with no unpowered joint on it.
 pub spec fn has_no_choice(design: Assembly, found: Loop) -> Bool {
   closing = design.connections.get(found.connection) else return false

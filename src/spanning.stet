@@ -23,6 +23,11 @@ pub spec fn is_walk(legs: [Leg], start: Int, end: Int) -> Bool {
     and every i in 1..legs.size { legs[i - 1].end == legs[i].start }
 }
 
+// Whether no edge leads into or out of the group of nodes.
+pub spec fn is_closed(edges: [Edge], group: [Size]) -> Bool {
+  every edge in edges { group.has(edge.first) == group.has(edge.second) }
+}
+
 // Each node has a turn, which is when it joined the tree. The root's is 0, and `branches[k]` leads
 // from an earlier node to the one whose turn is k + 1.
 pub type Tree {
@@ -94,6 +99,22 @@ pub fn grow(node_count: Size, root: Size, take edges: List<Edge>) -> Tree {
     result.edges == old edges and result.root == root and result.turns.size == node_count
   }
 
+  claim if fails Unreached(e) {
+    not e.nodes.is_empty()
+      and not e.nodes.has(root)
+      and is_closed(old edges, e.nodes)
+      and every node in e.nodes { node < node_count and e.nodes.count_of(node) == 1 }
+  }
+
+  // Every other node is joined to the root, since no closed group separates the two.
+  claim every group: List<Size> {
+    if is_closed(old edges, group) {
+      every node in 0..node_count {
+        group.has(node) == group.has(root) or (fails Unreached(e) and e.nodes.has(node))
+      }
+    }
+  }
+
   var turns: List<Size> = List.filled(node_count, node_count), branches = List<Leg>()
   turns[root] = 0
   while branches.size + 1 < node_count {
@@ -101,6 +122,13 @@ pub fn grow(node_count: Size, root: Size, take edges: List<Edge>) -> Tree {
 
     // The finished tree's claim holds of each smaller tree on the way.
     invariant is_grown(edges, root, turns, branches)
+    invariant every group: List<Size> {
+      if is_closed(edges, group) {
+        every node in 0..node_count {
+          if turns[node] < node_count { group.has(node) == group.has(root) }
+        }
+      }
+    }
 
     branch = cheapest_way_out(edges, turns) else fail unreached(turns)
     branches.push(branch)
@@ -111,6 +139,11 @@ pub fn grow(node_count: Size, root: Size, take edges: List<Edge>) -> Tree {
 }
 
 fn unreached(turns: [Size]) -> Unreached {
+  claim every node in result.nodes { node < turns.size }
+  claim every node, turn in turns {
+    result.nodes.count_of(node) == if turn >= turns.size { 1 } else { 0 }
+  }
+
   var nodes = List<Size>()
   for node, turn in turns {
     if turn >= turns.size { nodes.push(node) }
