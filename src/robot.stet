@@ -114,6 +114,11 @@ fn mount_links(
       or any mount in result.1 { mount.connection == branch.edge }
   }
 
+  claim every mount in result.1 { tree.has(mount.connection) }
+  claim every index in 0..design.connections.size {
+    result.1.count(mount => mount.connection == index) <= 1
+  }
+
   claim rules.keeps_fixed_together(design, result.0)
   claim every marks: List<Size> {
     if rules.keeps_rigid_together(design, rigid, marks) { rules.follows_marks(result.0, marks) }
@@ -128,6 +133,11 @@ fn mount_links(
         and rules.holds(design, link_of, mount, k + 1)
         and tree.turns[design.connections[mount.connection].first] <= turn
         and tree.turns[design.connections[mount.connection].second] <= turn
+    }
+
+    invariant every mount in mounts { tree.has(mount.connection) }
+    invariant every index in 0..design.connections.size {
+      mounts.count(mount => mount.connection == index) <= 1
     }
 
     invariant every marks: List<Size> {
@@ -227,6 +237,16 @@ pub fn build(design: Assembly, rigid: Set<Size> = Set()) -> Robot {
   (link_of, mounts) = mount_links(design, rigid, tree)
   var cuts = List<Loop>(), locked = List<Size>()
   for index, connection in design.connections {
+    invariant every each in locked { each < index }
+    invariant every cut in cuts { cut.connection < index }
+    invariant every earlier, each in design.connections {
+      is_listed = earlier < index and each.joint is not none
+      is_inside = link_of[each.first] == link_of[each.second]
+      locked.count_of(earlier) == (if is_listed and is_inside { 1 } else { 0 })
+        and cuts.count(cut => cut.connection == earlier)
+          == (if is_listed and not is_inside and not tree.has(earlier) { 1 } else { 0 })
+    }
+
     if connection.is_fixed() { continue }
     if link_of[connection.first] == link_of[connection.second] {
       locked.push(index)

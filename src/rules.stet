@@ -83,13 +83,21 @@ pub spec fn follows_marks(link_of: [Size], marks: [Size]) -> Bool {
   }
 }
 
+// A joint inside a link is listed once as locked. One between two links is either kept once or cut
+// once. Nothing else is in those lists.
 pub spec fn accounts_for_every_joint(design: Assembly, built: Robot) -> Bool {
-  every index, connection in design.connections {
-    connection.joint is none
-      or (any mount in built.mounts { mount.connection == index })
-      or (any cut in built.cuts { cut.connection == index })
-      or built.locked.has(index)
-  }
+  built.link_of.size == design.parts.size
+    and (every mount in built.mounts { mount.connection < design.connections.size })
+    and (every cut in built.cuts { cut.connection < design.connections.size })
+    and (every index in built.locked { index < design.connections.size })
+    and every index, connection in design.connections {
+      is_joint = connection.joint is not none
+      is_inside = built.link_of[connection.first] == built.link_of[connection.second]
+      times_kept = built.mounts.count(mount => mount.connection == index)
+      times_cut = built.cuts.count(cut => cut.connection == index)
+      built.locked.count_of(index) == (if is_joint and is_inside { 1 } else { 0 })
+        and times_kept + times_cut == (if is_joint and not is_inside { 1 } else { 0 })
+    }
 }
 
 // Whether no connection leads into or out of the group of parts.
@@ -125,6 +133,7 @@ pub spec fn has_no_choice(design: Assembly, found: Loop) -> Bool {
   closing = design.connections.get(found.connection) else return false
   has_motor(closing)
     and spanning.is_walk(found.way_around, closing.first, closing.second)
+    and spanning.never_repeats(found.way_around)
     and every leg in found.way_around {
       leg.edge != found.connection
         and design.connections.get(leg.edge) is some(crossed)

@@ -23,6 +23,15 @@ pub spec fn is_walk(legs: [Leg], start: Int, end: Int) -> Bool {
     and every i in 1..legs.size { legs[i - 1].end == legs[i].start }
 }
 
+// Whether the walk never comes back to a node, and never crosses an edge twice.
+pub spec fn never_repeats(legs: [Leg]) -> Bool {
+  every j in 0..legs.size {
+    every i in 0..=j {
+      legs[i].start != legs[j].end and (i == j or legs[i].edge != legs[j].edge)
+    }
+  }
+}
+
 // Whether no edge leads into or out of the group of nodes.
 pub spec fn is_closed(edges: [Edge], group: [Size]) -> Bool {
   every edge in edges { group.has(edge.first) == group.has(edge.second) }
@@ -165,7 +174,7 @@ pub fn Tree.has(self, edge: Size) -> Bool {
 // this is the rest of the loop that it closes.
 pub fn Tree.way_around(self, edge: Size) -> List<Leg> {
   require edge < @edges.size
-  claim is_walk(result, @edges[edge].first, @edges[edge].second)
+  claim is_walk(result, @edges[edge].first, @edges[edge].second) and never_repeats(result)
   claim every leg in result {
     crosses(@edges, leg) and @has(leg.edge) and @edges[leg.edge].rank <= @edges[edge].rank
   }
@@ -174,6 +183,20 @@ pub fn Tree.way_around(self, edge: Size) -> List<Leg> {
   var near = @edges[edge].first, far = @edges[edge].second
   while near != far {
     invariant is_walk(up, @edges[edge].first, near) and is_walk(down, far, @edges[edge].second)
+    invariant every leg in up {
+      crosses(@edges, leg) and @turns[leg.start] > max(@turns[near], @turns[far])
+    }
+
+    invariant every leg in down {
+      crosses(@edges, leg) and @turns[leg.end] > max(@turns[near], @turns[far])
+    }
+
+    invariant every leg in up { @turns[leg.start] > @turns[leg.end] }
+    invariant every leg in down { @turns[leg.end] > @turns[leg.start] }
+    invariant never_repeats(up) and never_repeats(down)
+    invariant every rising in up {
+      every falling in down { rising.start != falling.end }
+    }
 
     invariant every k, branch in @branches {
       if (@turns[near] <= k) != (@turns[far] <= k) { @edges[branch.edge].rank <= @edges[edge].rank }
