@@ -1,5 +1,7 @@
 // Turns an assembly into a tree of rigid links: which parts are fused, which link hangs from which,
 // and which joints are cut. It only looks at what's connected to what, and never at a position.
+part proofs/robot
+
 import ./assembly { Assembly, Connection, Milligrams, Part }
 import ./rules
 import ./spanning { Edge, Leg }
@@ -28,7 +30,14 @@ pub fn Robot.moving_joints(self) -> List<Size> {
 
 // The joints that remain of a cut loop, in order.
 pub fn Robot.joints_around(self, cut: Loop) -> List<Size> {
+  claim result == crossings(@link_of, cut.way_around)
+
   cut.way_around.filter(leg => @link_of[leg.start] != @link_of[leg.end]).map(leg => leg.edge)
+}
+
+// The connections by which a walk goes from one link to another.
+pub spec fn crossings(link_of: [Size], legs: [Leg]) -> [Size] {
+  legs.filter(leg => link_of.get(leg.start) != link_of.get(leg.end)).map(leg => leg.edge)
 }
 
 pub type Refusal = unattached(parts: List<Size>) | unsupported(loops: List<Loop>)
@@ -220,6 +229,7 @@ pub fn build(design: Assembly, rigid: Set<Size> = Set()) -> Robot {
   }
 
   claim if succeeds { rules.accounts_for_every_joint(design, result) }
+  claim if succeeds { rules.cuts_real_loops(design, result) }
   claim if fails Refusal.unattached(parts) {
     rules.lists_loose_parts(design, parts)
   } else {
@@ -235,10 +245,21 @@ pub fn build(design: Assembly, rigid: Set<Size> = Set()) -> Robot {
   if not loops.is_empty() { fail Refusal.unsupported(loops) }
 
   (link_of, mounts) = mount_links(design, rigid, tree)
+  prove every index, connection in design.connections {
+    if tree.has(index) {
+      link_of[connection.first] == link_of[connection.second]
+        or any mount in mounts { mount.connection == index }
+    }
+  }
+
   var cuts = List<Loop>(), locked = List<Size>()
   for index, connection in design.connections {
     invariant every each in locked { each < index }
     invariant every cut in cuts { cut.connection < index }
+    invariant every cut in cuts {
+      rules.is_loop(design, cut) and every leg in cut.way_around { tree.has(leg.edge) }
+    }
+
     invariant every earlier, each in design.connections {
       is_listed = earlier < index and each.joint is not none
       is_inside = link_of[each.first] == link_of[each.second]

@@ -1,7 +1,7 @@
 // The rules in NOTES.md, in the form that the conversion claims them. None of this is ever run.
 import ./assembly { Assembly, Connection }
 import ./robot { Loop, Mount, Robot }
-import ./spanning
+import ./spanning { Leg }
 
 pub spec fn has_motor(connection: Connection) -> Bool {
   connection.joint is some(joint) and joint.motor is not none
@@ -100,6 +100,54 @@ pub spec fn accounts_for_every_joint(design: Assembly, built: Robot) -> Bool {
     }
 }
 
+// The link that's reached from `start` by crossing each joint in turn, or none if they don't join
+// up.
+pub spec fn link_after(design: Assembly, link_of: [Size], start: Int, joints: [Size]) -> Int? {
+  last = joints.last() else return start
+  from = try link_after(design, link_of, start, joints[..joints.size - 1])
+  connection = try design.connections.get(last)
+  (first, second) = (try link_of.get(connection.first), try link_of.get(connection.second))
+  if from == first { return second }
+  if from == second { first } else { none }
+}
+
+// Whether these are distinct joints of the tree, which lead in order from the link of the cut
+// joint's first part to that of its second.
+pub spec fn is_rest_of_loop(design: Assembly, built: Robot, cut: Size, joints: [Size]) -> Bool {
+  closing = design.connections.get(cut) else return false
+  first = built.link_of.get(closing.first) else return false
+  second = built.link_of.get(closing.second) else return false
+  first != second
+    and link_after(design, built.link_of, first, joints) == second
+    and every joint in joints {
+      joints.count_of(joint) == 1 and any mount in built.mounts { mount.connection == joint }
+    }
+}
+
+pub spec fn crosses(design: Assembly, leg: Leg) -> Bool {
+  design.connections.get(leg.edge) is some(crossed)
+    and ((crossed.first == leg.start and crossed.second == leg.end)
+      or (crossed.first == leg.end and crossed.second == leg.start))
+}
+
+// Whether the loop goes around connections of the assembly, and visits no part twice.
+pub spec fn is_loop(design: Assembly, found: Loop) -> Bool {
+  closing = design.connections.get(found.connection) else return false
+  spanning.is_walk(found.way_around, closing.first, closing.second)
+    and spanning.never_repeats(found.way_around)
+    and every leg in found.way_around { leg.edge != found.connection and crosses(design, leg) }
+}
+
+// Each cut opens a real loop, which no other cut opens.
+pub spec fn cuts_real_loops(design: Assembly, built: Robot) -> Bool {
+  every cut in built.cuts {
+    is_loop(design, cut) and every leg in cut.way_around {
+      built.link_of.get(leg.start) == built.link_of.get(leg.end)
+        or any mount in built.mounts { mount.connection == leg.edge }
+    }
+  }
+}
+
 // Whether no connection leads into or out of the group of parts.
 pub spec fn is_closed(design: Assembly, group: [Size]) -> Bool {
   every connection in design.connections {
@@ -130,15 +178,9 @@ pub spec fn lists_loose_parts(design: Assembly, loose: [Size]) -> Bool {
 
 // Whether this is a real loop through a powered joint, with no unpowered joint on it.
 pub spec fn has_no_choice(design: Assembly, found: Loop) -> Bool {
-  closing = design.connections.get(found.connection) else return false
-  has_motor(closing)
-    and spanning.is_walk(found.way_around, closing.first, closing.second)
-    and spanning.never_repeats(found.way_around)
+  is_loop(design, found)
+    and has_motor(design.connections[found.connection])
     and every leg in found.way_around {
-      leg.edge != found.connection
-        and design.connections.get(leg.edge) is some(crossed)
-        and (crossed.joint is none or has_motor(crossed))
-        and ((crossed.first == leg.start and crossed.second == leg.end)
-          or (crossed.first == leg.end and crossed.second == leg.start))
+      design.connections[leg.edge].joint is none or has_motor(design.connections[leg.edge])
     }
 }
