@@ -23,8 +23,12 @@ pub fn convert(design: Assembly) -> Conversion {
     rules.is_one_piece(design)
   }
 
+  claim if succeeds {
+    every found: robot.Loop { not rules.has_no_choice(design, found) }
+  }
+
   claim if fails robot.Refusal.unsupported(loops) {
-    not loops.is_empty() and every found in loops { rules.has_no_choice(design, found) }
+    not loops.is_empty() and rules.lists_unsupported(design, loops)
   }
 
   bolted = robot.build(design)

@@ -82,7 +82,7 @@ fn span(design: Assembly, rigid: Set<Size>) -> spanning.Tree {
 
 fn unsupported_loops(design: Assembly, rigid: Set<Size>, tree: spanning.Tree) -> List<Loop> {
   proved require spans(design, rigid, tree)
-  claim every found in result { rules.has_no_choice(design, found) }
+  claim rules.lists_unsupported(design, result)
   claim if result.is_empty() {
     every index, connection in design.connections {
       if rules.has_motor(connection) { tree.has(index) }
@@ -94,6 +94,20 @@ fn unsupported_loops(design: Assembly, rigid: Set<Size>, tree: spanning.Tree) ->
     if connection.is_powered() and not tree.has(index) {
       loops.push(Loop { connection: index, way_around: tree.way_around(index) })
     }
+  }
+
+  prove every index, connection in design.connections {
+    if rules.has_motor(connection) and not tree.has(index) {
+      any each in loops { each.connection == index }
+    }
+  }
+
+  prove every found: Loop {
+    if rules.has_no_choice(design, found) {
+      any each in loops { rules.passes_through(found, each.connection) }
+    }
+  } by {
+    some_motor_is_left_out(design, rigid, tree, found)
   }
 
   loops
@@ -236,8 +250,12 @@ pub fn build(design: Assembly, rigid: Set<Size> = Set()) -> Robot {
     rules.is_one_piece(design)
   }
 
+  claim if succeeds {
+    every found: Loop { not rules.has_no_choice(design, found) }
+  }
+
   claim if fails Refusal.unsupported(found) {
-    not found.is_empty() and every each in found { rules.has_no_choice(design, each) }
+    not found.is_empty() and rules.lists_unsupported(design, found)
   }
 
   tree = span(design, rigid) catch e { fail Refusal.unattached(e.nodes) }

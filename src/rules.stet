@@ -184,3 +184,17 @@ pub spec fn has_no_choice(design: Assembly, found: Loop) -> Bool {
       design.connections[leg.edge].joint is none or has_motor(design.connections[leg.edge])
     }
 }
+
+pub spec fn passes_through(found: Loop, connection: Size) -> Bool {
+  found.connection == connection or any leg in found.way_around { leg.edge == connection }
+}
+
+// Whether the listed loops have no choice, and every loop that has none passes through a powered
+// joint that's listed. So the list is empty just when there is no such loop.
+pub spec fn lists_unsupported(design: Assembly, listed: [Loop]) -> Bool {
+  (every each in listed { has_no_choice(design, each) }) and every found: Loop {
+    if has_no_choice(design, found) {
+      any each in listed { passes_through(found, each.connection) }
+    }
+  }
+}
