@@ -15,6 +15,14 @@ pub fn convert(design: Assembly) -> Conversion {
   claim if succeeds { rules.is_tree(design, result.built) }
   claim if succeeds { rules.keeps_motors(design, result.built) }
   claim if succeeds { rules.keeps_fixed_together(design, result.built.link_of) }
+  claim if succeeds {
+    rules.fuses_only(
+      design,
+      mobility.find_rigid(design, robot.build(design)).rigid,
+      result.built.link_of,
+    )
+  }
+
   claim if succeeds { rules.accounts_for_every_joint(design, result.built) }
   claim if succeeds { rules.cuts_real_loops(design, result.built) }
   claim if fails robot.Refusal.unattached(parts) {

@@ -143,9 +143,7 @@ fn mount_links(
   }
 
   claim rules.keeps_fixed_together(design, result.0)
-  claim every marks: List<Size> {
-    if rules.keeps_rigid_together(design, rigid, marks) { rules.follows_marks(result.0, marks) }
-  }
+  claim rules.fuses_only(design, rigid, result.0)
 
   var link_of: List<Size> = List.filled(design.parts.size, 0), mounts = List<Mount>()
   spec var newest = 0
@@ -236,12 +234,7 @@ pub fn build(design: Assembly, rigid: Set<Size> = Set()) -> Robot {
   claim if succeeds { rules.is_tree(design, result) }
   claim if succeeds { rules.keeps_motors(design, result) }
   claim if succeeds { rules.keeps_fixed_together(design, result.link_of) }
-  claim every marks: List<Size> {
-    if succeeds and rules.keeps_rigid_together(design, rigid, marks) {
-      rules.follows_marks(result.link_of, marks)
-    }
-  }
-
+  claim if succeeds { rules.fuses_only(design, rigid, result.link_of) }
   claim if succeeds { rules.accounts_for_every_joint(design, result) }
   claim if succeeds { rules.cuts_real_loops(design, result) }
   claim if fails Refusal.unattached(parts) {

@@ -72,14 +72,20 @@ pub spec fn keeps_rigid_together(design: Assembly, rigid: Set<Size>, marks: [Siz
   }
 }
 
-// Whether parts that share a link have the same mark. If that's so for all marks that keep rigid
-// parts together, then parts only share a link when a chain of fixed connections and rigid joints
-// joins them.
+// Whether parts that share a link have the same mark.
 pub spec fn follows_marks(link_of: [Size], marks: [Size]) -> Bool {
   marks.size == link_of.size and every a in 0..link_of.size {
     every b in 0..link_of.size {
       if link_of[a] == link_of[b] { marks[a] == marks[b] }
     }
+  }
+}
+
+// Parts only share a link when a chain of fixed connections and rigid joints joins them. Otherwise
+// some marks that keep rigid parts together would tell them apart.
+pub spec fn fuses_only(design: Assembly, rigid: Set<Size>, link_of: [Size]) -> Bool {
+  every marks: List<Size> {
+    if keeps_rigid_together(design, rigid, marks) { follows_marks(link_of, marks) }
   }
 }
 
