@@ -1,0 +1,257 @@
+// Takes generated assembly files through the whole conversion, and then reads the URDF and the
+// report as their user would. Nothing here looks at the tree that they were written from.
+import json
+import ./assembly_file
+import ./report
+import ./urdf
+
+const part_names: List<Text> = [
+  "a&b",
+  `<link name="x">`,
+  "भुजा",
+  "Cut joints",
+  `1/4" nut`,
+  "a&amp;b",
+]
+
+const part_count = 6
+
+type PartNumber = Int where 0 <= it < part_count
+type Mass = Int where 0 <= it <= 1 << 60
+type Step = Int where -2 <= it <= 2
+type Axis = Int where 0 <= it < 3
+type Kind = fixed | hinge | slider
+
+// Points are on a grid of 100 mm, and axes are along x, y or z.
+data DrawnPart { mass: Mass, position: [Step; 3] }
+
+data Drawn { ends: [PartNumber; 2], kind: Kind, point: [Step; 3], axis: Axis, has_motor: Bool }
+
+fn Drawn.is_powered(self) -> Bool { @kind != :fixed and @has_motor }
+
+fn connection_name(index: Int) -> Text { "<c{index}>" }
+
+fn millimeters(point: [Step; 3]) -> List<Int> { point.map(step => 100 * step) }
+
+fn direction(axis: Axis) -> List<Int> {
+  List.filled_by(3, k => if k == axis { 1 } else { 0 })
+}
+
+fn Drawn.entry(self, index: Int) -> Text {
+  ends = @ends.map(end => json.encode(part_names[end])).join(", ")
+  start = "\"name\": \"{connection_name(index)}\", \"type\": \"{@kind.name}\", \"parts\": [{ends}]"
+  (limits, motor) = match @kind {
+    :fixed => return "\{{start}}"
+    :hinge => (`"limits_deg": [-90, 180]`, `, "motor": {"torque_nm": 7, "speed_deg_s": 360}`)
+    :slider => (`"limits_mm": [-50, 250]`, `, "motor": {"force_n": 7, "speed_mm_s": 100}`)
+  }
+
+  line = "\"point_mm\": {millimeters(@point)}, \"axis\": {direction(@axis)}"
+  "\{{start}, {line}, {limits}{if @has_motor { motor } else { "" }}}"
+}
+
+fn assembly_text(base: PartNumber, parts: [DrawnPart], connections: [Drawn]) -> Text {
+  part_entries = List.filled_by(parts.size, k => {
+    (name, position) = (json.encode(part_names[k]), millimeters(parts[k].position))
+    "\{\"name\": {name}, \"mass_mg\": {parts[k].mass}, \"position_mm\": {position}}"
+  })
+
+  entries = List.filled_by(connections.size, index => connections[index].entry(index))
+  "\{\"name\": \"drawn\", \"base\": {json.encode(part_names[base])}, "
+    + "\"parts\": [{part_entries.join(", ")}], \"connections\": [{entries.join(", ")}]}"
+}
+
+fn between(text: Str, opening: Str, closing: Str) -> Text? {
+  (try text.cut_text(opening).1).cut_text(closing).0
+}
+
+// The value of the first attribute that starts in this way.
+fn attribute(element: Str, opening: Str) -> Text? {
+  value = try between(element, "{opening}=\"", "\"")
+  value.replace("&lt;", "<").replace("&gt;", ">").replace("&quot;", "\"").replace("&amp;", "&")
+}
+
+// Maps the name of each element with this tag to its text.
+fn elements(description: Str, tag: Str) -> Map<Text, Text> {
+  var found = Map<Text, Text>()
+  for piece in description.split_text("<{tag} ").list()[1..] {
+    name = attribute(piece, "name") else panic("a {tag} has no name")
+    expect not found.has(name)
+    found[name] = piece.cut_text("</{tag}>").0
+  }
+
+  found
+}
+
+// Reads numbers such as "0.1 0 -0.2", in thousandths.
+fn thousandths(numbers: Text?) -> List<F64> {
+  text = numbers else panic("the numbers are missing")
+  text.words().map(word => ((word.to_float() else panic("not a number")) * 1000.0).round_to(5))
+}
+
+fn floats(numbers: [Int]) -> List<F64> { numbers.map(number => F64(number)) }
+
+// The two texts, in pieces.
+data Output {
+  links: Map<Text, Text>,
+  joints: Map<Text, Text>,
+  sections: List<Text>,
+  rows: Map<Text, List<Text>>,  // The first row of each link in the report's table.
+  link_of: Map<Text, Text>,     // The link that the table lists each part under.
+}
+
+fn Output.new(description: Str, printed: Str) -> Output {
+  sections: List<Text> = printed.trim().split_text("\n\n").map(section => "{section}\n")
+  var rows = Map<Text, List<Text>>(), link_of = Map<Text, Text>(), link = ""
+  for line in sections[1].lines()[1..] {
+    cells: List<Text> =
+      line.split_text("  ").filter(cell => cell != "").map(cell => "{cell.trim()}")
+    if cells.size > 1 {
+      link = cells[0]
+      expect cells.size == 5 and not rows.has(link)
+      rows[link] = cells
+    }
+
+    expect not link_of.has(cells[cells.size - 1])
+    link_of[cells[cells.size - 1]] = link
+  }
+
+  (links, joints) = (elements(description, "link"), elements(description, "joint"))
+  Output { links, joints, sections, rows, link_of }
+}
+
+fn Output.section(self, title: Str) -> Text {
+  @sections.first_where(section => section.starts_with(title)) else ""
+}
+
+fn Output.link_with(self, part: PartNumber) -> Text {
+  @link_of.get(part_names[part]) else panic("a part isn't in the table")
+}
+
+fn Output.joints_above(self, link: Str) -> List<Text> {
+  @joints.values().filter(joint => attribute(joint, "<child link") == link)
+}
+
+// Converts a point in the link's frame to the assembly's, by following parents to the base.
+fn Output.in_assembly(self, link: Str, point: Text?) -> List<F64> {
+  var at: Text = link, sum = thousandths(point)
+  for _ in 0..part_count {
+    [joint] = @joints_above(at) else return sum
+    for k, offset in thousandths(attribute(joint, "<origin xyz")) { sum[k] += offset }
+    at = attribute(joint, "<parent link") else panic("a joint has no parent")
+  }
+
+  panic("parents go around in a circle")
+}
+
+fn Output.check_links(self, base: PartNumber, parts: [DrawnPart]) {
+  expect @link_of.keys().sorted() == part_names.sorted()
+  expect @links.keys().sorted() == @rows.keys().sorted() and @joints.size == @links.size - 1
+  total = parts.sum(part => part.mass).with_commas()
+  expect @sections[0].contains("\nMass: {total} mg in the parts, {total} mg in the links\n")
+  for name, link in @links {
+    expect @joints_above(name).size == if name == @link_with(base) { 0 } else { 1 }
+    var mass = 0, moment = [0.0; 3]
+    for number in 0..part_count {
+      if @link_with(number) != name { continue }
+      mass += parts[number].mass
+      for k, offset in millimeters(parts[number].position) {
+        moment[k] += F64(parts[number].mass) * F64(offset)
+      }
+    }
+
+    expect @rows.get(name)?.get(3) == "{mass.with_commas()} mg"
+    (whole, some(places)) =
+      (attribute(link, "<mass value") else "0.000000").cut('.') else panic("a mass has no point")
+    expect places.size == 6 and "{whole}{places}".to_int() == mass
+    if mass == 0 { continue }
+    for k, center in @in_assembly(name, attribute(link, "<origin xyz")) {
+      expect (center - moment[k] / F64(mass)).abs() < 1e-4
+    }
+  }
+}
+
+fn Output.check_kept(self, name: Str, drawn: Drawn, joint: Str) {
+  parent = attribute(joint, "<parent link") else panic("a joint has no parent")
+  child = attribute(joint, "<child link") else panic("a joint has no child")
+  ends = drawn.ends.map(end => @link_with(end))
+  expect ends == [parent, child] or ends == [child, parent]
+  expect @rows.get(child) is some(row) and row[1] == parent and row[2] == name
+  expect @in_assembly(child, "0 0 0") == floats(millimeters(drawn.point))
+  sign = if child == ends[1] { 1000 } else { -1000 }
+  expect thousandths(attribute(joint, "<axis xyz"))
+    == floats(direction(drawn.axis).map(x => sign * x))
+
+  (kind, travel, speed) = if drawn.kind == :hinge {
+    ("revolute", `lower="-1.570796327" upper="3.141592654"`, "6.283185307")
+  } else {
+    ("prismatic", `lower="-0.05" upper="0.25"`, "0.1")
+  }
+
+  expect attribute(joint, " type") == kind and joint.contains(travel)
+  expect attribute(joint, "effort") == if drawn.has_motor { "7" } else { "0" }
+  expect attribute(joint, "velocity") == if drawn.has_motor { speed } else { "1000" }
+}
+
+fn Output.check_cut(self, drawn: Drawn, paragraph: Str) {
+  ends = drawn.ends.map(end => @link_with(end))
+  others = (between(paragraph, "Rest of its loop: ", "\n") else "").split_text(", ").list()
+  var visited: List<Text> = [ends[0]]
+  for name in others {
+    joint = @joints.get(name) else panic("the rest of a loop isn't in the URDF")
+    sides = ["<parent link", "<child link"].map(opening => attribute(joint, opening) else "")
+    from = sides.find(visited[visited.size - 1]) else panic("the rest of a loop doesn't join up")
+    expect not visited.has(sides[1 - from])
+    visited.push(sides[1 - from])
+  }
+
+  expect visited.last() == ends[1]
+  for link in ends {
+    point = between(paragraph, "Point in link {link}: ", " m\n")
+    expect @in_assembly(link, point) == floats(millimeters(drawn.point))
+  }
+
+  expect thousandths(between(paragraph, "Axis in both links: ", "\n"))
+    == floats(direction(drawn.axis).map(x => 1000 * x))
+  expect between(paragraph, "Limits lost: ", "\n")
+    == if drawn.kind == :hinge { "-1.570796327 to 3.141592654 rad" } else { "-0.05 to 0.25 m" }
+}
+
+fn Output.check_connection(self, name: Str, drawn: Drawn) {
+  (first, second) = (part_names[drawn.ends[0]], part_names[drawn.ends[1]])
+  heading = "\n  {name}: a {drawn.kind.name} between the parts {first} and {second}\n"
+  (cuts, locked) = (@section("Cut joints\n"), @section("Locked joints"))
+  fates = (@joints.has(name), cuts.count(heading), locked.count(heading))
+  is_inside = @link_with(drawn.ends[0]) == @link_with(drawn.ends[1])
+  if drawn.kind == :fixed {
+    expect is_inside and fates == (false, 0, 0)
+  } else if @joints.get(name) is some(joint) {
+    expect not is_inside and fates == (true, 0, 0)
+    @check_kept(name, drawn, joint)
+  } else if is_inside {
+    expect not drawn.has_motor and fates == (false, 0, 1)
+  } else {
+    expect not drawn.has_motor and fates == (false, 1, 0)
+    @check_cut(drawn, (between(cuts, heading, "\n  <") else "") + "\n")
+  }
+}
+
+test "the URDF and the report keep the rules, and agree with the file and each other" (
+  base: PartNumber,
+  parts: [DrawnPart; 6],
+  stems: [Drawn; 5],
+  extras: List<Drawn>,
+) {
+  // The stems join each part to an earlier one. robot.tests has the assemblies that are refused.
+  var connections = extras.filter(each => each.ends[0] != each.ends[1]).first_items(4).list()
+  for k, stem in stems {
+    ends: [PartNumber; 2] = [k + 1, stem.ends[0] % (k + 1)]
+    connections.push(Drawn { ..stem, ends })
+  }
+
+  design = assembly_file.read(assembly_text(base, parts, connections))
+  converted = convert(design) catch :unsupported(_) { return }
+  output = Output(urdf.write(design, converted.built), report.of_conversion(design, converted))
+  output.check_links(base, parts)
+  for index, drawn in connections { output.check_connection(connection_name(index), drawn) }
+}
