@@ -10,6 +10,9 @@
 - **What if such a rigid loop has a motor in it?** Fusing it would lose the motor, and it does have an
   unpowered joint. So it's cut there, no loop that shares joints with it is fused, and the report
   warns that the motor is jammed.
+- **What if fusing a rigid loop would leave a loop of motors alone,** as when two motors on one axis
+  drive cranks that are pinned together twice? We keep both motors and cut the pins between them. If
+  the cranks were bolted together, it would be unsupported.
 
 ## Rules that must always hold
 1. Every part belongs to exactly one link.

@@ -1,6 +1,7 @@
 import vectors { vec3 }
 import extra/space
 import ./assembly { Connection }
+import ./conversion
 import ./samples { assembly_of, fixed, hinge, powered, slider, x_axis, y_axis, z_axis }
 
 // Hinges about z at these points, each joining a part to the next, and the last back to the first.
@@ -196,5 +197,137 @@ test "every way to hinge five flat parts gives the rigid bodies that counting do
       expect (built.link_of[pair.first] == built.link_of[pair.second])
         == (body[pair.first] == body[pair.second])
     }
+  }
+}
+
+// A model in exact arithmetic, which knows nothing of loops or tolerances. Each part has its own
+// six velocities, and each connection says how those of its two parts differ.
+const prime = 2_147_483_647
+const model_part_count = 5
+const model_axes = [[0, 0, 1], [0, 1, 0], [1, 0, 0], [1, 1, 0]]
+
+type PartNumber = Int where 0 <= it < model_part_count
+type Step = Int where -1 <= it <= 1
+type AxisNumber = Int where 0 <= it < 4
+type Kind = bolt | pin | rail | motor
+
+// The point is on a grid of 100 mm.
+data Sketch { ends: [PartNumber; 2], kind: Kind, point: [Step; 3], axis: AxisNumber }
+
+fn Sketch.connection(self) -> Connection {
+  point = vec3(F64(@point[0]), F64(@point[1]), F64(@point[2])) * 0.1
+  [x, y, z] = model_axes[@axis]
+  axis = vec3(F64(x), F64(y), F64(z)) / F64(x + y + z).sqrt()
+  match @kind {
+    :bolt => fixed(@ends[0], @ends[1])
+    :pin => hinge(@ends[0], @ends[1], point, axis)
+    :rail => slider(@ends[0], @ends[1], axis)
+    :motor => powered(hinge(@ends[0], @ends[1], point, axis))
+  }
+}
+
+fn Sketch.motion(self) -> [Int; 6] {
+  [x, y, z] = model_axes[@axis]
+  [a, b, c] = @point
+  match @kind {
+    :bolt => [0; 6]
+    :rail => [0, 0, 0, x, y, z]
+    :pin | :motor => [x, y, z, b * z - c * y, c * x - a * z, a * y - b * x]
+  }
+}
+
+fn Sketch.bolted(self) -> Sketch { Sketch { ..self, kind: :bolt } }
+
+// Counts the ways that the parts can move, which are six for a single rigid body.
+fn exact_freedoms(connections: [Sketch]) -> Int {
+  width = 6 * model_part_count + connections.size
+  var pivots = List<(Size, List<Int>)>()
+  for index, each in connections {
+    for k, velocity in each.motion() {
+      var row = List.filled(width, 0)
+      row[6 * each.ends[0] + k] = 1
+      row[6 * each.ends[1] + k] = -1
+      row[6 * model_part_count + index] = velocity
+      for (column, pivot) in pivots {
+        factor = row[column]
+        if factor == 0 { continue }
+        for at, entry in pivot { row[at] = (row[at] * pivot[column] - entry * factor) % prime }
+      }
+
+      if row.find_where(entry => entry != 0) is some(column) { pivots.push((column, row)) }
+    }
+  }
+
+  width - pivots.size - connections.count(each => each.kind == :bolt)
+}
+
+fn can_move(connections: [Sketch], joint: Sketch) -> Bool {
+  exact_freedoms(connections + [joint.bolted()]) < exact_freedoms(connections)
+}
+
+// The largest set of connections in which nothing can move.
+fn exactly_rigid(connections: [Sketch]) -> List<Int> {
+  var still = List.filled_by(connections.size, index => Int(index))
+  loop {
+    rest = still.map(index => connections[index])
+    next = still.filter(index => not can_move(rest, connections[index]))
+    if next == still { return still }
+    still = next
+  }
+}
+
+// Whether bolting these connections would leave an unpowered joint in every loop that has a motor.
+fn can_bolt(connections: [Sketch], chosen: [Int]) -> Bool {
+  bolted = List.filled_by(connections.size, index => {
+    (if chosen.has(index) { connections[index].bolted() } else { connections[index] }).connection()
+  })
+
+  _ = robot.build(assembly_of(model_part_count, bolted)) catch _ { return false }
+  true
+}
+
+test "two motors that drive one pinned beam are both kept, so its pins are cut" {
+  pins = [hinge(1, 2, vec3(0.1, 0.0, 0.0)), hinge(1, 2, vec3(0.2, 0.0, 0.0))]
+  connections = pins[..] + [powered(hinge(0, 1)), powered(hinge(0, 2))]
+  expect rigid_joints(3, connections) == [0, 1]
+  built = conversion.convert(assembly_of(3, connections)).built
+  expect built.mounts.map(mount => mount.connection) == [2, 3]
+  expect built.cuts.map(cut => cut.connection) == [0, 1] and built.locked.is_empty()
+}
+
+test "a spatial mechanism moves as an exact model does, however it's turned and rounded" (
+  stems: [Sketch; 4],
+  extras: [Sketch; 4],
+  angles: [u8; 3],
+  swaps: u8,
+) {
+  var exact = extras.filter(each => each.ends[0] != each.ends[1])
+  for k, stem in stems {
+    exact.push(Sketch { ..stem, ends: [k + 1, stem.ends[0] % (k + 1)] })
+  }
+
+  drawn = redrawn(exact.map(each => each.connection()), angles, swaps)
+  design = assembly_of(model_part_count, drawn)
+  converted = conversion.convert(design) catch :unsupported(_) { return }
+  built = converted.built
+
+  expect degrees_of_freedom(design, built) == exact_freedoms(exact) - 6
+  for index in built.locked { expect not can_move(exact, exact[index]) }
+
+  still = exactly_rigid(exact)
+  expect converted.jammed.map(index => Int(index))
+    == still.filter(index => exact[index].kind == :motor)
+  expect built.locked.all(index => still.has(index))
+  if converted.jammed.is_empty() and can_bolt(exact, still) {
+    expect built.locked.map(index => Int(index))
+      == still.filter(index => exact[index].kind != :bolt)
+  }
+
+  tree = exact.filter(each => each.kind == :bolt)
+    + built.locked.map(index => exact[index].bolted())
+    + built.mounts.map(mount => exact[mount.connection])
+  for cut in built.cuts {
+    expect constraints_lost(design, built, cut)
+      == exact_freedoms(tree) - exact_freedoms(tree + [exact[cut.connection]])
   }
 }
