@@ -109,7 +109,14 @@ fn PartEntry.part(self) -> Part {
 }
 
 fn unit_axis(connection: Str, axis: Triple) -> Vector {
-  vector(axis).normalize() else fail invalid("connection \"{connection}\" has an axis of no length")
+  // The squares of tiny numbers lose their digits, so the axis is scaled up first.
+  largest = max(axis[0].abs(), max(axis[1].abs(), axis[2].abs()))
+  if largest == 0.0 {
+    fail invalid("connection \"{connection}\" has an axis of no length")
+  }
+
+  scaled = vector(axis).map(each => each / largest)
+  scaled / scaled.length()
 }
 
 fn HingeEntry.joint(self) -> Joint {

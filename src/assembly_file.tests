@@ -83,3 +83,29 @@ test "numbers are checked as they come in" {
 
 // Otherwise a powered joint would be taken for an unpowered one, and might be cut.
 test "a misspelled field is refused" { expect refusal(`"motor"`, `"moter"`).contains("moter") }
+
+test "an axis has a length of 1, however it's scaled" {
+  scale = each("e-320", "e-162", "e0", "e14")
+  joint = read(sample.replace("[0, 2, 0]", "[3{scale}, -4{scale}, 0]")).connections[1].joint
+  expect joint is some(hinge) and (hinge.axis - vec3(0.6, -0.8, 0.0)).length() < 1e-12
+}
+
+test "a motor can't be hidden by a second field, or put on a fixed connection" {
+  expect refusal(`"speed_deg_s": 360}`, `"speed_deg_s": 360}, "motor": null`).contains("twice")
+  expect refusal(`"type": "hinge"`, `"type": "fixed"`).contains("connections[1]")
+}
+
+test "a slider needs limits" {
+  expect refusal(`"limits_mm": [0, 250],`, "").contains("limits_mm")
+}
+
+test "a mass is read exactly, even where a float would round it" {
+  expect read(sample.replace("1000}", "9007199254740993}")).parts[1].mass == 9007199254740993
+}
+
+test "a file that isn't UTF-8, or has no parts, is refused" {
+  expect read([u8(0xFF), 0xFE]) fails InvalidAssembly { message: "the assembly isn't UTF-8 text" }
+  expect read(`{"name": "none", "base": "a", "parts": []}`) fails InvalidAssembly {
+    message: `the base "a" isn't a part`,
+  }
+}
