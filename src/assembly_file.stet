@@ -8,6 +8,7 @@ import ./assembly {
   Assembly, Connection, Joint, Limits, Matrix, Milligrams, Motion, Motor, Part, Vector,
 }
 import ./balance
+import ./rules
 
 pub data InvalidAssembly { message: Text }
 
@@ -147,6 +148,11 @@ fn SliderEntry.joint(self) -> Joint {
 
 // Maps each name to its position in the list.
 fn number_names(plural: Str, names: [Text]) -> Map<Text, Size> {
+  claim if succeeds {
+    (every number, name in names { result.get(name) == number })
+      and every name, number in result { names.get(number) == name }
+  }
+
   var numbers = Map<Text, Size>()
   for number, name in names {
     if numbers.has(name) { fail invalid("two {plural} are named \"{name}\"") }
@@ -177,6 +183,8 @@ fn ConnectionEntry.connection(self, parts: Map<Text, Size>) -> Connection {
 }
 
 fn check_total_mass(parts: [Part]) {
+  claim succeeds == (parts.sum(part => part.mass) <= Int.max_value())
+
   var total = 0
   for part in parts {
     total = total.checked_add(part.mass) else fail invalid("the total mass is too large to count")
@@ -190,14 +198,60 @@ fn decode(source: Str) -> AssemblyEntry {
   }
 }
 
-pub fn read(source: [u8]) -> Assembly {
-  text = source.utf8() else fail invalid("the assembly isn't UTF-8 text")
-  entry = decode(text)
-  parts = entry.parts.map(part => part.part())
+// Whether the connection has this name, and joins the parts with these names in this order.
+spec fn joins(design: Assembly, connection: Connection, name: Str, ends: [Name; 2]) -> Bool {
+  connection.name == name
+    and design.parts.get(connection.first)?.name == ends[0]
+    and design.parts.get(connection.second)?.name == ends[1]
+}
+
+spec fn moves(connection: Connection, motion: Motion, is_powered: Bool) -> Bool {
+  connection.joint is some(joint)
+    and joint.motion == motion
+    and (joint.motor is not none) == is_powered
+}
+
+// Whether the assembly has all that the rules of SPEC.md depend on just as the file has it.
+spec fn is_read_from(design: Assembly, entry: AssemblyEntry) -> Bool {
+  design.parts[design.base].name == entry.base
+    and design.parts.size == entry.parts.size
+    and design.connections.size == entry.connections.size
+    and (every k, part in design.parts {
+      part.name == entry.parts[k].name and part.mass == entry.parts[k].mass_mg
+    })
+    and every k, connection in design.connections {
+      match entry.connections[k] {
+        :fixed(each) =>
+          joins(design, connection, each.name, each.parts) and connection.joint is none
+        :hinge(each) => joins(design, connection, each.name, each.parts)
+          and moves(connection, :hinge, each.motor is not none)
+        :slider(each) => joins(design, connection, each.name, each.parts)
+          and moves(connection, :slider, each.motor is not none)
+      }
+    }
+}
+
+fn AssemblyEntry.assembly(self) -> Assembly {
+  claim if succeeds {
+    rules.has_distinct_names(result) and is_read_from(result, self)
+  }
+
+  var parts = List<Part>(), connections = List<Connection>()
+  for entry in @parts { parts.push(entry.part()) }
   check_total_mass(parts)
   part_numbers = number_names("parts", parts.map(part => part.name))
-  base = part_numbers.get(entry.base) else fail invalid("the base \"{entry.base}\" isn't a part")
-  connections = entry.connections.map(each => each.connection(part_numbers))
+  base = part_numbers.get(@base) else fail invalid("the base \"{@base}\" isn't a part")
+  for entry in @connections { connections.push(entry.connection(part_numbers)) }
   _ = number_names("connections", connections.map(each => each.name))
-  Assembly { name: entry.name, base, parts, connections }
+  Assembly { name: @name, base, parts, connections }
+}
+
+pub fn read(source: [u8]) -> Assembly {
+  claim if succeeds { rules.has_distinct_names(result) }
+  claim if succeeds {
+    any decode(text) returned entry { text.bytes == source and is_read_from(result, entry) }
+  }
+
+  text = source.utf8() else fail invalid("the assembly isn't UTF-8 text")
+  decode(text).assembly()
 }

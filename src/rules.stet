@@ -7,6 +7,15 @@ pub spec fn has_motor(connection: Connection) -> Bool {
   connection.joint is some(joint) and joint.motor is not none
 }
 
+pub spec fn has_distinct_names(design: Assembly) -> Bool {
+  (every a, part in design.parts {
+    every b in 0..a { design.parts[b].name != part.name }
+  })
+    and every a, connection in design.connections {
+      every b in 0..a { design.connections[b].name != connection.name }
+    }
+}
+
 // A part is listed once in its own link, and in no other. Links list nothing else.
 pub spec fn has_each_part_once(design: Assembly, built: Robot) -> Bool {
   built.link_of.size == design.parts.size
