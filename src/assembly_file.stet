@@ -77,6 +77,8 @@ data SliderMotor { force_n: Positive, speed_mm_s: Positive }
 
 // Names go in the report and in XML, which has no way to write U+FFFE or U+FFFF.
 fn is_name(text: Str) -> Bool {
+  claim if result { not text.bytes.has(0) }
+
   not text.is_blank()
     and text.chars.all(c => not c.is_unsafe_to_print() and Int(c) is not 0xFFFE | 0xFFFF)
 }
@@ -199,16 +201,26 @@ fn decode(source: Str) -> AssemblyEntry {
 }
 
 // Whether the connection has this name, and joins the parts with these names in this order.
-spec fn joins(design: Assembly, connection: Connection, name: Str, ends: [Name; 2]) -> Bool {
+spec fn joins(parts: [Part], connection: Connection, name: Str, ends: [Name; 2]) -> Bool {
   connection.name == name
-    and design.parts.get(connection.first)?.name == ends[0]
-    and design.parts.get(connection.second)?.name == ends[1]
+    and parts.get(connection.first)?.name == ends[0]
+    and parts.get(connection.second)?.name == ends[1]
 }
 
 spec fn moves(connection: Connection, motion: Motion, is_powered: Bool) -> Bool {
   connection.joint is some(joint)
     and joint.motion == motion
     and (joint.motor is not none) == is_powered
+}
+
+spec fn is_connection_for(parts: [Part], connection: Connection, entry: ConnectionEntry) -> Bool {
+  match entry {
+    :fixed(each) => joins(parts, connection, each.name, each.parts) and connection.joint is none
+    :hinge(each) => joins(parts, connection, each.name, each.parts)
+      and moves(connection, :hinge, each.motor is not none)
+    :slider(each) => joins(parts, connection, each.name, each.parts)
+      and moves(connection, :slider, each.motor is not none)
+  }
 }
 
 // Whether the assembly has all that the rules of SPEC.md depend on just as the file has it.
@@ -220,34 +232,43 @@ spec fn is_read_from(design: Assembly, entry: AssemblyEntry) -> Bool {
       part.name == entry.parts[k].name and part.mass == entry.parts[k].mass_mg
     })
     and every k, connection in design.connections {
-      match entry.connections[k] {
-        :fixed(each) =>
-          joins(design, connection, each.name, each.parts) and connection.joint is none
-        :hinge(each) => joins(design, connection, each.name, each.parts)
-          and moves(connection, :hinge, each.motor is not none)
-        :slider(each) => joins(design, connection, each.name, each.parts)
-          and moves(connection, :slider, each.motor is not none)
-      }
+      is_connection_for(design.parts, connection, entry.connections[k])
     }
 }
 
 fn AssemblyEntry.assembly(self) -> Assembly {
-  claim if succeeds {
-    rules.has_distinct_names(result) and is_read_from(result, self)
-  }
+  claim if succeeds { rules.has_good_names(result) and is_read_from(result, self) }
 
   var parts = List<Part>(), connections = List<Connection>()
-  for entry in @parts { parts.push(entry.part()) }
+  for done, entry in @parts {
+    invariant parts.size == done and every k, part in parts {
+      part.name == @parts[k].name and part.mass == @parts[k].mass_mg
+    }
+
+    invariant every part in parts { not part.name.bytes.has(0) }
+
+    parts.push(entry.part())
+  }
+
   check_total_mass(parts)
   part_numbers = number_names("parts", parts.map(part => part.name))
   base = part_numbers.get(@base) else fail invalid("the base \"{@base}\" isn't a part")
-  for entry in @connections { connections.push(entry.connection(part_numbers)) }
+  for done, entry in @connections {
+    invariant connections.size == done and every k, connection in connections {
+      is_connection_for(parts, connection, @connections[k])
+    }
+
+    invariant every connection in connections { not connection.name.bytes.has(0) }
+
+    connections.push(entry.connection(part_numbers))
+  }
+
   _ = number_names("connections", connections.map(each => each.name))
   Assembly { name: @name, base, parts, connections }
 }
 
 pub fn read(source: [u8]) -> Assembly {
-  claim if succeeds { rules.has_distinct_names(result) }
+  claim if succeeds { rules.has_good_names(result) }
   claim if succeeds {
     any decode(text) returned entry { text.bytes == source and is_read_from(result, entry) }
   }

@@ -23,13 +23,15 @@ fn point_inertia(offset: Vector) -> Matrix {
 
 // Returns none if the parts have no mass, and so no balance point.
 pub fn combine(parts: [Part]) -> Balance? {
+  claim (result is none) == parts.all(part => part.mass == 0)
+
+  if parts.all(part => part.mass == 0) { return none }
   var mass = 0.0, moment: Vector = Vector.zero()
   for part in parts {
     mass += kilograms(part)
     moment += center_in_assembly(part) * kilograms(part)
   }
 
-  if mass == 0.0 { return none }
   center = moment / mass
   var inertia = Matrix.from_scale(vec3(0.0, 0.0, 0.0))
   for part in parts {

@@ -3,6 +3,7 @@
 // point moves from one frame to another by a subtraction, and an axis doesn't change at all.
 import ./assembly { Assembly, Joint, Vector }
 import ./robot { Robot }
+import ./rules
 
 pub data Frame { name: Text, origin: Vector }
 
@@ -16,6 +17,10 @@ pub fn joint_at(design: Assembly, connection: Size) -> Joint {
 // Returns a frame for each link. A joint is often drawn on a pin or a bearing, so a link is named
 // for its heaviest part. Links share no parts, so their names are distinct.
 pub fn of_links(design: Assembly, built: Robot) -> List<Frame> {
+  proved require rules.has_each_part_once(design, built) and rules.is_tree(design, built)
+  claim result.size == built.links.size and result[0].name == design.parts[design.base].name
+  claim every number, frame in result { rules.is_link_name(design, built, number, frame.name) }
+
   var frames: List<Frame> = [Frame { name: design.parts[design.base].name, origin: Vector.zero() }]
   for k, mount in built.mounts {
     heaviest = built.links[k + 1].parts.min_by(part => -design.parts[part].mass)

@@ -7,6 +7,7 @@ import ./frames { Frame }
 import ./mobility
 import ./numbers { decimal, triple }
 import ./robot { Loop, Robot }
+import ./rules
 
 fn section(title: Str, paragraphs: [Text]) -> Text {
   if paragraphs.is_empty() { "" } else { "\n{title}\n{paragraphs.join("")}" }
@@ -112,6 +113,8 @@ fn jam_warning(design: Assembly, index: Size) -> Text {
 }
 
 pub fn of_conversion(design: Assembly, converted: Conversion) -> Text {
+  proved require rules.is_faithful(design, converted.built)
+
   built = converted.built
   link_frames = frames.of_links(design, built)
   cuts = built.cuts.map(cut => describe_cut(design, built, link_frames, cut))

@@ -7,12 +7,14 @@ pub spec fn has_motor(connection: Connection) -> Bool {
   connection.joint is some(joint) and joint.motor is not none
 }
 
-pub spec fn has_distinct_names(design: Assembly) -> Bool {
+// No two parts share a name, nor do two connections. No name has a NUL, which XML can't hold.
+pub spec fn has_good_names(design: Assembly) -> Bool {
   (every a, part in design.parts {
-    every b in 0..a { design.parts[b].name != part.name }
+    not part.name.bytes.has(0) and every b in 0..a { design.parts[b].name != part.name }
   })
     and every a, connection in design.connections {
-      every b in 0..a { design.connections[b].name != connection.name }
+      not connection.name.bytes.has(0)
+        and every b in 0..a { design.connections[b].name != connection.name }
     }
 }
 
@@ -211,5 +213,23 @@ pub spec fn lists_unsupported(design: Assembly, listed: [Loop]) -> Bool {
     if has_no_choice(design, found) {
       any each in listed { passes_through(found, each.connection) }
     }
+  }
+}
+
+// All the rules about a robot that the URDF and the report rely on.
+pub spec fn is_faithful(design: Assembly, built: Robot) -> Bool {
+  has_each_part_once(design, built)
+    and keeps_mass(design, built)
+    and is_tree(design, built)
+    and keeps_motors(design, built)
+    and accounts_for_every_joint(design, built)
+    and cuts_real_loops(design, built)
+}
+
+// A link is named for one of its own parts, and the base link for the base part.
+pub spec fn is_link_name(design: Assembly, built: Robot, link: Int, name: [u8]) -> Bool {
+  if link == 0 { return name == design.parts[design.base].name.bytes }
+  any number, part in design.parts {
+    built.link_of.get(number) == link and part.name.bytes == name
   }
 }

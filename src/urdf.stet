@@ -1,20 +1,75 @@
 // Writes the robot in URDF, the Unified Robot Description Format.
-import codec
-import ./assembly { Assembly, Joint, Matrix, Motor, Part }
+part proofs/urdf
+
+import ./assembly { Assembly, Joint, Matrix, Milligrams, Motor, Part }
 import ./balance
 import ./frames { Frame }
 import ./numbers { decimal, kilograms, triple }
 import ./robot { Link, Robot }
-
-const special_in_xml = ascii_set("&<>\"")
+import ./rules
+import ./urdf_rules { read_lines }
 
 // URDF needs an effort and a speed wherever there are limits. Some simulators take a speed of 0 to
 // mean that the joint can't move, so a free joint gets one that it will never reach.
 const no_motor = Motor { effort: 0.0, speed: 1000.0 }
 
-fn escaped(text: Str) -> Text { codec.escape_markup(text, special_in_xml) }
+// The proof reads the text back by lines, so each is checked as it's written.
+type Line = Text where not it.bytes.has('\n')
+
+// HTML's references are all valid in XML.
+fn escaped(text: Str) -> Text {
+  claim not result.bytes.has('"')
+  claim text.bytes.has(0) or result.bytes.html_decoded() == text.bytes
+
+  proof html_reads_back(text.bytes)
+  var markup = ""
+  markup.add_html_escaped(text)
+  markup
+}
+
+// Adds a line that says nothing about which links there are, what they weigh or how they're joined.
+fn add_detail(edit lines: List<Line>, take line: Line) {
+  proved require urdf_rules.is_detail(line)
+  claim read_lines(lines) == read_lines(old lines)
+
+  lines.push(line)
+}
+
+fn open_link(edit lines: List<Line>, name: Str) {
+  proved require not name.bytes.has(0)
+  claim read_lines(lines) == read_lines(old lines).with_link(name, 0)
+
+  value = escaped(name)
+  proof value_reads_back(`  <link name="`, value, ">")
+  lines.push("  <link name=\"{value}\">")
+}
+
+fn add_mass(edit lines: List<Line>, mass: Milligrams) {
+  claim if read_lines(old lines).with_mass(mass) is some(expected) { read_lines(lines) == expected }
+
+  value = kilograms(mass)
+  proof value_reads_back(`      <mass value="`, value, "/>")
+  lines.push("      <mass value=\"{value}\"/>")
+}
+
+fn open_joint(edit lines: List<Line>, name: Str, kind: Str, parent: Str, child: Str) {
+  proved require not name.bytes.has(0) and not parent.bytes.has(0) and not child.bytes.has(0)
+  claim read_lines(lines) == read_lines(old lines).with_joint(name, parent, child)
+
+  (name_value, parent_value, child_value) = (escaped(name), escaped(parent), escaped(child))
+  proof value_reads_back(`  <joint name="`, name_value, " type=\"" + kind.bytes + "\">")
+  proof value_reads_back(`    <parent link="`, parent_value, "/>")
+  proof value_reads_back(`    <child link="`, child_value, "/>")
+  lines.push("  <joint name=\"{name_value}\" type=\"{kind}\">")
+  prove read_lines(lines) == read_lines(old lines).with_joint(name, "", "")
+  lines.push("    <parent link=\"{parent_value}\"/>")
+  prove read_lines(lines) == read_lines(old lines).with_joint(name, parent, "")
+  lines.push("    <child link=\"{child_value}\"/>")
+}
 
 fn inertia_element(inertia: Matrix) -> Text {
+  claim result.starts_with("<inertia")
+
   // A screw's inertia is far below a billionth of a kg m², so a small one gets more places.
   largest = max(inertia.x.x, max(inertia.y.y, inertia.z.z))
   places = if largest < 1e-6 { 18 } else { 12 }
@@ -30,33 +85,44 @@ fn inertia_element(inertia: Matrix) -> Text {
   "<inertia {attributes.join(" ")}/>"
 }
 
-fn add_mesh(edit lines: List<Text>, part: Part, frame: Frame) {
+fn add_mesh(edit lines: List<Line>, part: Part, frame: Frame) {
+  claim read_lines(lines) == read_lines(old lines)
+
   mesh = part.mesh else return
   for tag in ["visual", "collision"] {
-    lines.push("    <{tag} name=\"{escaped(part.name)}\">")
-    lines.push(
-      "      <origin xyz=\"{triple(frame.local(part.position))}\" rpy=\"{triple(part.rotation)}\"/>"
+    add_detail(edit lines, "    <{tag} name=\"{escaped(part.name)}\">")
+    add_detail(
+      edit lines,
+      "      <origin xyz=\"{triple(frame.local(part.position))}\" rpy=\"{triple(part.rotation)}\"/>",
     )
-    lines.push(
-      "      <geometry><mesh filename=\"{escaped(mesh)}\" scale=\"0.001 0.001 0.001\"/></geometry>"
+    add_detail(
+      edit lines,
+      "      <geometry><mesh filename=\"{escaped(mesh)}\" scale=\"0.001 0.001 0.001\"/></geometry>",
     )
-    lines.push("    </{tag}>")
+    add_detail(edit lines, "    </{tag}>")
   }
 }
 
-fn add_link(edit lines: List<Text>, design: Assembly, link: Link, frame: Frame) {
+fn add_link(edit lines: List<Line>, design: Assembly, link: Link, frame: Frame) {
+  proved require not frame.name.bytes.has(0)
+  proved require link.mass == link.parts.sum(part => design.parts.get(part)?.mass else 0)
+  claim read_lines(lines) == read_lines(old lines).with_link(frame.name, link.mass)
+
   parts = link.parts.map(part => design.parts[part])
-  lines.push("  <link name=\"{escaped(frame.name)}\">")
+  open_link(edit lines, frame.name)
   if balance.combine(parts) is some(combined) {
-    lines.push("    <inertial>")
-    lines.push("      <origin xyz=\"{triple(frame.local(combined.center))}\" rpy=\"0 0 0\"/>")
-    lines.push("      <mass value=\"{kilograms(link.mass)}\"/>")
-    lines.push("      {inertia_element(combined.inertia)}")
-    lines.push("    </inertial>")
+    add_detail(edit lines, "    <inertial>")
+    add_detail(
+      edit lines,
+      "      <origin xyz=\"{triple(frame.local(combined.center))}\" rpy=\"0 0 0\"/>",
+    )
+    add_mass(edit lines, link.mass)
+    add_detail(edit lines, "      {inertia_element(combined.inertia)}")
+    add_detail(edit lines, "    </inertial>")
   }
 
   for part in parts { add_mesh(edit lines, part, frame) }
-  lines.push("  </link>")
+  add_detail(edit lines, "  </link>")
 }
 
 fn joint_type(joint: Joint) -> Str {
@@ -67,6 +133,8 @@ fn joint_type(joint: Joint) -> Str {
 }
 
 fn limit_element(joint: Joint) -> Text? {
+  claim if result is some(element) { element.starts_with("<limit") }
+
   if joint.limits is none and joint.motor is none { return none }
   motor = joint.motor else no_motor
   travel =
@@ -75,12 +143,21 @@ fn limit_element(joint: Joint) -> Text? {
 }
 
 fn add_joint(
-  edit lines: List<Text>,
+  edit lines: List<Line>,
   design: Assembly,
   built: Robot,
   link_frames: [Frame],
   child: Size,
 ) {
+  proved require rules.has_good_names(design) and rules.is_tree(design, built)
+  proved require link_frames.size == built.links.size and 0 < child < built.links.size
+  proved require every frame in link_frames { not frame.name.bytes.has(0) }
+  claim read_lines(lines) == read_lines(old lines).with_joint(
+    design.connections[built.mounts[child - 1].connection].name,
+    link_frames[built.mounts[child - 1].parent].name,
+    link_frames[child].name,
+  )
+
   mount = built.mounts[child - 1]
   connection = design.connections[mount.connection]
   joint = frames.joint_at(design, mount.connection)
@@ -89,23 +166,42 @@ fn add_joint(
   // URDF moves the child. If that's the first part, the opposite axis keeps the joint's sign and
   // limits.
   axis = if built.link_of[connection.second] == child { joint.axis } else { joint.axis * -1.0 }
-  lines.push("  <joint name=\"{escaped(connection.name)}\" type=\"{joint_type(joint)}\">")
-  lines.push("    <parent link=\"{escaped(parent.name)}\"/>")
-  lines.push("    <child link=\"{escaped(link_frames[child].name)}\"/>")
-  lines.push("    <origin xyz=\"{triple(parent.local(joint.point))}\" rpy=\"0 0 0\"/>")
-  lines.push("    <axis xyz=\"{triple(axis)}\"/>")
-  if limit_element(joint) is some(limit) { lines.push("    {limit}") }
-  lines.push("  </joint>")
+  open_joint(edit lines, connection.name, joint_type(joint), parent.name, link_frames[child].name)
+  add_detail(edit lines, "    <origin xyz=\"{triple(parent.local(joint.point))}\" rpy=\"0 0 0\"/>")
+  add_detail(edit lines, "    <axis xyz=\"{triple(axis)}\"/>")
+  if limit_element(joint) is some(limit) { add_detail(edit lines, "    {limit}") }
+  add_detail(edit lines, "  </joint>")
 }
 
 pub fn write(design: Assembly, built: Robot) -> Text {
+  proved require rules.has_good_names(design) and rules.is_faithful(design, built)
+  claim urdf_rules.describes(urdf_rules.read(result), design, built)
+
   link_frames = frames.of_links(design, built)
-  var lines: List<Text> = [
-    `<?xml version="1.0" encoding="UTF-8"?>`,
-    "<robot name=\"{escaped(design.name)}\">",
-  ]
-  for number, link in built.links { add_link(edit lines, design, link, link_frames[number]) }
-  for child in 1..built.links.size { add_joint(edit lines, design, built, link_frames, child) }
-  lines.push("</robot>\n")
+  var lines = List<Line>()
+  add_detail(edit lines, `<?xml version="1.0" encoding="UTF-8"?>`)
+  add_detail(edit lines, "<robot name=\"{escaped(design.name)}\">")
+  for number, link in built.links {
+    invariant has_written(read_lines(lines), design, built, link_frames, number, 0)
+
+    add_link(edit lines, design, link, link_frames[number])
+  }
+
+  for child in 1..built.links.size {
+    invariant has_written(
+      read_lines(lines),
+      design,
+      built,
+      link_frames,
+      built.links.size,
+      child - 1,
+    )
+
+    add_joint(edit lines, design, built, link_frames, child)
+  }
+
+  add_detail(edit lines, "</robot>")
+  add_detail(edit lines, "")
+  proof lines_read_back(lines)
   lines.join("\n")
 }

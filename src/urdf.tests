@@ -73,3 +73,9 @@ test "a name can't add markup" {
   design.parts[0].name = `1/4" <nut> & bolt`
   expect description(design).contains(`<link name="1/4&quot; &lt;nut&gt; &amp; bolt">`)
 }
+
+test "an apostrophe is written as a reference that XML knows" {
+  var design = assembly_of(1, [])
+  design.parts[0].name = "Ravi's arm"
+  expect description(design).contains(`<link name="Ravi&#39;s arm">`)
+}
