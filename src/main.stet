@@ -8,6 +8,16 @@ import ./assembly_file
 import ./conversion
 import ./report
 import ./urdf
+import ./urdf_rules
+
+// Whatever is saved is the URDF of an assembly that was read, and keeps the rules.
+claim before io.save(_, saved, _) {
+  any assembly_file.read(_) returned design {
+    urdf_rules.keeps_the_spec(urdf_rules.read(saved), design)
+  }
+}
+
+claim never uses files except [files.read, io.save]
 
 // Turns a mechanical assembly into a tree of links and joints, and prints a report on it.
 data Options {
@@ -57,6 +67,8 @@ fn report_error(exit_code: u8, message: Str) -> u8 {
 }
 
 fn main() -> u8 {
+  claim if result is 1 | 2 { io.save never called }
+
   options = cli.read<Options>("joint-tree") catch e { return cli.report(e) }
   run(options) catch failure {
     return match failure {

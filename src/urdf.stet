@@ -176,6 +176,9 @@ fn add_joint(
 pub fn write(design: Assembly, built: Robot) -> Text {
   proved require rules.has_good_names(design) and rules.is_faithful(design, built)
   claim urdf_rules.describes(urdf_rules.read(result), design, built)
+  claim urdf_rules.keeps_the_spec(urdf_rules.read(result), design) by {
+    describing_keeps_the_spec(urdf_rules.read(result), design, built)
+  }
 
   link_frames = frames.of_links(design, built)
   var lines = List<Line>()

@@ -100,3 +100,45 @@ pub spec fn describes(found: Description, design: Assembly, built: Robot) -> Boo
         and found.links.get(k + 1)?.name == found.joints[k].child
     }
 }
+
+// The rest are the rules of SPEC.md as a simulator meets them, so they don't mention the robot.
+
+pub spec fn keeps_mass(found: Description, design: Assembly) -> Bool {
+  found.links.sum(link => link.milligrams) == design.parts.sum(part => part.mass)
+}
+
+// Links have distinct names, and the base's is first. Every other is the child of just one joint,
+// and its parent comes before it.
+pub spec fn is_tree(found: Description, design: Assembly) -> Bool {
+  found.links.first()?.name == design.parts[design.base].name.bytes
+    and found.joints.size == found.links.size - 1
+    and every number, link in found.links {
+      (every earlier in 0..number { found.links[earlier].name != link.name })
+        and found.joints.count(joint => joint.child == link.name)
+          == (if number == 0 { 0 } else { 1 })
+        and every joint in found.joints {
+          if joint.child == link.name {
+            any earlier in 0..number { found.links[earlier].name == joint.parent }
+          }
+        }
+    }
+}
+
+// Joints have distinct names, and every powered joint's is among them.
+pub spec fn keeps_motors(found: Description, design: Assembly) -> Bool {
+  (every k, joint in found.joints {
+    every earlier in 0..k { found.joints[earlier].name != joint.name }
+  })
+    and every connection in design.connections {
+      if rules.has_motor(connection) {
+        any joint in found.joints { joint.name == connection.name.bytes }
+      }
+    }
+}
+
+pub spec fn keeps_the_spec(found: Description, design: Assembly) -> Bool {
+  not found.is_garbled
+    and keeps_mass(found, design)
+    and is_tree(found, design)
+    and keeps_motors(found, design)
+}

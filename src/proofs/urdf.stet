@@ -38,3 +38,29 @@ proof fn value_reads_back(opening: [u8], value: [u8], rest: [u8]) {
   require not value.has('"')
   claim urdf_rules.value_after(opening, opening + value + "\"" + rest) == value
 }
+
+proof fn describing_keeps_the_spec(found: urdf_rules.Description, design: Assembly, built: Robot) {
+  require rules.has_good_names(design) and rules.is_faithful(design, built)
+  require urdf_rules.describes(found, design, built)
+  claim urdf_rules.keeps_mass(found, design)
+  claim urdf_rules.is_tree(found, design)
+  claim urdf_rules.keeps_motors(found, design)
+
+  prove found.links.map(link => link.milligrams) == built.links.map(link => Int(link.mass))
+  prove every a, link in found.links {
+    every b in 0..a { found.links[b].name != link.name }
+  }
+
+  prove every k, joint in found.joints { joint.child == found.links[k + 1].name }
+  prove every number, link in found.links {
+    every k, joint in found.joints { (joint.child == link.name) == (k + 1 == number) }
+  }
+
+  prove every number, link in found.links {
+    found.joints.count(joint => joint.child == link.name) == (if number == 0 { 0 } else { 1 })
+  }
+
+  prove every k, mount in built.mounts {
+    every j in 0..k { built.mounts[j].connection != mount.connection }
+  }
+}
