@@ -6,16 +6,31 @@ import ./conversion { Conversion }
 import ./frames { Frame }
 import ./mobility
 import ./numbers { decimal, triple }
+import ./report_rules { lists_links, read_rows }
 import ./robot { Loop, Robot }
 import ./rules
 
+// What the report says, before it's laid out.
+pub data Contents {
+  summary: Text,
+  rows: List<List<Text>>,  // The table of links, without its header.
+  cuts: List<Text>,
+  locked: List<Text>,
+  warnings: List<Text>,
+}
+
 fn section(title: Str, paragraphs: [Text]) -> Text {
+  claim result.bytes == report_rules.titled(title, paragraphs)
+
   if paragraphs.is_empty() { "" } else { "\n{title}\n{paragraphs.join("")}" }
 }
 
 fn milligrams(mass: Milligrams) -> Text { "{mass.with_commas()} mg" }
 
 fn summary(design: Assembly, built: Robot) -> Text {
+  proved require rules.keeps_mass(design, built)
+  claim result.bytes.contains(report_rules.mass_line(design))
+
   counts = [
     design.parts.size.with_noun("part", "parts"),
     built.links.size.with_noun("link", "links"),
@@ -26,15 +41,30 @@ fn summary(design: Assembly, built: Robot) -> Text {
   in_parts = milligrams(design.parts.sum(part => part.mass))
   in_links = milligrams(built.links.sum(link => link.mass))
   freedoms = mobility.degrees_of_freedom(design, built)
-  "{design.name}: {counts.join(", ")}\n"
-    + "Mass: {in_parts} in the parts, {in_links} in the links\n"
+  first_line = "{design.name}: {counts.join(", ")}\n"
+  mass_line = "Mass: {in_parts} in the parts, {in_links} in the links\n"
+  prove mass_line.bytes == report_rules.mass_line(design)
+  first_line
+    + mass_line
     + "Degrees of freedom: {freedoms} in the assembly as drawn, {built.mounts.size} in the tree\n"
 }
 
 // Has a row for each part. A link's own columns are filled in on its first row.
-fn link_table(design: Assembly, built: Robot, link_frames: [Frame]) -> Text {
-  var rows: List<List<Text>> = [["Link", "Parent", "Joint", "Mass", "Parts"]]
+fn link_rows(design: Assembly, built: Robot, link_frames: [Frame]) -> List<List<Text>> {
+  proved require rules.has_each_part_once(design, built) and rules.is_tree(design, built)
+  proved require link_frames.size == built.links.size
+  proved require every number, frame in link_frames {
+    rules.is_link_name(design, built, number, frame.name)
+  }
+
+  claim lists_links(read_rows(result), design, built, built.links.size)
+
+  var rows = List<List<Text>>()
   for number, link in built.links {
+    invariant lists_links(read_rows(rows), design, built, number)
+
+    prove not link.parts.is_empty()
+    spec earlier = read_rows(rows)
     var cells: List<Text> = [link_frames[number].name, "-", "-", milligrams(link.mass)]
     if number > 0 {
       mount = built.mounts[number - 1]
@@ -42,16 +72,45 @@ fn link_table(design: Assembly, built: Robot, link_frames: [Frame]) -> Text {
       cells[2] = design.connections[mount.connection].name
     }
 
-    for part in link.parts {
+    spec head = report_rules.Listed {
+      name: cells[0].bytes,
+      parent: cells[1].bytes,
+      joint: cells[2].bytes,
+      mass: cells[3].bytes,
+      parts: [],
+    }
+
+    prove report_rules.heads_link(head, design, built, number) and not head.mass.is_empty()
+    for done, part in link.parts {
+      invariant cells.size == 4
+      invariant if done == 0 {
+        read_rows(rows) == earlier
+          and cells[0].bytes == head.name
+          and cells[1].bytes == head.parent
+          and cells[2].bytes == head.joint
+          and cells[3].bytes == head.mass
+      } else {
+        cells[3] == ""
+          and read_rows(rows)
+            == earlier + [
+              report_rules.Listed {
+                ..head,
+                parts: link.parts[..done].map(each => report_rules.part_name(design, each)),
+              },
+            ]
+      }
+
       rows.push(cells + [design.parts[part].name])
       cells = ["", "", "", ""]
     }
   }
 
-  unicode.format_table(rows, [:left, :left, :left, :right])
+  rows
 }
 
 fn heading(design: Assembly, index: Size) -> Text {
+  claim result.bytes == report_rules.heading(design, index)
+
   connection = design.connections[index]
   motion = frames.joint_at(design, index).motion
   (first, second) = (design.parts[connection.first].name, design.parts[connection.second].name)
@@ -65,6 +124,10 @@ table describe_loss(motion: Motion, count: Int) -> Text {
 }
 
 fn describe_cut(design: Assembly, built: Robot, link_frames: [Frame], cut: Loop) -> Text {
+  proved require rules.is_faithful(design, built) and built.cuts.has(cut)
+  claim report_rules.tells_cut(result, design, built, cut)
+
+  proof robot.rest_of_loop_is_real(design, built, cut)
   connection = design.connections[cut.connection]
   joint = frames.joint_at(design, cut.connection)
   others = built.joints_around(cut).map(index => design.connections[index].name)
@@ -112,18 +175,43 @@ fn jam_warning(design: Assembly, index: Size) -> Text {
   "  Powered joint {design.connections[index].name} can move in the tree, but the assembly jams it.\n"
 }
 
-pub fn of_conversion(design: Assembly, converted: Conversion) -> Text {
+fn contents_of(design: Assembly, converted: Conversion) -> Contents {
   proved require rules.is_faithful(design, converted.built)
+  claim report_rules.tells(result, design, converted.built)
 
   built = converted.built
   link_frames = frames.of_links(design, built)
-  cuts = built.cuts.map(cut => describe_cut(design, built, link_frames, cut))
-  locked = built.locked.map(index => heading(design, index))
   jams = converted.jammed.map(index => jam_warning(design, index))
-  "{summary(design, built)}\n{link_table(design, built, link_frames)}"
-    + section("Cut joints", cuts)
-    + section("Locked joints, whose parts can't move against each other and are fused", locked)
-    + section("Warnings", jams + mass_warnings(design, built, link_frames))
+  Contents {
+    summary: summary(design, built),
+    rows: link_rows(design, built, link_frames),
+    cuts: built.cuts.map(cut => describe_cut(design, built, link_frames, cut)),
+    locked: built.locked.map(index => heading(design, index)),
+    warnings: jams + mass_warnings(design, built, link_frames),
+  }
+}
+
+pub fn of_conversion(design: Assembly, converted: Conversion) -> Text {
+  proved require rules.is_faithful(design, converted.built)
+  claim any contents_of(_, _) returned contents {
+    report_rules.tells(contents, design, converted.built)
+      and any unicode.format_table(rows, _) returned table_text {
+        rows.size > 0
+          and rows[1..] == contents.rows
+          and report_rules.lays_out(result, contents, table_text)
+      }
+  }
+
+  contents = contents_of(design, converted)
+  header: List<List<Text>> = [["Link", "Parent", "Joint", "Mass", "Parts"]]
+  table_text = unicode.format_table(header + contents.rows, [:left, :left, :left, :right])
+  "{contents.summary}\n{table_text}"
+    + section("Cut joints", contents.cuts)
+    + section(
+      "Locked joints, whose parts can't move against each other and are fused",
+      contents.locked,
+    )
+    + section("Warnings", contents.warnings)
 }
 
 fn describe_unsupported(design: Assembly, found: Loop) -> Text {
