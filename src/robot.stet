@@ -203,6 +203,9 @@ fn mount_links(
 spec fn has_its_parts(parts: [Part], link_of: [Size], link: Link, number: Int, count: Int) -> Bool {
   link.mass == link.parts.sum(part => parts.get(part)?.mass else 0)
     and (every part in link.parts { part < count })
+    and (every k, part in link.parts {
+      every j in 0..k { link.parts[j] < part }
+    })
     and every part in 0..link_of.size {
       link.parts.count_of(part) == if part < count and link_of[part] == number { 1 } else { 0 }
     }

@@ -18,12 +18,16 @@ pub spec fn has_good_names(design: Assembly) -> Bool {
     }
 }
 
-// A part is listed once in its own link, and in no other. Links list nothing else.
+// A part is listed once in its own link, and in no other. Links list nothing else, and keep the
+// order of the file.
 pub spec fn has_each_part_once(design: Assembly, built: Robot) -> Bool {
   built.link_of.size == design.parts.size
     and (every link in built.link_of { link < built.links.size })
     and (every number, link in built.links {
       (every part in link.parts { part < design.parts.size })
+        and (every k, part in link.parts {
+          every j in 0..k { link.parts[j] < part }
+        })
         and every part in 0..design.parts.size {
           link.parts.count_of(part) == if built.link_of[part] == number { 1 } else { 0 }
         }
@@ -226,10 +230,17 @@ pub spec fn is_faithful(design: Assembly, built: Robot) -> Bool {
     and cuts_real_loops(design, built)
 }
 
-// A link is named for one of its own parts, and the base link for the base part.
+// The base link is named for the base part, and any other for its heaviest part, the first on a
+// tie. Just one name fits, so the URDF and the report agree on it.
 pub spec fn is_link_name(design: Assembly, built: Robot, link: Int, name: [u8]) -> Bool {
   if link == 0 { return name == design.parts[design.base].name.bytes }
-  any number, part in design.parts {
-    built.link_of.get(number) == link and part.name.bytes == name
+  built.link_of.size == design.parts.size and any number, part in design.parts {
+    built.link_of[number] == link
+      and part.name.bytes == name
+      and every other, rival in design.parts {
+        if built.link_of[other] == link {
+          rival.mass < part.mass or (rival.mass == part.mass and other >= number)
+        }
+      }
   }
 }
