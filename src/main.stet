@@ -4,6 +4,7 @@
 import cli
 import io
 import system
+import ./assembly { Assembly }
 import ./assembly_file
 import ./conversion
 import ./report
@@ -46,7 +47,40 @@ fn print_report(text: Str) {
   io.write_stdout(text) catch e { fail Failure.write_failed("the report is incomplete: {e}") }
 }
 
+// Whether this is the assembly in the file that the command line names.
+spec fn was_read(options: Options, design: Assembly) -> Bool {
+  any io.read(path, _) returned contents {
+    path == options.assembly.path() and any assembly_file.read(source) returned found {
+      source == contents and identical(found, design)
+    }
+  }
+}
+
 fn run(options: Options) {
+  // The URDF that's saved and the report that's printed are of one conversion of the file.
+  claim if succeeds {
+    any conversion.convert(design) returned converted {
+      was_read(options, design)
+        and (any io.save(path, saved, _) returned _ {
+          path == options.out.path()
+            and urdf_rules.describes(urdf_rules.read(saved), design, converted.built)
+        })
+        and any report.of_conversion(reported, outcome) returned text {
+          identical(reported, design)
+            and identical(outcome, converted)
+            and io.printed() == text.bytes
+        }
+    }
+  }
+
+  claim if fails Failure.not_a_tree {
+    any report.of_refusal(design, _) returned text {
+      was_read(options, design) and io.printed() == text.bytes
+    }
+  }
+
+  claim conversion.convert never failed or fails Failure.not_a_tree or io.write_stdout failed _
+
   source = read_source(options)
   design = assembly_file.read(source) catch e { fail Failure.bad_input(e.message) }
   converted = conversion.convert(design) catch refusal {
@@ -68,6 +102,8 @@ fn report_error(exit_code: u8, message: Str) -> u8 {
 
 fn main() -> u8 {
   claim if result is 1 | 2 { io.save never called }
+  claim (result == 1) == run failed :not_a_tree
+  claim if run called { (result == 0) == run returned _ }
 
   options = cli.read<Options>("joint-tree") catch e { return cli.report(e) }
   run(options) catch failure {

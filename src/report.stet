@@ -215,6 +215,9 @@ pub fn of_conversion(design: Assembly, converted: Conversion) -> Text {
 }
 
 fn describe_unsupported(design: Assembly, found: Loop) -> Text {
+  proved require rules.has_no_choice(design, found)
+  claim result.bytes == report_rules.traced(design, found)
+
   var text = heading(design, found.connection)
   for leg in found.way_around {
     connection = design.connections[leg.edge]
@@ -227,6 +230,9 @@ fn describe_unsupported(design: Assembly, found: Loop) -> Text {
 }
 
 pub fn of_refusal(design: Assembly, refusal: robot.Refusal) -> Text {
+  proved require rules.is_true_reason(design, refusal)
+  claim report_rules.tells_refusal(result, design, refusal)
+
   reasons = match refusal {
     :unattached(parts) => section(
       "Parts that aren't connected to the base, {design.parts[design.base].name}",

@@ -3,6 +3,7 @@ import ./assembly { Assembly }
 import ./report { Contents }
 import ./robot { Loop, Robot }
 import ./rules
+import ./spanning { Leg }
 
 pub spec fn part_name(design: Assembly, part: Int) -> [u8] {
   design.parts.get(part)?.name.bytes else []
@@ -127,4 +128,37 @@ pub spec fn lays_out(text: [u8], contents: Contents, table_text: [u8]) -> Bool {
         contents.locked,
       )
       + titled("Warnings", contents.warnings)
+}
+
+pub spec fn step_line(design: Assembly, leg: Leg) -> [u8] {
+  connection = design.connections.get(leg.edge) else return []
+  kind = if rules.has_motor(connection) { "powered" } else { "fixed" }
+  "    ".bytes
+    + part_name(design, leg.start)
+    + " to "
+    + part_name(design, leg.end)
+    + " by "
+    + connection.name
+    + " ("
+    + kind
+    + ")\n"
+}
+
+pub spec fn traced(design: Assembly, found: Loop) -> [u8] {
+  heading(design, found.connection) + found.way_around.flat_map(leg => step_line(design, leg))
+}
+
+// Whether the report gives just this reason, with each of its parts or loops.
+pub spec fn tells_refusal(text: [u8], design: Assembly, refusal: robot.Refusal) -> Bool {
+  text
+    == design.name.bytes + ": can't be made into a tree\n" + match refusal {
+      :unattached(parts) => titled(
+        "Parts that aren't connected to the base, ".bytes + part_name(design, design.base),
+        parts.map(part => "  ".bytes + part_name(design, part) + "\n"),
+      )
+      :unsupported(loops) => titled(
+        "Unsupported loops: each of these powered joints closes one with no unpowered joint to cut",
+        loops.map(found => traced(design, found)),
+      )
+    }
 }

@@ -244,3 +244,10 @@ pub spec fn is_link_name(design: Assembly, built: Robot, link: Int, name: [u8]) 
       }
   }
 }
+
+pub spec fn is_true_reason(design: Assembly, refusal: robot.Refusal) -> Bool {
+  match refusal {
+    :unattached(parts) => lists_loose_parts(design, parts)
+    :unsupported(loops) => not loops.is_empty() and lists_unsupported(design, loops)
+  }
+}
