@@ -37,6 +37,19 @@ test "an unsupported loop is reported, and the old description is left alone" wi
   })
 }
 
+test "a loose part is reported, and the old description is left alone" with scenarios {
+  with_tool(() => {
+    write_file("loose.json", brick.replace("}]", `}, {"name": "nut", "mass_mg": 1}]`))
+    expect run_command("loose.json --out robot.urdf") == CommandResult {
+      exit_code: 1,
+      stdout: "brick: can't be made into a tree\n\nParts that aren't connected to the base, a\n  nut\n",
+      stderr: "joint-tree: no robot description was saved, and the report says why\n",
+    }
+
+    expect read_file("robot.urdf") == "old"
+  })
+}
+
 fn failure(exit_code: u8, message: Str) -> CommandResult {
   CommandResult { exit_code, stderr: "joint-tree: {message}\n" }
 }

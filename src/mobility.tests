@@ -59,6 +59,16 @@ test "a pinned triangle is rigid, and so is a plate with two pins or crossed rai
   expect rigid_joints(3, [hinge(0, 1), fixed(1, 2), slider(2, 0, z_axis)]) == [0, 2]
 }
 
+test "the tolerance is a tenth of a millimeter, or a thousandth of a radian or of the loop" {
+  door = [hinge(0, 1)]
+  expect rigid_joints(2, door[..] + [hinge(0, 1, vec3(0.00005, 0.0, 0.0))]) == []
+  expect rigid_joints(2, door[..] + [hinge(0, 1, vec3(0.0003, 0.0, 0.0))]) == [0, 1]
+  expect rigid_joints(2, door[..] + [hinge(0, 1, vec3(0.001, 0.0, 2.0))]) == []
+  expect rigid_joints(2, door[..] + [hinge(0, 1, vec3(0.006, 0.0, 2.0))]) == [0, 1]
+  expect rigid_joints(2, door[..] + [hinge(0, 1, axis: vec3(0.0005, 0.0, 1.0))]) == []
+  expect rigid_joints(2, door[..] + [hinge(0, 1, axis: vec3(0.003, 0.0, 1.0))]) == [0, 1]
+}
+
 test "a four-bar moves until it's braced" {
   expect rigid_joints(4, four_bar()) == [] and freedoms(4, four_bar()) == 1
   braced = four_bar() + [hinge(0, 4, vec3(0.0, -0.2, 0.0)), hinge(4, 2, vec3(0.6, 0.6, 0.0))]

@@ -79,3 +79,31 @@ test "an apostrophe is written as a reference that XML knows" {
   design.parts[0].name = "Ravi's arm"
   expect description(design).contains(`<link name="Ravi&#39;s arm">`)
 }
+
+test "a screw's inertia keeps its digits" {
+  var design = assembly_of(1, [])
+  design.parts[0].inertia = Matrix.from_scale(vec3(1.25e-13, 2.5e-13, 2.5e-13))
+  expect description(design).contains(`ixx="0.000000000000125"`)
+}
+
+test "each product of inertia is written under its own name" {
+  var design = assembly_of(1, [])
+  design.parts[0].inertia = Matrix {
+    x: vec3(7.0, 1.0, 2.0),
+    y: vec3(1.0, 8.0, 3.0),
+    z: vec3(2.0, 3.0, 9.0),
+  }
+
+  expect description(design).contains(`<inertia ixx="7" ixy="1" ixz="2" iyy="8" iyz="3" izz="9"/>`)
+}
+
+test "a mesh's file and the robot's name can't add markup either" {
+  var design = assembly_of(1, [])
+  design.name = `"R&D"`
+  design.parts[0].name = "<a>"
+  design.parts[0].mesh = `1/4" & up.stl`
+  text = description(design)
+  expect text.contains(`<robot name="&quot;R&amp;D&quot;">`)
+  expect text.contains(`<visual name="&lt;a&gt;">`)
+  expect text.count(`filename="1/4&quot; &amp; up.stl"`) == 2
+}

@@ -29,5 +29,11 @@ expect_text err 'would overwrite'
 expect_exit 2 "$PROGRAM" missing --out brick.urdf
 expect_text err 'no such file or folder'
 
+# A report that's lost mustn't pass for a run with nothing to report.
+if [ -w /dev/full ]; then
+  expect_exit 3 sh -c '"$PROGRAM" brick.json --out brick.urdf > /dev/full'
+  expect_text err 'the report is incomplete'
+fi
+
 expect_exit 0 "$PROGRAM" --help
 expect_text out usage
