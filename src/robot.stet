@@ -91,14 +91,16 @@ fn unsupported_loops(design: Assembly, rigid: Set<Size>, tree: spanning.Tree) ->
 
   var loops = List<Loop>()
   for index, connection in design.connections {
+    // Without these, the search for a proof only just succeeds.
+    invariant every each in loops { rules.has_no_choice(design, each) }
+    invariant every earlier in 0..index {
+      if rules.has_motor(design.connections[earlier]) and not tree.has(earlier) {
+        any each in loops { each.connection == earlier }
+      }
+    }
+
     if connection.is_powered() and not tree.has(index) {
       loops.push(Loop { connection: index, way_around: tree.way_around(index) })
-    }
-  }
-
-  prove every index, connection in design.connections {
-    if rules.has_motor(connection) and not tree.has(index) {
-      any each in loops { each.connection == index }
     }
   }
 
