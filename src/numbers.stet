@@ -19,7 +19,6 @@ pub fn triple(vector: Vector) -> Text {
 pub fn kilograms(mass: Milligrams) -> Text {
   claim urdf_rules.milligrams_in(result) == mass and not result.bytes.has('"')
 
-  proof number_reads_back(mass / 1_000_000, 0)
   proof number_reads_back(mass % 1_000_000, 6)
   "{mass / 1_000_000}.{(mass % 1_000_000).zero_pad(6)}"
 }

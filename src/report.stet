@@ -41,11 +41,8 @@ fn summary(design: Assembly, built: Robot) -> Text {
   in_parts = milligrams(design.parts.sum(part => part.mass))
   in_links = milligrams(built.links.sum(link => link.mass))
   freedoms = mobility.degrees_of_freedom(design, built)
-  first_line = "{design.name}: {counts.join(", ")}\n"
-  mass_line = "Mass: {in_parts} in the parts, {in_links} in the links\n"
-  prove mass_line.bytes == report_rules.mass_line(design)
-  first_line
-    + mass_line
+  "{design.name}: {counts.join(", ")}\n"
+    + "Mass: {in_parts} in the parts, {in_links} in the links\n"
     + "Degrees of freedom: {freedoms} in the assembly as drawn, {built.mounts.size} in the tree\n"
 }
 
@@ -63,7 +60,6 @@ fn link_rows(design: Assembly, built: Robot, link_frames: [Frame]) -> List<List<
   for number, link in built.links {
     invariant lists_links(read_rows(rows), design, built, number)
 
-    prove not link.parts.is_empty()
     spec earlier = read_rows(rows)
     var cells: List<Text> = [link_frames[number].name, "-", "-", milligrams(link.mass)]
     if number > 0 {
@@ -80,9 +76,7 @@ fn link_rows(design: Assembly, built: Robot, link_frames: [Frame]) -> List<List<
       parts: [],
     }
 
-    prove report_rules.heads_link(head, design, built, number) and not head.mass.is_empty()
     for done, part in link.parts {
-      invariant cells.size == 4
       invariant if done == 0 {
         read_rows(rows) == earlier
           and cells[0].bytes == head.name

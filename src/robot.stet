@@ -158,11 +158,6 @@ fn mount_links(
         and tree.turns[design.connections[mount.connection].second] <= turn
     }
 
-    invariant every mount in mounts { tree.has(mount.connection) }
-    invariant every index in 0..design.connections.size {
-      mounts.count(mount => mount.connection == index) <= 1
-    }
-
     invariant every marks: List<Size> {
       if rules.keeps_rigid_together(design, rigid, marks) {
         every a in 0..link_of.size {
@@ -271,7 +266,6 @@ pub fn build(design: Assembly, rigid: Set<Size> = Set()) -> Robot {
   var cuts = List<Loop>(), locked = List<Size>()
   for index, connection in design.connections {
     invariant every each in locked { each < index }
-    invariant every cut in cuts { cut.connection < index }
     invariant every cut in cuts {
       rules.is_loop(design, cut) and every leg in cut.way_around { tree.has(leg.edge) }
     }

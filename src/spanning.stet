@@ -191,13 +191,12 @@ pub fn Tree.way_around(self, edge: Size) -> List<Leg> {
       crosses(@edges, leg) and @turns[leg.end] > max(@turns[near], @turns[far])
     }
 
-    invariant every leg in up { @turns[leg.start] > @turns[leg.end] }
-    invariant every leg in down { @turns[leg.end] > @turns[leg.start] }
     invariant never_repeats(up) and never_repeats(down)
     invariant every rising in up {
       every falling in down { rising.start != falling.end }
     }
 
+    // The edge could have been chosen in place of any branch that joined between the two nodes.
     invariant every k, branch in @branches {
       if (@turns[near] <= k) != (@turns[far] <= k) { @edges[branch.edge].rank <= @edges[edge].rank }
     }

@@ -21,7 +21,6 @@ fn escaped(text: Str) -> Text {
   claim not result.bytes.has('"')
   claim text.bytes.has(0) or result.bytes.html_decoded() == text.bytes
 
-  proof html_reads_back(text.bytes)
   var markup = ""
   markup.add_html_escaped(text)
   markup

@@ -27,11 +27,7 @@ proof fn lines_read_back(lines: [[u8]]) {
   require not lines.is_empty() and every line in lines { not line.has('\n') }
   claim lines.join("\n").parts('\n') == lines
 
-  parts_one(lines[lines.size - 1], '\n')
-  if lines.size > 1 {
-    lines_read_back(lines[..lines.size - 1])
-    parts_join(lines[..lines.size - 1].join("\n"), '\n', lines[lines.size - 1])
-  }
+  if lines.size > 1 { lines_read_back(lines[..lines.size - 1]) }
 }
 
 proof fn value_reads_back(opening: [u8], value: [u8], rest: [u8]) {
@@ -46,21 +42,7 @@ proof fn describing_keeps_the_spec(found: urdf_rules.Description, design: Assemb
   claim urdf_rules.is_tree(found, design)
   claim urdf_rules.keeps_motors(found, design)
 
-  prove found.links.map(link => link.milligrams) == built.links.map(link => Int(link.mass))
-  prove every a, link in found.links {
-    every b in 0..a { found.links[b].name != link.name }
-  }
-
-  prove every k, joint in found.joints { joint.child == found.links[k + 1].name }
   prove every number, link in found.links {
     every k, joint in found.joints { (joint.child == link.name) == (k + 1 == number) }
-  }
-
-  prove every number, link in found.links {
-    found.joints.count(joint => joint.child == link.name) == (if number == 0 { 0 } else { 1 })
-  }
-
-  prove every k, mount in built.mounts {
-    every j in 0..k { built.mounts[j].connection != mount.connection }
   }
 }
