@@ -18,10 +18,11 @@
 1. Every part belongs to exactly one link.
 2. The links together weigh what the parts weigh, to the milligram.
 3. Every link except the base has exactly one parent, and following parents leads to the base.
-4. A powered joint is never cut. A loop is unsupported only if it has no unpowered joint to cut.
+4. A powered joint is never cut. A loop is unsupported just when it has a motor and no unpowered joint.
 5. Parts that are fixed together share a link, and parts that can move against each other never do.
-6. No joint vanishes silently: it's in the robot description, or the report says what became of it.
+6. No joint vanishes silently: it's in the robot description, or else the report says what became of it.
 7. The robot has its joints, axes and balance points where the assembly has them.
+8. A valid assembly is only refused for an unsupported loop, or a part that isn't connected to the base.
 
 ## Other rules
 - A misalignment under about 0.001 radians, a thousandth of a loop's size or 0.1 mm counts as none.
@@ -36,6 +37,7 @@
   assembly's directions.
 - A joint keeps its name, its limits and the sign of its travel, whichever of its parts is the parent.
 - An unpowered joint with limits is written with an effort of 0 and a velocity of 1000.
+- Lengths, angles and motor figures are written to nine places, so one under 5e-10 is written as 0.
 - A link with no mass has no inertial element. It gets a warning, as does one with no inertia about
   some axis.
 - The file is refused for an unknown field, a blank or unprintable name, a name that two parts or two

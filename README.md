@@ -67,20 +67,54 @@ NOTES.md has the finer rules.
 
 ## What's proved, and what's tested
 
-These are proved of the tree, for every assembly (src/rules.stet):
+The proofs cover every run that finishes. They don't rule out a panic or an endless loop.
+
+**Reading** (src/assembly_file.stet). If a file is accepted, the assembly has its base, its parts with
+their names and masses, and its connections with their names, parts and types, and a motor just where
+the file has one. No two parts or connections share a name. The proof starts from the decoded JSON.
+Decoding it, converting its other numbers, and accepting a valid file are only tested.
+
+**The tree** (src/rules.stet, claimed in src/conversion.stet):
 - Every part belongs to exactly one link.
 - Each link weighs what its parts do, and the total in milligrams is unchanged.
 - Every link except the base hangs from exactly one parent, by a joint that the assembly has between
   the two, and following parents leads to the base.
 - Every powered joint is in the tree, and only unpowered joints are cut.
-- A loop that's called unsupported is a real loop, and has no unpowered joint.
 - Parts that are fixed together share a link. Parts only share one if they're joined by a chain of
   fixed connections and joints that were found to be rigid. Finding those is only tested.
-- Every joint is kept, or listed as cut or locked.
+- A joint inside a link is listed once as locked. Any other is either kept once or cut once.
+- An assembly is refused just when a part isn't connected to the base, or a loop has a motor and no
+  unpowered joint. In the first case, just those parts are named. In the second, each loop that's named
+  is such a loop, and every such loop passes through a motor that's named as closing one.
 
-These are only tested: reading the file, finding unconnected parts, which of a loop's unpowered joints
-is cut, all that uses geometry (rigid loops, lost constraints, balance points, inertias and frames),
-and the text of the URDF and the report. One test reads back the URDF of 900 random parts, poses it,
-and compares it with the assembly in that pose. No test loads it in a real simulator.
+**The URDF's text** (src/urdf_rules.stet). Read back, it has just the tree's links and kept joints, with
+their names, masses, parents and children. So its masses add up to the parts', every link but the base
+is the child of one joint, and every powered joint is there. The proof reads just those five kinds of
+line. That no name breaks a line is checked at run time. That the whole is well-formed XML is only
+tested, as are each joint's type, limits and motor figures, and the meshes.
+
+**The report's text** (src/report_rules.stet):
+- Both totals on its Mass line are the parts' total.
+- Its table has each part once, under its link, with the link's mass, parent and joint, by the same
+  names as in the URDF. The proof stops at the cells, and lining them up is only tested.
+- It lists just the cut joints as cut, and just the locked ones as locked. "Rest of its loop" is a chain
+  of distinct joints of the URDF, which leads from one side of the cut to the other.
+- A refusal gives just the parts or the loops above.
+- The counts on its first line, the rest of each cut's entry and the warnings are only tested.
+
+**The command** (src/main.stet). A conversion that exits with 0 has saved that URDF and printed that
+report, for the file that was named. It exits with 1 only for a refusal, which it has printed. With 1
+or 2 it has saved nothing.
+
+Also only tested are which of a loop's unpowered joints is cut, and all that uses geometry: rigid loops,
+jammed motors, degrees of freedom, lost constraints, balance points, inertias and frames.
+- src/mobility.tests compares the first four with a model in exact arithmetic, on generated mechanisms
+  of five parts.
+- src/conversion.tests takes generated files with loops and awkward names through to both texts, and
+  checks those against the file and each other.
+- test/posed.py reads back the URDF of 900 random parts with an XML parser, poses it, and compares it
+  with the assembly in that pose.
+
+No test loads the URDF in a real simulator.
 
 A thousand parts take a fraction of a second, or two seconds if they're all pinned into one truss.
