@@ -137,7 +137,7 @@ fn redrawn(take connections: List<Connection>, angles: [u8; 3], swaps: u8) -> Li
   turn = space.Quat.from_euler(:xyz, F64(angles[0]), F64(angles[1]), F64(angles[2]))
   for k in 0..connections.size {
     edit connection = connections[k]
-    if (swaps >> k) & 1 == 1 { swap(edit connection.first, edit connection.second) }
+    if (swaps >> (k % 8)) & 1 == 1 { swap(edit connection.first, edit connection.second) }
     edit joint = connection.joint else continue
     joint.point = (turn.rotate(joint.point) + vec3(30.0, -20.0, 5.0)).map(x => x.round_to(5))
     joint.axis = turn.rotate(joint.axis).map(x => x.round_to(4))
@@ -158,6 +158,31 @@ test "a linkage moves, however it's turned and rounded" (
 
 test "a triangle is rigid, however it's turned and rounded" (angles: [u8; 3], swaps: u8) {
   expect rigid_joints(3, redrawn(triangle(), angles, swaps)) == [0, 1, 2]
+}
+
+// Two scissor linkages side by side. Each bar is pinned to its twin at its upper end.
+fn twin_scissors(stages: Size) -> List<Connection> {
+  var pins = List<Connection>()
+  for stage in 0..stages {
+    (first, y) = (4 * stage, 0.15 * F64(stage))
+    for (bar, z) in [(first, 0.0), (first + 2, 0.6)] {
+      pins.push(hinge(bar, bar + 1, vec3(0.0, y + 0.075, z)))
+      if stage > 0 {
+        pins.push(hinge(bar - 4, bar + 1, vec3(0.04, y, z)))
+        pins.push(hinge(bar - 3, bar, vec3(-0.04, y, z)))
+      }
+    }
+
+    pins.push(hinge(first, first + 2, vec3(0.04, y + 0.15, 0.3)))
+    pins.push(hinge(first + 1, first + 3, vec3(-0.04, y + 0.15, 0.3)))
+  }
+
+  pins
+}
+
+test "rounding doesn't add up until a scissor lift of 240 bars seems rigid" {
+  lift = redrawn(twin_scissors(60), [6, 8, 1], 0)
+  expect rigid_joints(240, lift).size == 0 and freedoms(240, lift) == 1
 }
 
 // In a flat mechanism with no special alignments, a body has three freedoms and a hinge takes two.

@@ -32,11 +32,13 @@ pub fn powered(take connection: Connection) -> Connection {
   connection
 }
 
-// The parts weigh 1 kg, 2 kg, 4 kg and so on, and the connections are named c0, c1 and so on.
+// The parts weigh 1 kg, 2 kg, 4 kg and so on, and start again after z with aa. The connections are
+// named c0, c1 and so on.
 pub fn assembly_of(part_count: Size, take connections: List<Connection>) -> Assembly {
   for index in 0..connections.size { connections[index].name = "c{index}" }
   parts = List.filled_by(part_count, index => {
-    Part { name: "{Char(u8('a' + u8(index)))}", mass: 1_000_000 << index }
+    letter = index % 26
+    Part { name: "{Char(u8('a' + u8(letter)))}".repeat(index / 26 + 1), mass: 1_000_000 << letter }
   })
 
   Assembly { name: "sample", base: 0, parts, connections }
