@@ -26,6 +26,7 @@
 
 ## Other rules
 - A misalignment under about 0.001 radians, a thousandth of a loop's size or 0.1 mm counts as none.
+  A large linkage is allowed more, for the rounding of all its joints to the digits that README.md asks for.
 - Motion is judged in the pose that's drawn. A linkage that's drawn at a dead point may show more
   degrees of freedom and fewer lost constraints than it has elsewhere, but isn't fused for that. A
   rigid loop that's drawn at one, such as a flat triangle, is cut and not fused.

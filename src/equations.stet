@@ -37,15 +37,39 @@ fn Row.eliminate(edit self, pivot: Row) -> Bool {
   true
 }
 
-// An equation with no coefficient above `tolerance` is taken to say nothing.
-pub fn solve(take equations: List<List<F64>>, unknown_count: Size, tolerance: F64) -> Solution {
+fn Row.clear(edit self, column: Size) {
+  @entries[column] = 0.0
+  if column == @peak { @find_peak() }
+}
+
+// How far the pivots' unknowns move, all together, when this column's moves by 1.
+fn movement(pivots: [Row], column: Size) -> F64 {
+  pivots.sum(row => (row.entries[column] / row.height()).powi(2)).sqrt()
+}
+
+// An equation with no coefficient above `tolerance` is taken to say nothing. Nor does it stop a
+// motion that it misses by less than `rounding` times the motion's size, since each unknown that
+// moves brings its own error.
+pub fn solve(
+  take equations: List<List<F64>>,
+  unknown_count: Size,
+  tolerance: F64,
+  rounding: F64 = 0.0,
+) -> Solution {
   require unknown_count > 0 and equations.all(entries => entries.size == unknown_count)
 
   var open = List<Row>(), pivots = List<Row>()
   for entries in take equations { open.push(Row(entries)) }
   loop {
     open.retain(row => row.height() > tolerance)
-    pivot = open.swap_remove(open.find_max_by(row => row.height()) else break)
+    tallest = open.find_max_by(row => row.height()) else break
+    column = open[tallest].peak
+    if open[tallest].height() <= rounding * movement(pivots, column) {
+      for edit row in open { row.clear(column) }
+      continue
+    }
+
+    pivot = open.swap_remove(tallest)
     for edit row in open {
       if row.eliminate(pivot) { row.find_peak() }
     }

@@ -4,14 +4,20 @@ import graph
 import ./assembly { Assembly, Joint, Vector }
 import ./equations
 import ./frames
+import ./loops
 import ./robot { Loop, Robot }
-import ./spanning { Edge }
 
 // A drawing's numbers are rounded, so a misalignment of less than this counts as none. It's in
 // radians, or is a fraction of the loop's size. If it's too large, a rigid loop is only cut and
 // reported, but if it's too small, a linkage that moves is fused.
 const tolerance = 1e-3
 const smallest_loop_size = 0.1  // In meters, so that 0.1 mm is always within the tolerance.
+
+// What each joint is off by, in the same units, with the digits that README.md asks for. In a large
+// linkage that adds up to more than the tolerance. Counts go by the likely figure, and fusing by
+// the safe one.
+const likely_rounding = 1.5e-4
+const safe_rounding = 5e-4
 
 // A joint on a loop. The sign is 1 if the loop goes from its first part to its second, or else -1.
 data Crossing { connection: Size, sign: F64 }
@@ -44,7 +50,7 @@ fn Circuit.twist(self, joint: Joint, stroke: F64) -> [F64; 6] {
 // The joints on some loops, and how they can move together.
 data Mechanism { joints: List<Size>, solution: equations.Solution }
 
-fn solve(design: Assembly, circuits: [Circuit]) -> Mechanism {
+fn solve(design: Assembly, circuits: [Circuit], rounding: F64) -> Mechanism {
   var columns = Map<Size, Size>()
   for circuit in circuits {
     for each in circuit.crossings { _ = columns.get_or_insert(each.connection, columns.size) }
@@ -61,7 +67,10 @@ fn solve(design: Assembly, circuits: [Circuit]) -> Mechanism {
     }
   }
 
-  Mechanism { joints: columns.keys(), solution: equations.solve(rows, columns.size, tolerance) }
+  Mechanism {
+    joints: columns.keys(),
+    solution: equations.solve(rows, columns.size, tolerance, rounding),
+  }
 }
 
 // How many independent constraints the cut joint put on the other joints of its loop, from 0 to 5.
@@ -71,38 +80,32 @@ pub fn constraints_lost(design: Assembly, built: Robot, cut: Loop) -> Int {
   crossings = joints.map(connection => Crossing { connection, sign: 1.0 })
 
   // One equation only gives the velocity of the cut joint itself.
-  solve(design, [Circuit(design, crossings)]).solution.rank - 1
+  solve(design, [Circuit(design, crossings)], likely_rounding).solution.rank - 1
 }
 
 // Returns loops of the chosen joints, enough that any other loop of them is a sum of these.
 fn circuits_among(design: Assembly, bolted: Robot, chosen: Set<Size>) -> List<Circuit> {
-  joints = bolted.moving_joints()
-  edges = joints.map(index => Edge {
-    first: bolted.link_of[design.connections[index].first],
-    second: bolted.link_of[design.connections[index].second],
-    rank: if chosen.has(index) { 0 } else { 1 },
+  joints = chosen.keys()
+  ends = joints.map(index => {
+    connection = design.connections[index]
+    (Int(bolted.link_of[connection.first]), Int(bolted.link_of[connection.second]))
   })
 
-  tree = spanning.grow(bolted.links.size, 0, edges) catch _ {
-    panic("a robot's links are connected")
-  }
-
-  var circuits = List<Circuit>()
-  for edge, connection in joints {
-    if not chosen.has(connection) or tree.has(edge) { continue }
-    crossings = tree.way_around(edge).map(leg => Crossing {
-      connection: joints[leg.edge],
-      sign: if leg.start == edges[leg.edge].first { 1.0 } else { -1.0 },
-    })
-
-    circuits.push(Circuit(design, crossings + [Crossing { connection, sign: -1.0 }]))
-  }
-
-  circuits
+  loops.basis(bolted.links.size, ends).map(crossings => {
+    Circuit(design, crossings.map(each => Crossing {
+      connection: joints[each.edge],
+      sign: each.sign,
+    }))
+  })
 }
 
 // Loops that share no joints don't affect each other, so they're solved apart.
-fn mechanisms_among(design: Assembly, bolted: Robot, chosen: Set<Size>) -> List<Mechanism> {
+fn mechanisms_among(
+  design: Assembly,
+  bolted: Robot,
+  chosen: Set<Size>,
+  rounding: F64,
+) -> List<Mechanism> {
   circuits = circuits_among(design, bolted, chosen)
   var groups = graph.UnionFind.new()
   for circuit in circuits {
@@ -115,7 +118,7 @@ fn mechanisms_among(design: Assembly, bolted: Robot, chosen: Set<Size>) -> List<
   circuits
     .group_by(circuit => labels[circuit.crossings[0].connection])
     .values()
-    .map(group => solve(design, group))
+    .map(group => solve(design, group, rounding))
 }
 
 // The joints of loops that can't move at all.
@@ -133,7 +136,7 @@ pub fn find_rigid(design: Assembly, bolted: Robot) -> Rigidity {
   var found = Rigidity {}, suspects = Set.of(bolted.moving_joints())
   while not suspects.is_empty() {
     var still = Set<Size>()
-    for mechanism in mechanisms_among(design, bolted, suspects) {
+    for mechanism in mechanisms_among(design, bolted, suspects, safe_rounding) {
       motors = mechanism.joints.filter(index => design.connections[index].is_powered())
       if mechanism.solution.rank < mechanism.joints.size {
         for column, index in mechanism.joints {
@@ -156,5 +159,6 @@ pub fn find_rigid(design: Assembly, bolted: Robot) -> Rigidity {
 // How many independent ways the robot could move from the drawn pose, if no joint were cut.
 pub fn degrees_of_freedom(design: Assembly, built: Robot) -> Int {
   joints = Set.of(built.moving_joints())
-  joints.size - mechanisms_among(design, built, joints).sum(each => each.solution.rank)
+  joints.size
+    - mechanisms_among(design, built, joints, likely_rounding).sum(each => each.solution.rank)
 }
