@@ -31,7 +31,7 @@ fn Row.find_peak(edit self) {
 // Subtracts enough of the pivot to clear the pivot's column. Returns whether that changed anything.
 fn Row.eliminate(edit self, pivot: Row) -> Bool {
   factor = @entries[pivot.peak] / pivot.entries[pivot.peak]
-  if factor == 0.0 { return false }
+  if factor.abs() < 1e-12 { return false }  // It's 0, apart from a float's last bits.
   for column, entry in pivot.entries { @entries[column] -= factor * entry }
   @entries[pivot.peak] = 0.0
   true
