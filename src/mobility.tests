@@ -1,3 +1,4 @@
+import random
 import vectors { vec3 }
 import extra/space
 import ./assembly { Connection }
@@ -158,6 +159,28 @@ test "a linkage moves, however it's turned and rounded" (
 
 test "a triangle is rigid, however it's turned and rounded" (angles: [u8; 3], swaps: u8) {
   expect rigid_joints(3, redrawn(triangle(), angles, swaps)) == [0, 1, 2]
+}
+
+type Millimeters = Int where 1 <= it <= 10
+
+// Shrinks the linkage, and moves one end of a joint onto a tab, which two pins hold to the old
+// part. Just those pins should then be rigid.
+fn Linkage.check_tab(self, gap: Millimeters, seed: u8, angles: [u8; 3]) {
+  var rng = random.new(seed), connections = @connections()
+  for edit connection in connections {
+    if edit connection.joint is some(joint) { joint.point = joint.point * 0.2 }
+  }
+
+  tab = @part_count
+  holder = replace(edit connections[rng.below(connections.size)].first, tab)
+  connections += [hinge(holder, tab), hinge(holder, tab, x_axis * (F64(gap) / 1000.0))]
+  rng.shuffle(edit connections)
+  rigid = rigid_joints(tab + 1, redrawn(connections, angles, 0))
+  expect rigid.map(index => connections[index].second) == [tab, tab]
+}
+
+test "a tab on two close pins is rigid, even on a linkage that's rounded" {
+  Linkage.three_cranks.check_tab(1, 2, [0, 1, 1])
 }
 
 // Two scissor linkages side by side. Each bar is pinned to its twin at its upper end.
