@@ -183,6 +183,15 @@ test "a tab on two close pins is rigid, even on a linkage that's rounded" {
   Linkage.three_cranks.check_tab(1, 2, [0, 1, 1])
 }
 
+test "a pinned tab is rigid on any linkage, however it's ordered, turned and rounded" (
+  linkage: Linkage,
+  gap: Millimeters,
+  seed: u8,
+  angles: [u8; 3],
+) {
+  linkage.check_tab(gap, seed, angles)
+}
+
 // Two scissor linkages side by side. Each bar is pinned to its twin at its upper end.
 fn twin_scissors(stages: Size) -> List<Connection> {
   var pins = List<Connection>()
