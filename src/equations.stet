@@ -3,8 +3,8 @@
 // until it passes for another equation.
 
 pub data Solution {
-  rank: Size,            // How many of the equations are independent.
-  can_vary: List<Bool>,  // For each unknown, whether some solution has it away from 0.
+  rank: Size,          // How many of the equations are independent.
+  example: List<F64>,  // A solution, in which each free unknown has its own value from 0.5 to 1.
 }
 
 // An equation's coefficients, and the column of the largest.
@@ -79,10 +79,15 @@ pub fn solve(
   }
 
   // Each pivot now gives its own unknown in terms of the free ones, which have no pivot.
-  var can_vary = List.filled(unknown_count, true)
+  var example = List.filled_by(unknown_count, column => 0.75 + 0.25 * F64(column + 1).sin())
   for row in pivots {
-    can_vary[row.peak] = row.entries.count(entry => entry.abs() > tolerance * row.height()) > 1
+    var others = 0.0
+    for column, entry in row.entries {
+      if column != row.peak { others += entry * example[column] }
+    }
+
+    example[row.peak] = -others / row.entries[row.peak]
   }
 
-  Solution { rank: pivots.size, can_vary }
+  Solution { rank: pivots.size, example }
 }

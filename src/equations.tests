@@ -17,15 +17,19 @@ test "matches exact arithmetic" (drawn: List<[Small; 4]>) {
   rows = drawn.map(row => row.map(entry => Int(entry)))
   solution = solve(rows.map(row => row.map(entry => F64(entry))), 4, 1e-6)
   expect solution.rank == exact_rank(rows)
+  for row in rows {
+    expect [0, 1, 2, 3].sum(at => F64(row[at]) * solution.example[at]).abs() < 1e-9
+  }
 
   // An unknown can vary if saying that it's 0 says something new.
   for unknown in 0..4 {
     is_zero = List.filled_by(4, at => if at == unknown { 1 } else { 0 })
-    expect solution.can_vary[unknown] == (exact_rank(rows + [is_zero]) > solution.rank)
+    expect (solution.example[unknown].abs() > 1e-9)
+      == (exact_rank(rows + [is_zero]) > solution.rank)
   }
 }
 
 test "a small first equation doesn't turn rounding into a second" {
-  expect solve([[0.002, 0.0021], [1.0, 1.0]], 2, 0.001)
-    == Solution { rank: 1, can_vary: [true, true] }
+  solution = solve([[0.002, 0.0021], [1.0, 1.0]], 2, 0.001)
+  expect solution.rank == 1 and solution.example.all(value => value.abs() >= 0.5)
 }

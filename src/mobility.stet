@@ -19,6 +19,10 @@ const smallest_loop_size = 0.1  // In meters, so that 0.1 mm is always within th
 const likely_rounding = 1.5e-4
 const safe_rounding = 5e-4
 
+// Rounding can give this much speed to a joint of a small rigid loop. It's safe to be generous,
+// since a joint that's slower is only looked at again.
+const creep = 0.1
+
 // A joint on a loop. The sign is 1 if the loop goes from its first part to its second, or else -1.
 data Crossing { connection: Size, sign: F64 }
 
@@ -140,7 +144,7 @@ pub fn find_rigid(design: Assembly, bolted: Robot) -> Rigidity {
       motors = mechanism.joints.filter(index => design.connections[index].is_powered())
       if mechanism.solution.rank < mechanism.joints.size {
         for column, index in mechanism.joints {
-          if not mechanism.solution.can_vary[column] { still.add(index) }
+          if mechanism.solution.example[column].abs() < creep { still.add(index) }
         }
       } else if motors.is_empty() {
         found.rigid.extend(mechanism.joints)
