@@ -100,6 +100,12 @@ test "a motor in a rigid loop is jammed, and its loop isn't fused" {
   expect rigidity(3, [powered(triangle()[0])] + triangle()[1..]) == Rigidity { jammed: [0] }
 }
 
+test "a plate on two pins is fused, even in the loop of a jammed motor" {
+  connections = [powered(triangle()[0])] + triangle()[1..] + [hinge(1, 2, vec3(0.2, 0.3, 0.0))]
+  converted = conversion.convert(assembly_of(3, connections))
+  expect converted.jammed == [0] and converted.built.locked == [1, 3]
+}
+
 // Counting bars and joints would call each of these rigid.
 table Linkage  | part_count: Size {
   flat         | 4
