@@ -339,8 +339,9 @@ fn can_move(connections: [Sketch], joint: Sketch) -> Bool {
 }
 
 // The largest set of connections in which nothing can move.
-fn exactly_rigid(connections: [Sketch]) -> List<Int> {
-  var still = List.filled_by(connections.size, index => Int(index))
+fn exactly_rigid(connections: [Sketch], left_out: [Size] = []) -> List<Int> {
+  var still =
+    List.filled_by(connections.size, index => Int(index)).filter(index => not left_out.has(index))
   loop {
     rest = still.map(index => connections[index])
     next = still.filter(index => not can_move(rest, connections[index]))
@@ -390,10 +391,10 @@ test "a spatial mechanism moves as an exact model does, however it's turned and 
   still = exactly_rigid(exact)
   expect converted.jammed.map(index => Int(index))
     == still.filter(index => exact[index].kind == :motor)
-  expect built.locked.all(index => still.has(index))
-  if converted.jammed.is_empty() and can_bolt(exact, still) {
-    expect built.locked.map(index => Int(index))
-      == still.filter(index => exact[index].kind != :bolt)
+  held = exactly_rigid(exact, converted.jammed)
+  expect built.locked.all(index => held.has(index))
+  if can_bolt(exact, held) {
+    expect built.locked.map(index => Int(index)) == held.filter(index => exact[index].kind != :bolt)
   }
 
   tree = exact.filter(each => each.kind == :bolt)
