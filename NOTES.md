@@ -8,8 +8,8 @@
 - **Which parts "cannot move relative to each other"?** Those that are fixed together, and also those
   in loops of unpowered joints that can't move at all, such as a pinned triangle.
 - **What if such a rigid loop has a motor in it?** Fusing it would lose the motor, and it does have an
-  unpowered joint. So it's cut there, no loop that shares joints with it is fused, and the report
-  warns that the motor is jammed.
+  unpowered joint. So it's cut there, and the report warns that the motor is jammed. Whatever would be
+  rigid even without that motor is still fused, as far as that keeps the motor.
 - **What if fusing a rigid loop would leave a loop of motors alone,** as when two motors on one axis
   drive cranks that are pinned together twice? We keep both motors and cut the pins between them. If
   the cranks were bolted together, it would be unsupported.

@@ -125,6 +125,32 @@ fn mechanisms_among(
     .map(group => solve(design, group, rounding))
 }
 
+// Returns those of the joints that hold each other still.
+//
+// A joint that has no velocity in the drawn pose may still move, as a piston does from the end of
+// its stroke. So this drops the joints that do have one and solves again, and only calls a
+// mechanism rigid when none of its own joints can move.
+fn rigid_among(design: Assembly, bolted: Robot, joints: [Size]) -> Set<Size> {
+  var rigid = Set<Size>(), suspects = Set.of(joints)
+  while not suspects.is_empty() {
+    var still = Set<Size>()
+    for mechanism in mechanisms_among(design, bolted, suspects, safe_rounding) {
+      if mechanism.solution.rank == mechanism.joints.size {
+        rigid.extend(mechanism.joints)
+        continue
+      }
+
+      for column, index in mechanism.joints {
+        if mechanism.solution.example[column].abs() < creep { still.add(index) }
+      }
+    }
+
+    suspects = still
+  }
+
+  rigid
+}
+
 // The joints of loops that can't move at all.
 pub data Rigidity {
   rigid: Set<Size> = Set(),  // Those to fuse.
@@ -132,32 +158,14 @@ pub data Rigidity {
 }
 
 // `bolted` is the robot with only its fixed connections fused.
-//
-// A joint that has no velocity in the drawn pose may still move, as a piston does from the end of
-// its stroke. So this drops the joints that do have one and solves again, and only calls a
-// mechanism rigid when none of its own joints can move.
 pub fn find_rigid(design: Assembly, bolted: Robot) -> Rigidity {
-  var found = Rigidity {}, suspects = Set.of(bolted.moving_joints())
-  while not suspects.is_empty() {
-    var still = Set<Size>()
-    for mechanism in mechanisms_among(design, bolted, suspects, safe_rounding) {
-      motors = mechanism.joints.filter(index => design.connections[index].is_powered())
-      if mechanism.solution.rank < mechanism.joints.size {
-        for column, index in mechanism.joints {
-          if mechanism.solution.example[column].abs() < creep { still.add(index) }
-        }
-      } else if motors.is_empty() {
-        found.rigid.extend(mechanism.joints)
-      } else {
-        found.jammed.append(motors)
-      }
-    }
-
-    suspects = still
+  var rigid = rigid_among(design, bolted, bolted.moving_joints())
+  jammed = rigid.keys().filter(index => design.connections[index].is_powered()).sorted()
+  if not jammed.is_empty() {
+    rigid = rigid_among(design, bolted, rigid.keys().filter(index => not jammed.has(index)))
   }
 
-  found.jammed.sort()
-  found
+  Rigidity { rigid, jammed }
 }
 
 // How many independent ways the robot could move from the drawn pose, if no joint were cut.
