@@ -18,7 +18,7 @@ pub fn convert(design: Assembly) -> Conversion {
   claim if succeeds {
     rules.fuses_only(
       design,
-      mobility.find_rigid(design, robot.build(design)).rigid,
+      mobility.find_rigid(design, robot.build(design)).ties,
       result.built.link_of,
     )
   }
@@ -41,5 +41,5 @@ pub fn convert(design: Assembly) -> Conversion {
 
   bolted = robot.build(design)
   rigidity = mobility.find_rigid(design, bolted)
-  Conversion { built: robot.build(design, rigidity.rigid), jammed: rigidity.jammed }
+  Conversion { built: robot.build(design, rigidity.ties), jammed: rigidity.jammed }
 }

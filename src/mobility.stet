@@ -5,7 +5,7 @@ import ./assembly { Assembly, Joint, Vector }
 import ./equations
 import ./frames
 import ./loops
-import ./robot { Loop, Robot }
+import ./robot { Loop, Robot, Tie }
 
 // A drawing's numbers are rounded, so a misalignment of less than this counts as none. It's in
 // radians, or is a fraction of the loop's size. If it's too large, a rigid loop is only cut and
@@ -151,10 +151,10 @@ fn rigid_among(design: Assembly, bolted: Robot, joints: [Size]) -> Set<Size> {
   rigid
 }
 
-// The joints of loops that can't move at all.
+// What can't move at all.
 pub data Rigidity {
-  rigid: Set<Size> = Set(),  // Those to fuse.
-  jammed: List<Size> = [],   // Powered ones. Fusing their loops would lose them, so those are cut.
+  ties: List<Tie> = [],     // The parts to fuse.
+  jammed: List<Size> = [],  // Powered joints. Fusing their loops would lose them, so those are cut.
 }
 
 // `bolted` is the robot with only its fixed connections fused.
@@ -165,7 +165,12 @@ pub fn find_rigid(design: Assembly, bolted: Robot) -> Rigidity {
     rigid = rigid_among(design, bolted, rigid.keys().filter(index => not jammed.has(index)))
   }
 
-  Rigidity { rigid, jammed }
+  ties = rigid.keys().sorted().map(index => Tie {
+    first: design.connections[index].first,
+    second: design.connections[index].second,
+  })
+
+  Rigidity { ties, jammed }
 }
 
 // How many independent ways the robot could move from the drawn pose, if no joint were cut.

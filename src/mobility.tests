@@ -43,7 +43,15 @@ fn rigidity(part_count: Size, connections: [Connection]) -> Rigidity {
 }
 
 fn rigid_joints(part_count: Size, connections: [Connection]) -> List<Size> {
-  rigidity(part_count, connections).rigid.keys().sorted()
+  ties = rigidity(part_count, connections).ties
+  var joints = List<Size>()
+  for index, each in connections {
+    if not each.is_fixed() and ties.has(Tie { first: each.first, second: each.second }) {
+      joints.push(index)
+    }
+  }
+
+  joints
 }
 
 fn freedoms(part_count: Size, connections: [Connection]) -> Int {
@@ -264,7 +272,7 @@ test "every way to hinge five flat parts gives the rigid bodies that counting do
 
     design = assembly_of(5, hinges)
     bolted = robot.build(design) catch :unattached(_) { continue }
-    built = robot.build(design, find_rigid(design, bolted).rigid)
+    built = robot.build(design, find_rigid(design, bolted).ties)
     body = bodies_by_counting(hinges)
     for pair in pairs {
       expect (built.link_of[pair.first] == built.link_of[pair.second])

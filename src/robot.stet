@@ -11,7 +11,11 @@ pub data Link { parts: List<Size> = [], mass: Milligrams = 0 }
 // How a link hangs from its parent.
 pub data Mount { connection: Size, parent: Size }
 
-// A connection, and the other way around from its first part to its second.
+// Two parts that are known not to move against each other. They needn't have a connection.
+pub data Tie { first: Size, second: Size }
+
+// A connection, and the other way around from its first part to its second. That may cross ties,
+// which are numbered after the connections.
 pub data Loop { connection: Size, way_around: List<Leg> }
 
 // The base is link 0, and `mounts[k]` holds link k + 1.
@@ -42,46 +46,51 @@ pub spec fn crossings(link_of: [Size], legs: [Leg]) -> [Size] {
 
 pub type Refusal = unattached(parts: List<Size>) | unsupported(loops: List<Loop>)
 
-// A loop is opened at its connection of the highest rank. Powered joints rank below rigid ones, so
-// that no mistake in the geometry can push one out of the tree.
+// A loop is opened at its edge of the highest rank. Powered joints rank below ties, so that no
+// mistake in the geometry can push one out of the tree.
 table Role  | rank: Int | fuses: Bool {
   fixed     | 0         | true
   powered   | 1         | false
-  rigid     | 2         | true
+  tie       | 2         | true
   unpowered | 3         | false
 }
 
-fn role(connection: Connection, is_rigid: Bool) -> Role {
+fn role(design: Assembly, edge: Size) -> Role {
+  connection = design.connections.get(edge) else return :tie
   if connection.is_fixed() { return :fixed }
-  if connection.is_powered() { return :powered }
-  if is_rigid { :rigid } else { :unpowered }
+  if connection.is_powered() { :powered } else { :unpowered }
 }
 
-spec fn spans(design: Assembly, rigid: Set<Size>, tree: spanning.Tree) -> Bool {
+spec fn spans(design: Assembly, ties: [Tie], tree: spanning.Tree) -> Bool {
   tree.root == design.base
     and tree.turns.size == design.parts.size
-    and tree.edges.size == design.connections.size
-    and every index, connection in design.connections {
-      tree.edges[index].first == connection.first
-        and tree.edges[index].second == connection.second
-        and tree.edges[index].rank == role(connection, rigid.has(index)).rank
-    }
+    and tree.edges.size == design.connections.size + ties.size
+    and every index, edge in tree.edges { edge == edge_at(design, ties, index) }
 }
 
-fn span(design: Assembly, rigid: Set<Size>) -> spanning.Tree {
-  claim if succeeds { spans(design, rigid, result) and rules.is_one_piece(design) }
+fn edge_at(design: Assembly, ties: [Tie], index: Size) -> Edge {
+  require index < design.connections.size + ties.size
+
+  rank = role(design, index).rank
+  if design.connections.get(index) is some(each) {
+    return Edge { first: each.first, second: each.second, rank }
+  }
+
+  tie = ties[index - design.connections.size]
+  Edge { first: tie.first, second: tie.second, rank }
+}
+
+fn span(design: Assembly, ties: [Tie]) -> spanning.Tree {
+  proved require ties.is_empty() or rules.is_one_piece(design)
+  claim if succeeds { spans(design, ties, result) and rules.is_one_piece(design) }
   claim if fails spanning.Unreached(e) { rules.lists_loose_parts(design, e.nodes) }
 
-  edges = List.filled_by(design.connections.size, index => {
-    each = design.connections[index]
-    Edge { first: each.first, second: each.second, rank: role(each, rigid.has(index)).rank }
-  })
-
+  edges = List.filled_by(design.connections.size + ties.size, index => edge_at(design, ties, index))
   spanning.grow(design.parts.size, design.base, edges)
 }
 
-fn unsupported_loops(design: Assembly, rigid: Set<Size>, tree: spanning.Tree) -> List<Loop> {
-  proved require spans(design, rigid, tree)
+fn unsupported_loops(design: Assembly, ties: [Tie], tree: spanning.Tree) -> List<Loop> {
+  proved require spans(design, ties, tree)
   claim rules.lists_unsupported(design, result)
   claim if result.is_empty() {
     every index, connection in design.connections {
@@ -109,25 +118,19 @@ fn unsupported_loops(design: Assembly, rigid: Set<Size>, tree: spanning.Tree) ->
       any each in loops { rules.passes_through(found, each.connection) }
     }
   } by {
-    some_motor_is_left_out(design, rigid, tree, found)
+    some_motor_is_left_out(design, ties, tree, found)
   }
 
   loops
 }
 
-spec fn is_fused(design: Assembly, rigid: Set<Size>, link_of: [Size], branch: Leg) -> Bool {
-  connection = design.connections.get(branch.edge) else return false
-  role(connection, rigid.has(branch.edge)).fuses
-    and link_of.get(branch.start) == link_of.get(branch.end)
+spec fn is_fused(design: Assembly, link_of: [Size], branch: Leg) -> Bool {
+  role(design, branch.edge).fuses and link_of.get(branch.start) == link_of.get(branch.end)
 }
 
 // Follows the branches out from the base, and starts a new link at each joint that moves.
-fn mount_links(
-  design: Assembly,
-  rigid: Set<Size>,
-  tree: spanning.Tree,
-) -> (List<Size>, List<Mount>) {
-  proved require spans(design, rigid, tree)
+fn mount_links(design: Assembly, ties: [Tie], tree: spanning.Tree) -> (List<Size>, List<Mount>) {
+  proved require spans(design, ties, tree)
   claim result.0.size == design.parts.size and result.0[design.base] == 0
   claim every link in result.0 { link <= result.1.size }
   claim every k, mount in result.1 {
@@ -135,8 +138,7 @@ fn mount_links(
   }
 
   claim every branch in tree.branches {
-    is_fused(design, rigid, result.0, branch)
-      or any mount in result.1 { mount.connection == branch.edge }
+    is_fused(design, result.0, branch) or any mount in result.1 { mount.connection == branch.edge }
   }
 
   claim every mount in result.1 { tree.has(mount.connection) }
@@ -145,7 +147,7 @@ fn mount_links(
   }
 
   claim rules.keeps_fixed_together(design, result.0)
-  claim rules.fuses_only(design, rigid, result.0)
+  claim rules.fuses_only(design, ties, result.0)
 
   var link_of: List<Size> = List.filled(design.parts.size, 0), mounts = List<Mount>()
   spec var newest = 0
@@ -159,7 +161,7 @@ fn mount_links(
     }
 
     invariant every marks: List<Size> {
-      if rules.keeps_rigid_together(design, rigid, marks) {
+      if rules.keeps_rigid_together(design, ties, marks) {
         every a in 0..link_of.size {
           every b in 0..link_of.size {
             if tree.turns[a] <= turn and tree.turns[b] <= turn and link_of[a] == link_of[b] {
@@ -183,7 +185,7 @@ fn mount_links(
     }
 
     parent = link_of[branch.start]
-    if role(design.connections[branch.edge], rigid.has(branch.edge)).fuses {
+    if role(design, branch.edge).fuses {
       link_of[branch.end] = parent
     } else {
       mounts.push(Mount { connection: branch.edge, parent })
@@ -226,15 +228,15 @@ fn gather_parts(parts: [Part], link_of: [Size], link_count: Size) -> List<Link> 
   links
 }
 
-// `rigid` has the unpowered joints that are known not to move, which are fused as if they were
-// fixed.
-pub fn build(design: Assembly, rigid: Set<Size> = Set()) -> Robot {
+// Tied parts are fused as if they were fixed together, unless that would lose a powered joint.
+pub fn build(design: Assembly, ties: [Tie] = []) -> Robot {
+  proved require ties.is_empty() or rules.is_one_piece(design)
   claim if succeeds { rules.has_each_part_once(design, result) }
   claim if succeeds { rules.keeps_mass(design, result) }
   claim if succeeds { rules.is_tree(design, result) }
   claim if succeeds { rules.keeps_motors(design, result) }
   claim if succeeds { rules.keeps_fixed_together(design, result.link_of) }
-  claim if succeeds { rules.fuses_only(design, rigid, result.link_of) }
+  claim if succeeds { rules.fuses_only(design, ties, result.link_of) }
   claim if succeeds { rules.accounts_for_every_joint(design, result) }
   claim if succeeds { rules.cuts_real_loops(design, result) }
   claim if fails Refusal.unattached(parts) {
@@ -251,11 +253,11 @@ pub fn build(design: Assembly, rigid: Set<Size> = Set()) -> Robot {
     not found.is_empty() and rules.lists_unsupported(design, found)
   }
 
-  tree = span(design, rigid) catch e { fail Refusal.unattached(e.nodes) }
-  loops = unsupported_loops(design, rigid, tree)
+  tree = span(design, ties) catch e { fail Refusal.unattached(e.nodes) }
+  loops = unsupported_loops(design, ties, tree)
   if not loops.is_empty() { fail Refusal.unsupported(loops) }
 
-  (link_of, mounts) = mount_links(design, rigid, tree)
+  (link_of, mounts) = mount_links(design, ties, tree)
   prove every index, connection in design.connections {
     if tree.has(index) {
       link_of[connection.first] == link_of[connection.second]
@@ -267,7 +269,8 @@ pub fn build(design: Assembly, rigid: Set<Size> = Set()) -> Robot {
   for index, connection in design.connections {
     invariant every each in locked { each < index }
     invariant every cut in cuts {
-      rules.is_loop(design, cut) and every leg in cut.way_around { tree.has(leg.edge) }
+      rules.goes_around(design, cut)
+        and every leg in cut.way_around { spanning.crosses(tree.edges, leg) and tree.has(leg.edge) }
     }
 
     invariant every earlier, each in design.connections {

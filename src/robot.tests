@@ -29,9 +29,16 @@ test "a motor whose sides are bolted together is unsupported, with the bolts nam
 
 test "rigid joints are fused, but a powered one never is" {
   design = assembly_of(4, [hinge(0, 1), hinge(1, 2), hinge(2, 0), powered(hinge(2, 3))])
-  robot = build(design, Set.of([0, 1, 2, 3]))
+  robot =
+    build(design, design.connections.map(each => Tie { first: each.first, second: each.second }))
   expect robot.links.map(link => link.parts) == [[0, 1, 2], [3]]
   expect robot.locked == [0, 1, 2] and robot.cuts.is_empty()
+}
+
+test "tied parts share a link, even with a part that moves between them" {
+  robot = build(assembly_of(3, [hinge(0, 1), hinge(1, 2)]), [Tie { first: 0, second: 2 }])
+  expect robot.links.map(link => link.parts) == [[0, 2], [1]]
+  expect robot.cuts.map(cut => cut.connection) == [1] and robot.joints_around(robot.cuts[0]) == [0]
 }
 
 const part_count = 5

@@ -1,6 +1,6 @@
 // The rules in NOTES.md, in the form that the conversion claims them. None of this is ever run.
 import ./assembly { Assembly, Connection }
-import ./robot { Loop, Mount, Robot }
+import ./robot { Loop, Mount, Robot, Tie }
 import ./spanning { Leg }
 
 pub spec fn has_motor(connection: Connection) -> Bool {
@@ -79,12 +79,9 @@ pub spec fn keeps_fixed_together(design: Assembly, marks: [Size]) -> Bool {
   }
 }
 
-pub spec fn keeps_rigid_together(design: Assembly, rigid: Set<Size>, marks: [Size]) -> Bool {
-  marks.size == design.parts.size and every index, connection in design.connections {
-    if connection.joint is none or rigid.has(index) {
-      marks[connection.first] == marks[connection.second]
-    }
-  }
+pub spec fn keeps_rigid_together(design: Assembly, ties: [Tie], marks: [Size]) -> Bool {
+  keeps_fixed_together(design, marks)
+    and every tie in ties { marks.get(tie.first) == marks.get(tie.second) }
 }
 
 // Whether parts that share a link have the same mark.
@@ -96,11 +93,11 @@ pub spec fn follows_marks(link_of: [Size], marks: [Size]) -> Bool {
   }
 }
 
-// Parts only share a link when a chain of fixed connections and rigid joints joins them. Otherwise
+// Parts only share a link when a chain of fixed connections and ties joins them. Otherwise
 // some marks that keep rigid parts together would tell them apart.
-pub spec fn fuses_only(design: Assembly, rigid: Set<Size>, link_of: [Size]) -> Bool {
+pub spec fn fuses_only(design: Assembly, ties: [Tie], link_of: [Size]) -> Bool {
   every marks: List<Size> {
-    if keeps_rigid_together(design, rigid, marks) { follows_marks(link_of, marks) }
+    if keeps_rigid_together(design, ties, marks) { follows_marks(link_of, marks) }
   }
 }
 
@@ -151,20 +148,26 @@ pub spec fn crosses(design: Assembly, leg: Leg) -> Bool {
       or (crossed.first == leg.end and crossed.second == leg.start))
 }
 
-// Whether the loop goes around connections of the assembly, and visits no part twice.
-pub spec fn is_loop(design: Assembly, found: Loop) -> Bool {
+// Whether the way around leads from one side of the connection to the other, and visits no part
+// twice.
+pub spec fn goes_around(design: Assembly, found: Loop) -> Bool {
   closing = design.connections.get(found.connection) else return false
   spanning.is_walk(found.way_around, closing.first, closing.second)
     and spanning.never_repeats(found.way_around)
-    and every leg in found.way_around { leg.edge != found.connection and crosses(design, leg) }
+    and every leg in found.way_around { leg.edge != found.connection }
 }
 
-// Each cut opens a real loop, which no other cut opens.
+// Whether it does that by connections of the assembly alone.
+pub spec fn is_loop(design: Assembly, found: Loop) -> Bool {
+  goes_around(design, found) and every leg in found.way_around { crosses(design, leg) }
+}
+
+// Each cut opens a real loop of links, which no other cut opens.
 pub spec fn cuts_real_loops(design: Assembly, built: Robot) -> Bool {
   every cut in built.cuts {
-    is_loop(design, cut) and every leg in cut.way_around {
+    goes_around(design, cut) and every leg in cut.way_around {
       built.link_of.get(leg.start) == built.link_of.get(leg.end)
-        or any mount in built.mounts { mount.connection == leg.edge }
+        or (crosses(design, leg) and any mount in built.mounts { mount.connection == leg.edge })
     }
   }
 }

@@ -4,7 +4,10 @@ part of robot
 proof fn crossings_join_up(design: Assembly, link_of: [Size], legs: [Leg], start: Size, end: Size) {
   require link_of.size == design.parts.size and start < link_of.size and end < link_of.size
   require spanning.is_walk(legs, start, end)
-  require every leg in legs { rules.crosses(design, leg) }
+  require every leg in legs {
+    link_of.get(leg.start) == link_of.get(leg.end) or rules.crosses(design, leg)
+  }
+
   claim rules.link_after(design, link_of, link_of[start], crossings(link_of, legs)) == link_of[end]
 
   if legs.last() is some(last) {
@@ -84,13 +87,8 @@ proof fn walk_stays_on_one_side(
 
 // If the loop's own motor is a branch, the rest of the loop has to get to its far side. No other
 // branch does that, and no fixed connection, so it takes a motor that isn't in the tree.
-proof fn some_motor_is_left_out(
-  design: Assembly,
-  rigid: Set<Size>,
-  tree: spanning.Tree,
-  found: Loop,
-) {
-  require spans(design, rigid, tree) and rules.has_no_choice(design, found)
+proof fn some_motor_is_left_out(design: Assembly, ties: [Tie], tree: spanning.Tree, found: Loop) {
+  require spans(design, ties, tree) and rules.has_no_choice(design, found)
   claim any index, connection in design.connections {
     rules.has_motor(connection) and not tree.has(index) and rules.passes_through(found, index)
   }
