@@ -1,10 +1,10 @@
 // Works out from their geometry how loops can move. Going once around a loop, the joints'
 // velocities have to cancel, which makes six linear equations. These hold in the pose that's drawn.
 import graph
-import ./assembly { Assembly, Joint, Vector }
+import ./assembly { Assembly, Connection, Joint, Vector }
 import ./equations
 import ./frames
-import ./loops
+import ./loops { Crossing }
 import ./robot { Loop, Robot, Tie }
 
 // A drawing's numbers are rounded, so a misalignment of less than this counts as none. It's in
@@ -23,16 +23,24 @@ const safe_rounding = 5e-4
 // since a joint that's slower is only looked at again.
 const creep = 0.1
 
-// A joint on a loop. The sign is 1 if the loop goes from its first part to its second, or else -1.
-data Crossing { connection: Size, sign: F64 }
+// A joint between two links.
+pub data Coupling { first: Size, second: Size, joint: Joint }
+
+fn couplings_of(design: Assembly, link_of: [Size], joints: [Size]) -> List<Coupling> {
+  joints.map(index => Coupling {
+    first: link_of[design.connections[index].first],
+    second: link_of[design.connections[index].second],
+    joint: frames.joint_at(design, index),
+  })
+}
 
 // Distances on a loop are taken from `origin`, in units of `size`, so they compare with angles.
 data Circuit { crossings: List<Crossing>, origin: Vector, size: F64 }
 
-fn Circuit.new(design: Assembly, take crossings: List<Crossing>) -> Circuit {
+fn Circuit.new(couplings: [Coupling], take crossings: List<Crossing>) -> Circuit {
   // Where a slider is drawn makes no difference to how it moves.
   points = crossings
-    .map(each => frames.joint_at(design, each.connection))
+    .map(each => couplings[each.edge].joint)
     .filter(joint => joint.motion == :hinge)
     .map(joint => joint.point)
   origin = points.first() else Vector.zero()
@@ -52,27 +60,27 @@ fn Circuit.twist(self, joint: Joint, stroke: F64) -> [F64; 6] {
 }
 
 // The joints on some loops, and how they can move together.
-data Mechanism { joints: List<Size>, solution: equations.Solution }
+data Mechanism { couplings: List<Coupling>, solution: equations.Solution }
 
-fn solve(design: Assembly, circuits: [Circuit], rounding: F64) -> Mechanism {
+fn solve(couplings: [Coupling], circuits: [Circuit], rounding: F64) -> Mechanism {
   var columns = Map<Size, Size>()
   for circuit in circuits {
-    for each in circuit.crossings { _ = columns.get_or_insert(each.connection, columns.size) }
+    for each in circuit.crossings { _ = columns.get_or_insert(each.edge, columns.size) }
   }
 
   stroke = circuits.min_by(circuit => circuit.size)?.size else panic("a mechanism has a loop")
   var rows = List.filled(6 * circuits.size, List.filled(columns.size, 0.0))
   for number, circuit in circuits {
     for each in circuit.crossings {
-      column = columns.get(each.connection) else panic("each joint was given a column")
-      for k, velocity in circuit.twist(frames.joint_at(design, each.connection), stroke) {
+      column = columns.get(each.edge) else panic("each joint was given a column")
+      for k, velocity in circuit.twist(couplings[each.edge].joint, stroke) {
         rows[6 * number + k][column] = each.sign * velocity
       }
     }
   }
 
   Mechanism {
-    joints: columns.keys(),
+    couplings: columns.keys().map(edge => couplings[edge]),
     solution: equations.solve(rows, columns.size, tolerance, rounding),
   }
 }
@@ -80,68 +88,46 @@ fn solve(design: Assembly, circuits: [Circuit], rounding: F64) -> Mechanism {
 // How many independent constraints the cut joint put on the other joints of its loop, from 0 to 5.
 pub fn constraints_lost(design: Assembly, built: Robot, cut: Loop) -> Int {
   // In a single loop, a sign can't change the rank.
-  joints = built.joints_around(cut) + [cut.connection]
-  crossings = joints.map(connection => Crossing { connection, sign: 1.0 })
+  couplings = couplings_of(design, built.link_of, built.joints_around(cut) + [cut.connection])
+  crossings = List.filled_by(couplings.size, edge => Crossing { edge, sign: 1.0 })
 
   // One equation only gives the velocity of the cut joint itself.
-  solve(design, [Circuit(design, crossings)], likely_rounding).solution.rank - 1
-}
-
-// Returns loops of the chosen joints, enough that any other loop of them is a sum of these.
-fn circuits_among(design: Assembly, bolted: Robot, chosen: Set<Size>) -> List<Circuit> {
-  joints = chosen.keys()
-  ends = joints.map(index => {
-    connection = design.connections[index]
-    (Int(bolted.link_of[connection.first]), Int(bolted.link_of[connection.second]))
-  })
-
-  loops.basis(bolted.links.size, ends).map(crossings => {
-    Circuit(design, crossings.map(each => Crossing {
-      connection: joints[each.edge],
-      sign: each.sign,
-    }))
-  })
+  solve(couplings, [Circuit(couplings, crossings)], likely_rounding).solution.rank - 1
 }
 
 // Loops that share no joints don't affect each other, so they're solved apart.
-fn mechanisms_among(
-  design: Assembly,
-  bolted: Robot,
-  chosen: Set<Size>,
-  rounding: F64,
-) -> List<Mechanism> {
-  circuits = circuits_among(design, bolted, chosen)
+fn mechanisms_among(link_count: Size, couplings: [Coupling], rounding: F64) -> List<Mechanism> {
+  ends = couplings.map(each => (Int(each.first), Int(each.second)))
+  circuits = loops.basis(link_count, ends).map(crossings => Circuit(couplings, crossings))
   var groups = graph.UnionFind.new()
   for circuit in circuits {
-    for each in circuit.crossings {
-      _ = groups.union(circuit.crossings[0].connection, each.connection)
-    }
+    for each in circuit.crossings { _ = groups.union(circuit.crossings[0].edge, each.edge) }
   }
 
-  labels = groups.labels(design.connections.size)
+  labels = groups.labels(couplings.size)
   circuits
-    .group_by(circuit => labels[circuit.crossings[0].connection])
+    .group_by(circuit => labels[circuit.crossings[0].edge])
     .values()
-    .map(group => solve(design, group, rounding))
+    .map(group => solve(couplings, group, rounding))
 }
 
-// Returns those of the joints that hold each other still.
+// Returns couplings that hold each other still.
 //
 // A joint that has no velocity in the drawn pose may still move, as a piston does from the end of
 // its stroke. So this drops the joints that do have one and solves again, and only calls a
 // mechanism rigid when none of its own joints can move.
-fn rigid_among(design: Assembly, bolted: Robot, joints: [Size]) -> Set<Size> {
-  var rigid = Set<Size>(), suspects = Set.of(joints)
+fn rigid_among(link_count: Size, take suspects: List<Coupling>) -> List<Coupling> {
+  var rigid = List<Coupling>()
   while not suspects.is_empty() {
-    var still = Set<Size>()
-    for mechanism in mechanisms_among(design, bolted, suspects, safe_rounding) {
-      if mechanism.solution.rank == mechanism.joints.size {
-        rigid.extend(mechanism.joints)
+    var still = List<Coupling>()
+    for mechanism in mechanisms_among(link_count, suspects, safe_rounding) {
+      if mechanism.solution.rank == mechanism.couplings.size {
+        rigid.extend(mechanism.couplings)
         continue
       }
 
-      for column, index in mechanism.joints {
-        if mechanism.solution.example[column].abs() < creep { still.add(index) }
+      for column, each in mechanism.couplings {
+        if mechanism.solution.example[column].abs() < creep { still.push(each) }
       }
     }
 
@@ -149,6 +135,17 @@ fn rigid_among(design: Assembly, bolted: Robot, joints: [Size]) -> Set<Size> {
   }
 
   rigid
+}
+
+// Gives each part a number, which is shared by the parts that these joints hold still against it.
+fn bodies(design: Assembly, bolted: Robot, joints: [Size]) -> List<Size> {
+  var merged = graph.UnionFind.new()
+  for each in rigid_among(bolted.links.size, couplings_of(design, bolted.link_of, joints)) {
+    _ = merged.union(each.first, each.second)
+  }
+
+  labels = merged.labels(bolted.links.size)
+  bolted.link_of.map(link => labels[link])
 }
 
 // What can't move at all.
@@ -159,23 +156,29 @@ pub data Rigidity {
 
 // `bolted` is the robot with only its fixed connections fused.
 pub fn find_rigid(design: Assembly, bolted: Robot) -> Rigidity {
-  var rigid = rigid_among(design, bolted, bolted.moving_joints())
-  jammed = rigid.keys().filter(index => design.connections[index].is_powered()).sorted()
+  var joints = bolted.moving_joints().sorted(), body_of = bodies(design, bolted, joints)
+  jammed = joints.filter(index => {
+    each = design.connections[index]
+    each.is_powered() and body_of[each.first] == body_of[each.second]
+  })
+
   if not jammed.is_empty() {
-    rigid = rigid_among(design, bolted, rigid.keys().filter(index => not jammed.has(index)))
+    joints.retain(index => not jammed.has(index))
+    body_of = bodies(design, bolted, joints)
   }
 
-  ties = rigid.keys().sorted().map(index => Tie {
-    first: design.connections[index].first,
-    second: design.connections[index].second,
-  })
+  var ties = List<Tie>()
+  for index in joints {
+    Connection { first, second, .. } = design.connections[index]
+    if body_of[first] == body_of[second] { ties.push(Tie { first, second }) }
+  }
 
   Rigidity { ties, jammed }
 }
 
 // How many independent ways the robot could move from the drawn pose, if no joint were cut.
 pub fn degrees_of_freedom(design: Assembly, built: Robot) -> Int {
-  joints = Set.of(built.moving_joints())
-  joints.size
-    - mechanisms_among(design, built, joints, likely_rounding).sum(each => each.solution.rank)
+  couplings = couplings_of(design, built.link_of, built.moving_joints())
+  mechanisms = mechanisms_among(built.links.size, couplings, likely_rounding)
+  couplings.size - mechanisms.sum(each => each.solution.rank)
 }
