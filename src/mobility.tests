@@ -114,6 +114,26 @@ test "a plate on two pins is fused, even in the loop of a jammed motor" {
   expect converted.jammed == [0] and converted.built.locked == [1, 3]
 }
 
+fn links_of(part_count: Size, connections: [Connection]) -> List<List<Size>> {
+  conversion.convert(assembly_of(part_count, connections)).built.links.map(link => link.parts)
+}
+
+// Joins two parts by a pin that's a part too, and turns freely in both.
+fn loose_pin(first: Size, pin: Size, second: Size, point: Vector) -> List<Connection> {
+  [hinge(first, pin, point), hinge(second, pin, point + z_axis * 0.2)]
+}
+
+test "parts that hold each other through loose pins are fused, and the pins still spin" {
+  dowels = loose_pin(0, 2, 1, Vector.zero()) + loose_pin(0, 3, 1, x_axis)
+  expect links_of(4, dowels) == [[0, 1], [2], [3]]
+  roller_arm = loose_pin(1, 3, 2, x_axis) + [powered(hinge(0, 1)), hinge(0, 2, z_axis)]
+  expect links_of(4, roller_arm) == [[0], [1, 2], [3]]
+}
+
+test "a motor is jammed by a loose pin through its arm" {
+  expect rigidity(3, loose_pin(0, 2, 1, x_axis) + [powered(hinge(0, 1))]).jammed == [2]
+}
+
 // Counting bars and joints would call each of these rigid.
 table Linkage  | part_count: Size {
   flat         | 4
