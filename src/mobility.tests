@@ -308,6 +308,8 @@ const model_part_count = 5
 const model_axes = [[0, 0, 1], [0, 1, 0], [1, 0, 0], [1, 1, 0]]
 
 type PartNumber = Int where 0 <= it < model_part_count
+const model_parts: List<PartNumber> = [0, 1, 2, 3, 4]
+
 type Step = Int where -1 <= it <= 1
 type AxisNumber = Int where 0 <= it < 4
 type Kind = bolt | pin | rail | motor
@@ -366,25 +368,52 @@ fn can_move(connections: [Sketch], joint: Sketch) -> Bool {
   exact_freedoms(connections + [joint.bolted()]) < exact_freedoms(connections)
 }
 
-// The largest set of connections in which nothing can move.
-fn exactly_rigid(connections: [Sketch], left_out: [Size] = []) -> List<Int> {
-  var still =
-    List.filled_by(connections.size, index => Int(index)).filter(index => not left_out.has(index))
+fn bolt(first: PartNumber, second: PartNumber) -> Sketch {
+  Sketch { ends: [first, second], kind: :bolt, point: [0; 3], axis: 0 }
+}
+
+// Numbers the groups of parts that are joined by bolts, and by joints that move just as this does.
+fn groups_along(connections: [Sketch], line: Sketch) -> List<Size> {
+  var groups = graph.UnionFind.new()
+  for each in connections {
+    if each.kind == :bolt or each.motion() == line.motion() {
+      _ = groups.union(each.ends[0], each.ends[1])
+    }
+  }
+
+  groups.labels(model_part_count)
+}
+
+// Joins each of the parts to the first of them that's in its group, by a copy of `line`.
+fn join_groups(parts: [PartNumber], group_of: [Size], line: Sketch) -> List<Sketch> {
+  parts.filter_map(part => {
+    first = try parts.first_where(other => other < part and group_of[other] == group_of[part])
+    Sketch { ..line, ends: [first, part] }
+  })
+}
+
+// Tries every set of parts, and bolts it together if the lines between them leave it no freedom.
+fn exact_bodies(take connections: List<Sketch>) -> List<Size> {
+  sets = List.filled_by(32, bits => model_parts.filter(part => (bits >> part) & 1 == 1))
+  lines = connections.group_by(each => each.motion()).values().map(same => same[0]) + [bolt(0, 0)]
   loop {
-    rest = still.map(index => connections[index])
-    next = still.filter(index => not can_move(rest, connections[index]))
-    if next == still { return still }
-    still = next
+    body_of = groups_along(connections, bolt(0, 0))
+    rigid = sets.first_where(parts => {
+      if parts.all(part => body_of[part] == body_of[parts[0]]) { return false }
+      inside = lines.flat_map(line => join_groups(parts, groups_along(connections, line), line))
+      exact_freedoms(inside) == 6 * (model_part_count - parts.size + 1)
+    }) else return body_of
+
+    connections += rigid[1..].map(part => bolt(rigid[0], part))
   }
 }
 
-// Whether bolting these connections would leave an unpowered joint in every loop that has a motor.
-fn can_bolt(connections: [Sketch], chosen: [Int]) -> Bool {
-  bolted = List.filled_by(connections.size, index => {
-    (if chosen.has(index) { connections[index].bolted() } else { connections[index] }).connection()
-  })
+fn bolts_within(group_of: [Size]) -> List<Sketch> { join_groups(model_parts, group_of, bolt(0, 0)) }
 
-  _ = robot.build(assembly_of(model_part_count, bolted)) catch _ { return false }
+// Whether there's an unpowered joint in every loop that has a motor.
+fn is_supported(connections: [Sketch]) -> Bool {
+  design = assembly_of(model_part_count, connections.map(each => each.connection()))
+  _ = robot.build(design) catch _ { return false }
   true
 }
 
@@ -397,39 +426,74 @@ test "two motors that drive one pinned beam are both kept, so its pins are cut" 
   expect built.cuts.map(cut => cut.connection) == [0, 1] and built.locked.is_empty()
 }
 
+// The stems join each part to an earlier one.
+fn in_one_piece(stems: [Sketch; 4], extras: [Sketch; 4]) -> List<Sketch> {
+  var joined = extras.filter(each => each.ends[0] != each.ends[1])
+  for k, stem in stems {
+    joined.push(Sketch { ..stem, ends: [k + 1, stem.ends[0] % (k + 1)] })
+  }
+
+  joined
+}
+
 test "a spatial mechanism moves as an exact model does, however it's turned and rounded" (
   stems: [Sketch; 4],
   extras: [Sketch; 4],
   angles: [u8; 3],
   swaps: u8,
 ) {
-  var exact = extras.filter(each => each.ends[0] != each.ends[1])
-  for k, stem in stems {
-    exact.push(Sketch { ..stem, ends: [k + 1, stem.ends[0] % (k + 1)] })
-  }
-
+  exact = in_one_piece(stems, extras)
   drawn = redrawn(exact.map(each => each.connection()), angles, swaps)
   design = assembly_of(model_part_count, drawn)
   converted = conversion.convert(design) catch :unsupported(_) { return }
   built = converted.built
 
   expect degrees_of_freedom(design, built) == exact_freedoms(exact) - 6
-  for index in built.locked { expect not can_move(exact, exact[index]) }
+  for each in bolts_within(built.link_of) { expect not can_move(exact, each) }
 
-  still = exactly_rigid(exact)
-  expect converted.jammed.map(index => Int(index))
-    == still.filter(index => exact[index].kind == :motor)
-  held = exactly_rigid(exact, converted.jammed)
-  expect built.locked.all(index => held.has(index))
-  if can_bolt(exact, held) {
-    expect built.locked.map(index => Int(index)) == held.filter(index => exact[index].kind != :bolt)
+  still = exact_bodies(exact)
+  var unjammed = List<Sketch>()
+  for index, each in exact {
+    is_jammed = each.kind == :motor and still[each.ends[0]] == still[each.ends[1]]
+    expect converted.jammed.count(motor => motor == index) == if is_jammed { 1 } else { 0 }
+    if not is_jammed { unjammed.push(each) }
   }
 
-  tree = exact.filter(each => each.kind == :bolt)
-    + built.locked.map(index => exact[index].bolted())
-    + built.mounts.map(mount => exact[mount.connection])
+  body_of = exact_bodies(unjammed)
+  expect bolts_within(built.link_of).all(each => body_of[each.ends[0]] == body_of[each.ends[1]])
+  if is_supported(exact + bolts_within(body_of)) {
+    expect bolts_within(built.link_of) == bolts_within(body_of)
+  }
+
+  tree = bolts_within(built.link_of) + built.mounts.map(mount => exact[mount.connection])
   for cut in built.cuts {
     expect constraints_lost(design, built, cut)
       == exact_freedoms(tree) - exact_freedoms(tree + [exact[cut.connection]])
   }
+}
+
+test "a loose part in the middle of a joint adds one link, and frees nothing else" (
+  stems: [Sketch; 4],
+  extras: [Sketch; 4],
+  picks: [u8; 4],
+  angles: [u8; 3],
+  swaps: u8,
+) {
+  var connections = in_one_piece(stems, extras).map(each => each.connection())
+  before = conversion.convert(assembly_of(model_part_count, connections)) catch :unsupported(_) {
+    return
+  }
+
+  var added = 0
+  for pick in picks {
+    index = pick % connections.size
+    if connections[index].is_fixed() or connections[index].is_powered() { continue }
+    connections.push(Connection { ..connections[index], first: model_part_count + added })
+    connections[index].second = model_part_count + added
+    added += 1
+  }
+
+  after =
+    conversion.convert(assembly_of(model_part_count + added, redrawn(connections, angles, swaps)))
+  expect after.built.links.size == before.built.links.size + added and after.jammed == before.jammed
 }
