@@ -30,7 +30,8 @@
 - Motion is judged in the pose that's drawn. A linkage that's drawn at a dead point may show more
   degrees of freedom and fewer lost constraints than it has elsewhere, but isn't fused for that. A
   rigid loop that's drawn at one, such as a flat triangle, is cut and not fused.
-- Two parts that only hold each other still through a third that can spin aren't fused. Their loop is cut.
+- Parts that hold each other still through loose pins, rollers or rails are fused, even with no connection
+  between them. Each loose part stays a link, on one of its joints.
 - Each cut's lost constraints are counted for its own loop, so those of two cuts may overlap. The
   degrees of freedom give the total.
 - The base link has the base part's name and the assembly's frame. Any other link has the name of its

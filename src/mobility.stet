@@ -2,6 +2,7 @@
 // velocities have to cancel, which makes six linear equations. These hold in the pose that's drawn.
 import graph
 import ./assembly { Assembly, Connection, Joint, Vector }
+import ./axles
 import ./equations
 import ./frames
 import ./loops { Crossing }
@@ -19,9 +20,13 @@ const smallest_loop_size = 0.1  // In meters, so that 0.1 mm is always within th
 const likely_rounding = 1.5e-4
 const safe_rounding = 5e-4
 
-// Rounding can give this much speed to a joint of a small rigid loop. It's safe to be generous,
-// since a joint that's slower is only looked at again.
-const creep = 0.1
+// Whether two joints allow the same motion.
+pub fn is_in_line(a: Joint, b: Joint) -> Bool {
+  if a.motion != b.motion or a.axis.cross(b.axis).length() > tolerance { return false }
+  apart = b.point - a.point
+  a.motion == :slider
+    or apart.cross(a.axis).length() <= tolerance * max(smallest_loop_size, apart.length())
+}
 
 // A joint between two links.
 pub data Coupling { first: Size, second: Size, joint: Joint }
@@ -123,11 +128,8 @@ fn rigid_among(link_count: Size, take suspects: List<Coupling>) -> List<Coupling
     for mechanism in mechanisms_among(link_count, suspects, safe_rounding) {
       if mechanism.solution.rank == mechanism.couplings.size {
         rigid.extend(mechanism.couplings)
-        continue
-      }
-
-      for column, each in mechanism.couplings {
-        if mechanism.solution.example[column].abs() < creep { still.push(each) }
+      } else {
+        still.append(axles.still_couplings(mechanism.couplings, mechanism.solution.example))
       }
     }
 
@@ -139,13 +141,18 @@ fn rigid_among(link_count: Size, take suspects: List<Coupling>) -> List<Coupling
 
 // Gives each part a number, which is shared by the parts that these joints hold still against it.
 fn bodies(design: Assembly, bolted: Robot, joints: [Size]) -> List<Size> {
-  var merged = graph.UnionFind.new()
-  for each in rigid_among(bolted.links.size, couplings_of(design, bolted.link_of, joints)) {
-    _ = merged.union(each.first, each.second)
-  }
+  var body_of = bolted.link_of
 
-  labels = merged.labels(bolted.links.size)
-  bolted.link_of.map(link => labels[link])
+  // A new body may complete an axle, and so hold more parts still.
+  loop {
+    between = couplings_of(design, body_of, joints).filter(each => each.first != each.second)
+    rigid = rigid_among(bolted.links.size, between)
+    if rigid.is_empty() { return body_of }
+    var merged = graph.UnionFind.new()
+    for each in rigid { _ = merged.union(each.first, each.second) }
+    labels = merged.labels(bolted.links.size)
+    body_of = body_of.map(body => labels[body])
+  }
 }
 
 // What can't move at all.
@@ -167,10 +174,15 @@ pub fn find_rigid(design: Assembly, bolted: Robot) -> Rigidity {
     body_of = bodies(design, bolted, joints)
   }
 
+  // If motors keep a body from being one link, earlier ties win. So those along joints come first.
   var ties = List<Tie>()
   for index in joints {
     Connection { first, second, .. } = design.connections[index]
     if body_of[first] == body_of[second] { ties.push(Tie { first, second }) }
+  }
+
+  for _, parts in bolted.links.map(link => link.parts[0]).group_by(part => body_of[part]) {
+    for second in parts[1..] { ties.push(Tie { first: parts[0], second }) }
   }
 
   Rigidity { ties, jammed }

@@ -248,7 +248,11 @@ fn twin_scissors(stages: Size) -> List<Connection> {
 
 test "rounding doesn't add up until a scissor lift of 240 bars seems rigid" {
   lift = redrawn(twin_scissors(60), [6, 8, 1], 0)
-  expect rigid_joints(240, lift).size == 0 and freedoms(240, lift) == 1
+  expect freedoms(240, lift) == 1
+
+  // Above the first stage, a bar and its twin share two axles, and so move as one.
+  expect rigid_joints(240, lift).map(index => lift[index])
+    == lift.filter(pin => pin.first >= 4 and pin.second == pin.first + 2)
 }
 
 // In a flat mechanism with no special alignments, a body has three freedoms and a hinge takes two.
