@@ -19,8 +19,8 @@ def hinge(first, second, point, axis=(0, 0, 1)):
     return [str(first), str(second)], point, [each / math.hypot(*axis) for each in axis]
 
 
-def twin_scissors(part_count):
-    reach, rise, width = random.uniform(40, 200), random.uniform(40, 150), random.uniform(100, 600)
+def twin_scissors(part_count, size=None):
+    reach, rise, width = size or (random.uniform(40, 200), random.uniform(40, 150), random.uniform(100, 600))
     for k in range(part_count // 4):
         for side in (0, 1):
             yield hinge((k, side, 1), (k, side, -1), (0, rise * (k + 0.5), width * side))
@@ -85,8 +85,25 @@ def exported(hinges):
     return connections
 
 
-def report_on(hinges):
-    connections = exported(hinges)
+def worst_lift():
+    """Of some thousands of drawings, this is the one whose errors add up the most."""
+    turn = [
+        [-0.2755435316, -0.3065273478, 0.911107429],
+        [0.8069012773, -0.5889000371, 0.0459028868],
+        [0.5224807086, 0.7478219918, 0.4096049044],
+    ]
+
+    def rounded(vector, places):
+        return [round(sum(a * b for a, b in zip(row, vector)), places) for row in turn]
+
+    hinges = sorted(twin_scissors(480, (80, 100, 300)), key=lambda each: [0, 300, 150].index(each[1][2]))
+    return [
+        {"name": f"c{k}", "type": "hinge", "parts": parts, "point_mm": rounded(point, 2), "axis": rounded(axis, 4)}
+        for k, (parts, point, axis) in enumerate(hinges)
+    ]
+
+
+def report_on(connections):
     names = list(dict.fromkeys(name for each in connections for name in each["parts"]))
     parts = [{"name": name, "mass_mg": 1000} for name in names]
     with open("assembly.json", "w") as file:
@@ -95,11 +112,13 @@ def report_on(hinges):
     return subprocess.run(command, check=True, stdout=subprocess.PIPE, text=True).stdout
 
 
+assert report_on(worst_lift()).splitlines()[0].endswith(" 238 locked")
+
 failures = []
 for shape in (twin_scissors, expanding_ring, folded_sheet, louvre):
     for _ in range(TRIES):
         part_count = random.choice([12, 50, 200, 400])
-        counts, _, freedoms = report_on(list(shape(part_count))).splitlines()[:3]
+        counts, _, freedoms = report_on(exported(shape(part_count))).splitlines()[:3]
         # Above the first stage, a scissor's bar and its twin share two axles, and so move as one.
         locked = 2 * (part_count // 4 - 1) if shape is twin_scissors else 0
         if not counts.endswith(f" {locked} locked") or ": 1 in the assembly" not in freedoms:
