@@ -18,7 +18,7 @@ const smallest_loop_size = 0.1  // In meters, so that 0.1 mm is always within th
 // linkage that adds up to more than the tolerance. Counts go by the likely figure, and fusing by
 // the safe one.
 const likely_rounding = 1.5e-4
-const safe_rounding = 5e-4
+const safe_rounding = tolerance
 
 // Whether two joints allow the same motion.
 pub fn is_in_line(a: Joint, b: Joint) -> Bool {
