@@ -109,3 +109,8 @@ test "a file that isn't UTF-8, or has no parts, is refused" {
     message: `the base "a" isn't a part`,
   }
 }
+
+test "a long bar can't have a negative moment of inertia" {
+  expect refusal(`"xx": 4, "yy": 5, "zz": 6, "xy": -1`, `"xx": -5, "yy": 400, "zz": 400`)
+    == `part "arm" has an inertia that no real body has`
+}
