@@ -73,3 +73,13 @@ test "a point, a rod and a rounded plate are possible, but not every matrix is" 
     each(diagonal(1.0, 1.0, 2.1), diagonal(-1.0, 1.0, 1.0), diagonal(-1.0, -1.0, -1.0))
   )
 }
+
+type Side = Int where 1 <= it <= 2000
+
+test "any box is possible, and none is once a moment has the wrong sign" (sides: [Side; 3]) {
+  stretch = each(1.0, 10.0)
+  (x, y, z) = ((F64(sides[0]) * stretch).powi(2), F64(sides[1]).powi(2), F64(sides[2]).powi(2))
+  (a, b, c) = (y + z, x + z, x + y)
+  expect is_possible(diagonal(a, b, c))
+  expect not is_possible(each(diagonal(-a, b, c), diagonal(b, -a, c), diagonal(b, c, -a)))
+}
