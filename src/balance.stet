@@ -52,8 +52,10 @@ fn exceeds(matrix: Matrix, floor: F64) -> Bool {
 }
 
 // No real body has a principal moment above the other two together. A thin plate is at that bound,
-// so 1% is allowed for rounding.
+// so 1% is allowed for rounding. But rounding never makes a moment negative, beyond a float's last
+// bits.
 pub fn is_possible(inertia: Matrix) -> Bool {
+  if min(inertia.x.x, min(inertia.y.y, inertia.z.z)) < -1e-12 * trace(inertia) { return false }
   inertia == Matrix.from_scale(Vector.zero())
     or exceeds(Matrix.identity() * (trace(inertia) / 2.0) - inertia, -0.005 * trace(inertia).abs())
 }
