@@ -7,12 +7,20 @@
   also bolted together is an unsupported loop.
 - **Which parts "cannot move relative to each other"?** Those that are fixed together, and also those
   in loops of unpowered joints that can't move at all, such as a pinned triangle.
+- **Should parts be fused that are only kept in step by a linkage that moves,** such as two arms that
+  matching parallelograms drive from one crank? We don't look for those, so their loops are cut and
+  reported. Likewise, a motor gets no warning if it's jammed by a strut whose ball ends are made of hinges.
 - **What if such a rigid loop has a motor in it?** Fusing it would lose the motor, and it does have an
   unpowered joint. So it's cut there, and the report warns that the motor is jammed. Whatever would be
   rigid even without that motor is still fused, as far as that keeps the motor.
 - **What if fusing a rigid loop would leave a loop of motors alone,** as when two motors on one axis
   drive cranks that are pinned together twice? We keep both motors and cut the pins between them. If
   the cranks were bolted together, it would be unsupported.
+- **Should a cut bearing's limits pass to the joint that's kept on its axis?** They don't. The report
+  says that the cut lost no constraints, and gives the limits that it lost on a line of their own.
+- **Should an inertia that's slightly impossible be corrected?** We take it for rounding, and use it as
+  it is, if a principal moment is above the other two together by under 1% of all three. A strict
+  simulator may refuse that. A part of 0 mg may have an inertia too, but xx, yy and zz can't be negative.
 
 ## Rules that must always hold
 1. Every part belongs to exactly one link.
@@ -26,7 +34,8 @@
 
 ## Other rules
 - A misalignment under about 0.001 radians, a thousandth of a loop's size or 0.1 mm counts as none.
-  A large linkage is allowed more, for the rounding of all its joints to the digits that README.md asks for.
+  A large linkage is allowed more before it's fused, since the errors of its joints add up. With hundreds
+  of joints in one linkage, those errors can also put the count of its degrees of freedom off.
 - Motion is judged in the pose that's drawn. A linkage that's drawn at a dead point may show more
   degrees of freedom and fewer lost constraints than it has elsewhere, but isn't fused for that. A
   rigid loop that's drawn at one, such as a flat triangle, is cut and not fused.

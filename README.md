@@ -81,7 +81,8 @@ Decoding it, converting its other numbers, and accepting a valid file are only t
   the two, and following parents leads to the base.
 - Every powered joint is in the tree, and only unpowered joints are cut.
 - Parts that are fixed together share a link. Parts only share one if they're joined by a chain of
-  fixed connections and joints that were found to be rigid. Finding those is only tested.
+  fixed connections and pairs of parts that were found to be rigid. Finding those pairs, and that they
+  do get fused, are only tested.
 - A joint inside a link is listed once as locked. Any other is either kept once or cut once.
 - An assembly is refused just when a part isn't connected to the base, or a loop has a motor and no
   unpowered joint. In the first case, just those parts are named. In the second, each loop that's named
@@ -109,7 +110,8 @@ or 2 it has saved nothing.
 Also only tested are which of a loop's unpowered joints is cut, and all that uses geometry: rigid loops,
 jammed motors, degrees of freedom, lost constraints, balance points, inertias and frames.
 - src/mobility.tests compares the first four with a model in exact arithmetic, on generated mechanisms
-  of five parts.
+  of five parts. It also checks that a loose pin or a small pinned tab doesn't hide a rigid loop.
+- test/rounded.py checks that linkages of hundreds of parts still move once they're turned and rounded.
 - src/conversion.tests takes generated files with loops and awkward names through to both texts, and
   checks those against the file and each other.
 - test/posed.py reads back the URDF of 900 random parts with an XML parser, poses it, and compares it
