@@ -1,26 +1,7 @@
 # Notes
 
 ## Open questions
-- **Which formats?** The spec names none. The assembly is a JSON file of our own, and the robot
-  description is URDF, which ROS, Gazebo, PyBullet and MuJoCo read.
-- **Is a fixed connection ever a place to cut?** We say no. So a powered joint whose two sides are
-  also bolted together is an unsupported loop.
-- **Which parts "cannot move relative to each other"?** Those that are fixed together, and also those
-  in loops of unpowered joints that can't move at all, such as a pinned triangle.
-- **Should parts be fused that are only kept in step by a linkage that moves,** such as two arms that
-  matching parallelograms drive from one crank? We don't look for those, so their loops are cut and
-  reported. Likewise, a motor gets no warning if it's jammed by a strut whose ball ends are made of hinges.
-- **What if such a rigid loop has a motor in it?** Fusing it would lose the motor, and it does have an
-  unpowered joint. So it's cut there, and the report warns that the motor is jammed. Whatever would be
-  rigid even without that motor is still fused, as far as that keeps the motor.
-- **What if fusing a rigid loop would leave a loop of motors alone,** as when two motors on one axis
-  drive cranks that are pinned together twice? We keep both motors and cut the pins between them. If
-  the cranks were bolted together, it would be unsupported.
-- **Should a cut bearing's limits pass to the joint that's kept on its axis?** They don't. The report
-  says that the cut lost no constraints, and gives the limits that it lost on a line of their own.
-- **Should an inertia that's slightly impossible be corrected?** We take it for rounding, and use it as
-  it is, if a principal moment is above the other two together by under 1% of all three. A strict
-  simulator may refuse that. A part of 0 mg may have an inertia too, but xx, yy and zz can't be negative.
+None.
 
 ## Rules that must always hold
 1. Every part belongs to exactly one link.
@@ -31,8 +12,28 @@
 6. No joint vanishes silently: it's in the robot description, or else the report says what became of it.
 7. The robot has its joints, axes and balance points where the assembly has them.
 8. A valid assembly is only refused for an unsupported loop, or a part that isn't connected to the base.
+9. Where a cut's limits are passed on, the kept joint can reach just the positions that it and all those
+   cuts allow in the assembly.
+10. Every cut joint that has limits is reported as either passing them on or losing them, never both.
 
 ## Other rules
+- A fixed connection is never cut. So a powered joint whose two sides are also bolted together is an
+  unsupported loop.
+- Parts are fused if they're fixed together, or are in a loop of unpowered joints that can't move at
+  all, such as a pinned triangle.
+- A rigid loop with a motor in it is cut at an unpowered joint, and the report warns that the motor is
+  jammed. Whatever would be rigid even without that motor is still fused, as far as that keeps the motor.
+- A rigid loop isn't fused if that would leave a loop of motors alone. So two motors on one axis, whose
+  cranks are pinned together twice, are both kept, and the pins are cut. Bolted cranks are unsupported.
+- A cut joint passes its limits on if it loses no constraints and the rest of its loop is one joint. Any
+  other cut loses them. The kept joint gets the overlap of its own limits, if any, and all that are
+  passed to it, so a continuous hinge becomes revolute.
+- Limits pass as the kept joint measures travel. An opposite axis mirrors them, and so does naming the
+  two sides in the other order. Both together cancel. The cut's entry gives its own limits, measured
+  that way, whether or not they narrow anything.
+- If the overlap is 0 alone, the joint stays in the URDF with both limits 0, and gets a warning.
+- A part's inertia is used as it is if a principal moment is above the other two together by under 1% of
+  all three. A part of 0 mg may have an inertia too, but xx, yy and zz can't be negative.
 - A misalignment under about 0.001 radians, a thousandth of a loop's size or 0.1 mm counts as none.
   A large linkage is allowed more before it's fused, since the errors of its joints add up. With hundreds
   of joints in one linkage, those errors can also put the count of its degrees of freedom off.
@@ -46,11 +47,15 @@
 - The base link has the base part's name and the assembly's frame. Any other link has the name of its
   heaviest part, the first in the file if there's a tie. Its frame is at its joint, with the
   assembly's directions.
-- A joint keeps its name, its limits and the sign of its travel, whichever of its parts is the parent.
+- A joint keeps its name, its motor and the sign of its travel and limits, whichever of its parts is
+  the parent.
 - An unpowered joint with limits is written with an effort of 0 and a velocity of 1000.
 - Lengths, angles and motor figures are written to nine places, so one under 5e-10 is written as 0.
 - A link with no mass has no inertial element. It gets a warning, as does one with no inertia about
-  some axis.
+  some axis. Any other link gets one if its combined inertia has a principal moment above the other two
+  together by more than a millionth of all three.
+- Warnings of jammed motors come first, and then those of joints with no travel, each in the file's
+  order. Those of links follow, in the table's order.
 - The file is refused for an unknown field, a blank or unprintable name, a name that two parts or two
   connections share, a part that's connected to itself, an axis of no length, limits that are equal or
   leave out 0, a motor figure that isn't above 0, or an inertia that no real body has.

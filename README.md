@@ -19,6 +19,11 @@ The report lists each link's parts, the joints that were fused, any warnings, an
 The points and the axis are in the URDF's link frames, for closing the loop again in a simulator that
 can. A loop is cut at its unpowered joint that comes last in the file, so reorder them to choose.
 
+There are two things that it doesn't find:
+- Parts that are kept in step only by a moving linkage, such as two arms that matching parallelograms
+  drive from one crank, aren't fused. Their loops are cut and reported.
+- A motor that's jammed by a ball-ended strut, with hinges for its ball ends, gets no warning.
+
 | Exit code | Meaning |
 |-|-|
 | 0 | The URDF was saved |
