@@ -20,7 +20,7 @@ pub data Part {
 pub type Motion = hinge | slider
 
 // How far a joint can travel from where it's drawn.
-pub data Limits { lower: F64, upper: F64 }
+pub data Limits { lower: F64, upper: F64 } where lower <= 0.0 <= upper
 
 // The most that a motor can do. Its effort is a torque on a hinge, and a force on a slider.
 pub data Motor { effort: F64, speed: F64 }

@@ -22,32 +22,56 @@ type Step = Int where -2 <= it <= 2
 type Axis = Int where 0 <= it < 3
 type Kind = fixed | hinge | slider
 
+// Limits, in degrees or millimeters.
+table Travel  | ends: (Int, Int) {
+  forward     | (0, 90)
+  backward    | (-120, 0)
+  short       | (-90, 180)
+  long        | (-50, 250)
+  over_a_turn | (-400, 720)
+}
+
 // Points are on a grid of 100 mm, and axes are along x, y or z.
 data DrawnPart { mass: Mass, position: [Step; 3] }
 
-data Drawn { ends: [PartNumber; 2], kind: Kind, point: [Step; 3], axis: Axis, has_motor: Bool }
+data Drawn {
+  ends: [PartNumber; 2],
+  kind: Kind,
+  point: [Step; 3],
+  axis: Axis,
+  is_reversed: Bool,
+  travel: Travel,
+  is_free: Bool,
+  has_motor: Bool,
+}
 
 fn Drawn.is_powered(self) -> Bool { @kind != :fixed and @has_motor }
+
+// A slider always has limits.
+fn Drawn.limits(self) -> (Int, Int)? {
+  if @kind == :hinge and @is_free { none } else { @travel.ends }
+}
 
 fn connection_name(index: Int) -> Text { "<c{index}>" }
 
 fn millimeters(point: [Step; 3]) -> List<Int> { point.map(step => 100 * step) }
 
-fn direction(axis: Axis) -> List<Int> {
-  List.filled_by(3, k => if k == axis { 1 } else { 0 })
+fn Drawn.direction(self) -> List<Int> {
+  List.filled_by(3, k => if k != @axis { 0 } else if @is_reversed { -1 } else { 1 })
 }
 
 fn Drawn.entry(self, index: Int) -> Text {
   ends = @ends.map(end => json.encode(part_names[end])).join(", ")
   start = "\"name\": \"{connection_name(index)}\", \"type\": \"{@kind.name}\", \"parts\": [{ends}]"
-  (limits, motor) = match @kind {
+  (unit, motor) = match @kind {
     :fixed => return "\{{start}}"
-    :hinge => (`"limits_deg": [-90, 180]`, `, "motor": {"torque_nm": 7, "speed_deg_s": 360}`)
-    :slider => (`"limits_mm": [-50, 250]`, `, "motor": {"force_n": 7, "speed_mm_s": 100}`)
+    :hinge => ("deg", `, "motor": {"torque_nm": 7, "speed_deg_s": 360}`)
+    :slider => ("mm", `, "motor": {"force_n": 7, "speed_mm_s": 100}`)
   }
 
-  line = "\"point_mm\": {millimeters(@point)}, \"axis\": {direction(@axis)}"
-  "\{{start}, {line}, {limits}{if @has_motor { motor } else { "" }}}"
+  line = "\"point_mm\": {millimeters(@point)}, \"axis\": {@direction()}"
+  limits = @limits().map(span => ", \"limits_{unit}\": [{span.0}, {span.1}]") else ""
+  "\{{start}, {line}{limits}{if @has_motor { motor } else { "" }}}"
 }
 
 fn assembly_text(base: PartNumber, parts: [DrawnPart], connections: [Drawn]) -> Text {
@@ -171,7 +195,36 @@ fn Output.check_links(self, base: PartNumber, parts: [DrawnPart]) {
   }
 }
 
-fn Output.check_kept(self, name: Str, drawn: Drawn, joint: Str) {
+// Whether two joints are between the same links, and allow the same motion.
+fn Output.are_twins(self, a: Drawn, b: Drawn) -> Bool {
+  a.ends.map(end => @link_with(end)).sorted() == b.ends.map(end => @link_with(end)).sorted()
+    and a.kind == b.kind
+    and a.axis == b.axis
+    and (a.kind == :slider or [0, 1, 2].all(k => k == a.axis or a.point[k] == b.point[k]))
+}
+
+// The joint's travel when this link of its two moves by 1 along or about +x, +y or +z.
+fn Output.travel_of(self, drawn: Drawn, link: Str) -> Int {
+  drawn.direction().sum() * if @link_with(drawn.ends[1]) == link { 1 } else { -1 }
+}
+
+// Moves the kept joint a step at a time each way, until one of these twins stops it. Returns
+// the two ends in radians or meters, or nothing if it never stops.
+fn Output.reach(self, kept: Drawn, twins: [Drawn]) -> List<F64> {
+  link = @link_with(kept.ends[1])
+  stops = twins.filter_map(twin => {
+    (@travel_of(twin, link) * @travel_of(kept, link), try twin.limits())
+  })
+
+  if stops.is_empty() { return [] }
+  [-1, 1].map(step => {
+    var at = 0
+    while stops.all(((rate, ends)) => ends.0 <= rate * (at + step) <= ends.1) { at += step }
+    if kept.kind == :hinge { F64(at).to_radians().round_to(9) } else { F64(at) / 1000.0 }
+  })
+}
+
+fn Output.check_kept(self, name: Str, drawn: Drawn, joint: Str, connections: [Drawn]) {
   parent = attribute(joint, "<parent link") else panic("a joint has no parent")
   child = attribute(joint, "<child link") else panic("a joint has no child")
   ends = drawn.ends.map(end => @link_with(end))
@@ -179,21 +232,40 @@ fn Output.check_kept(self, name: Str, drawn: Drawn, joint: Str) {
   expect @rows.get(child) is some(row) and row[1] == parent and row[2] == name
   expect @in_assembly(child, "0 0 0") == floats(millimeters(drawn.point))
   sign = if child == ends[1] { 1000 } else { -1000 }
-  expect thousandths(attribute(joint, "<axis xyz"))
-    == floats(direction(drawn.axis).map(x => sign * x))
+  expect thousandths(attribute(joint, "<axis xyz")) == floats(drawn.direction().map(x => sign * x))
 
-  (kind, travel, speed) = if drawn.kind == :hinge {
-    ("revolute", `lower="-1.570796327" upper="3.141592654"`, "6.283185307")
+  reach = @reach(drawn, connections.filter(other => @are_twins(drawn, other)))
+  (kind, speed) = if drawn.kind == :hinge {
+    (if reach.is_empty() { "continuous" } else { "revolute" }, "6.283185307")
   } else {
-    ("prismatic", `lower="-0.05" upper="0.25"`, "0.1")
+    ("prismatic", "0.1")
   }
 
-  expect attribute(joint, " type") == kind and joint.contains(travel)
+  expect attribute(joint, " type") == kind
+  expect ["lower", "upper"].filter_map(end => attribute(joint, end)) == reach.map(end => "{end}")
+  if reach.is_empty() and not drawn.has_motor {
+    expect not joint.contains("<limit")
+    return
+  }
+
   expect attribute(joint, "effort") == if drawn.has_motor { "7" } else { "0" }
   expect attribute(joint, "velocity") == if drawn.has_motor { speed } else { "1000" }
 }
 
-fn Output.check_cut(self, drawn: Drawn, paragraph: Str) {
+fn Output.fate_of_limits(self, cut: Drawn, connections: [Drawn]) -> Text? {
+  var fate = "lost", measured_by = cut
+  for index, other in connections {
+    if @joints.has(connection_name(index)) and @are_twins(cut, other) {
+      fate = "passed to {connection_name(index)}"
+      measured_by = other
+    }
+  }
+
+  [lower, upper] = @reach(measured_by, [cut]) else return none
+  "{fate}: {lower} to {upper} {if cut.kind == :hinge { "rad" } else { "m" }}"
+}
+
+fn Output.check_cut(self, drawn: Drawn, paragraph: Str, connections: [Drawn]) {
   ends = drawn.ends.map(end => @link_with(end))
   others = (between(paragraph, "Rest of its loop: ", "\n") else "").split_text(", ").list()
   var visited: List<Text> = [ends[0]]
@@ -212,12 +284,12 @@ fn Output.check_cut(self, drawn: Drawn, paragraph: Str) {
   }
 
   expect thousandths(between(paragraph, "Axis in both links: ", "\n"))
-    == floats(direction(drawn.axis).map(x => 1000 * x))
-  expect between(paragraph, "Limits lost: ", "\n")
-    == if drawn.kind == :hinge { "-1.570796327 to 3.141592654 rad" } else { "-0.05 to 0.25 m" }
+    == floats(drawn.direction().map(x => 1000 * x))
+  expect paragraph.count("Limits") == if drawn.limits() is none { 0 } else { 1 }
+  expect between(paragraph, "Limits ", "\n") == @fate_of_limits(drawn, connections)
 }
 
-fn Output.check_connection(self, name: Str, drawn: Drawn) {
+fn Output.check_connection(self, name: Str, drawn: Drawn, connections: [Drawn]) {
   (first, second) = (part_names[drawn.ends[0]], part_names[drawn.ends[1]])
   heading = "\n  {name}: a {drawn.kind.name} between the parts {first} and {second}\n"
   (cuts, locked) = (@section("Cut joints\n"), @section("Locked joints"))
@@ -227,12 +299,22 @@ fn Output.check_connection(self, name: Str, drawn: Drawn) {
     expect is_inside and fates == (false, 0, 0)
   } else if @joints.get(name) is some(joint) {
     expect not is_inside and fates == (true, 0, 0)
-    @check_kept(name, drawn, joint)
+    @check_kept(name, drawn, joint, connections)
   } else if is_inside {
     expect not drawn.has_motor and fates == (false, 0, 1)
   } else {
     expect not drawn.has_motor and fates == (false, 1, 0)
-    @check_cut(drawn, (between(cuts, heading, "\n  <") else "") + "\n")
+    @check_cut(drawn, (between(cuts, heading, "\n  <") else "") + "\n", connections)
+  }
+}
+
+fn check_conversion(base: PartNumber, parts: [DrawnPart], connections: [Drawn]) {
+  design = assembly_file.read(assembly_text(base, parts, connections))
+  converted = convert(design) catch :unsupported(_) { return }
+  output = Output(urdf.write(design, converted.built), report.of_conversion(design, converted))
+  output.check_links(base, parts)
+  for index, drawn in connections {
+    output.check_connection(connection_name(index), drawn, connections)
   }
 }
 
@@ -249,9 +331,33 @@ test "the URDF and the report keep the rules, and agree with the file and each o
     connections.push(Drawn { ..stem, ends })
   }
 
-  design = assembly_file.read(assembly_text(base, parts, connections))
-  converted = convert(design) catch :unsupported(_) { return }
-  output = Output(urdf.write(design, converted.built), report.of_conversion(design, converted))
-  output.check_links(base, parts)
-  for index, drawn in connections { output.check_connection(connection_name(index), drawn) }
+  check_conversion(base, parts, connections)
+}
+
+// The test above seldom draws two joints in line.
+test "a joint goes just as far as all the bearings or rails beside it allow" (
+  base: PartNumber,
+  parts: [DrawnPart; 6],
+  stems: [Drawn; 5],
+  twins: [Drawn; 6],
+) {
+  var connections = List<Drawn>()
+  for k, stem in stems {
+    ends: [PartNumber; 2] = [k + 1, stem.ends[0] % (k + 1)]
+    connections.push(Drawn { ..stem, ends })
+  }
+
+  for twin in twins {
+    Drawn { ends, kind, point, axis, .. } = connections[twin.ends[0] % stems.size]
+    var beside = Drawn { ..twin, ends, kind, axis, has_motor: false }
+    if kind == :hinge {
+      beside.point = point
+      beside.point[axis] = twin.point[axis]
+    }
+
+    if twin.ends[1] % 2 == 1 { beside.ends.reverse() }
+    connections.insert(twin.ends[1], beside)
+  }
+
+  check_conversion(base, parts, connections)
 }

@@ -1,6 +1,6 @@
 // Tells the reader what became of each part and joint, and what the simulator won't know.
 import unicode
-import ./assembly { Assembly, Milligrams, Motion }
+import ./assembly { Assembly, Limits, Milligrams, Motion }
 import ./balance
 import ./conversion { Conversion }
 import ./frames { Frame }
@@ -9,6 +9,7 @@ import ./numbers { decimal, triple }
 import ./report_rules { lists_links, read_rows }
 import ./robot { Loop, Robot }
 import ./rules
+import ./stops
 
 // What the report says, before it's laid out.
 pub data Contents {
@@ -117,6 +118,25 @@ table describe_loss(motion: Motion, count: Int) -> Text {
   :slider | _ => "{count}, which kept these points on the axis and the links from turning"
 }
 
+fn describe_limits(motion: Motion, limits: Limits) -> Text {
+  unit = match motion {
+    :hinge => "rad"
+    :slider => "m"
+  }
+
+  "{decimal(limits.lower)} to {decimal(limits.upper)} {unit}"
+}
+
+// Says what became of the cut's limits, if it has any.
+fn limits_line(design: Assembly, built: Robot, cut: Loop) -> Text {
+  joint = frames.joint_at(design, cut.connection)
+  limits = joint.limits else return ""
+  passed = stops.passed_by(design, built, cut)
+    else return "    Limits lost: {describe_limits(joint.motion, limits)}\n"
+  kept = design.connections[passed.kept].name
+  "    Limits passed to {kept}: {describe_limits(joint.motion, passed.limits)}\n"
+}
+
 fn describe_cut(design: Assembly, built: Robot, link_frames: [Frame], cut: Loop) -> Text {
   proved require rules.is_faithful(design, built) and built.cuts.has(cut)
   claim report_rules.tells_cut(result, design, built, cut)
@@ -136,16 +156,7 @@ fn describe_cut(design: Assembly, built: Robot, link_frames: [Frame], cut: Loop)
   }
 
   text += "    Axis in both links: {triple(joint.axis)}\n"
-  if joint.limits is some(limits) {
-    unit = match joint.motion {
-      :hinge => "rad"
-      :slider => "m"
-    }
-
-    text += "    Limits lost: {decimal(limits.lower)} to {decimal(limits.upper)} {unit}\n"
-  }
-
-  text
+  text + limits_line(design, built, cut)
 }
 
 fn mass_warnings(design: Assembly, built: Robot, link_frames: [Frame]) -> List<Text> {

@@ -1,12 +1,13 @@
 // Writes the robot in URDF, the Unified Robot Description Format.
 part proofs/urdf
 
-import ./assembly { Assembly, Joint, Matrix, Milligrams, Motor, Part }
+import ./assembly { Assembly, Joint, Limits, Matrix, Milligrams, Motor, Part }
 import ./balance
 import ./frames { Frame }
 import ./numbers { decimal, kilograms, triple }
 import ./robot { Link, Robot }
 import ./rules
+import ./stops
 import ./urdf_rules { read_lines }
 
 // URDF needs an effort and a speed wherever there are limits. Some simulators take a speed of 0 to
@@ -147,6 +148,7 @@ fn add_joint(
   built: Robot,
   link_frames: [Frame],
   child: Size,
+  limits: Limits?,
 ) {
   proved require rules.has_good_names(design) and rules.is_tree(design, built)
   proved require link_frames.size == built.links.size and 0 < child < built.links.size
@@ -159,7 +161,7 @@ fn add_joint(
 
   mount = built.mounts[child - 1]
   connection = design.connections[mount.connection]
-  joint = frames.joint_at(design, mount.connection)
+  joint = Joint { ..frames.joint_at(design, mount.connection), limits }
   parent = link_frames[mount.parent]
 
   // URDF moves the child. If that's the first part, the opposite axis keeps the joint's sign and
@@ -180,6 +182,7 @@ pub fn write(design: Assembly, built: Robot) -> Text {
   }
 
   link_frames = frames.of_links(design, built)
+  limits = stops.of_connections(design, built)
   var lines = List<Line>()
   add_detail(edit lines, `<?xml version="1.0" encoding="UTF-8"?>`)
   add_detail(edit lines, "<robot name=\"{escaped(design.name)}\">")
@@ -199,7 +202,14 @@ pub fn write(design: Assembly, built: Robot) -> Text {
       child - 1,
     )
 
-    add_joint(edit lines, design, built, link_frames, child)
+    add_joint(
+      edit lines,
+      design,
+      built,
+      link_frames,
+      child,
+      limits[built.mounts[child - 1].connection],
+    )
   }
 
   add_detail(edit lines, "</robot>")

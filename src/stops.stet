@@ -1,0 +1,43 @@
+// Keeps the stops of cut bearings and rails. Such a cut only repeats the motion of a joint that's
+// kept, so its limits can pass to that joint.
+import ./assembly { Assembly, Limits }
+import ./frames
+import ./mobility
+import ./robot { Loop, Robot }
+
+// A cut joint's limits, as the kept joint measures travel. `kept` is that joint's connection.
+pub data Passed { kept: Size, limits: Limits }
+
+// Given two joints in line between the same links, whether one's travel is minus the other's.
+fn are_opposed(design: Assembly, built: Robot, a: Size, b: Size) -> Bool {
+  has_opposite_axis = frames.joint_at(design, a).axis.dot(frames.joint_at(design, b).axis) < 0.0
+  has_swapped_sides =
+    built.link_of[design.connections[a].first] != built.link_of[design.connections[b].first]
+  has_opposite_axis != has_swapped_sides
+}
+
+fn mirrored(limits: Limits) -> Limits { Limits { lower: -limits.upper, upper: -limits.lower } }
+
+fn overlap(a: Limits, b: Limits) -> Limits {
+  Limits { lower: max(a.lower, b.lower), upper: min(a.upper, b.upper) }
+}
+
+// Returns none if the cut has no limits, or loses them.
+pub fn passed_by(design: Assembly, built: Robot, cut: Loop) -> Passed? {
+  limits = try frames.joint_at(design, cut.connection).limits
+  [kept] = built.joints_around(cut) else return none
+  if mobility.constraints_lost(design, built, cut) != 0 { return none }
+  is_opposed = are_opposed(design, built, cut.connection, kept)
+  Passed { kept, limits: if is_opposed { mirrored(limits) } else { limits } }
+}
+
+// Returns each connection's limits, narrowed by all that are passed to it.
+pub fn of_connections(design: Assembly, built: Robot) -> List<Limits?> {
+  var limits: List<Limits?> = design.connections.map(each => each.joint?.limits)
+  for cut in built.cuts {
+    passed = passed_by(design, built, cut) else continue
+    limits[passed.kept] = overlap(limits[passed.kept] else passed.limits, passed.limits)
+  }
+
+  limits
+}
