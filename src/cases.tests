@@ -182,3 +182,36 @@ test "limits are lost over two joints, or along with a constraint" {
       Powered joint drive can move in the tree, but the assembly jams it.
     `
 }
+
+test "a joint whose stops meet is kept, with a warning" {
+  (description, printed) = texts_for(blocks(["base", "car"]), `
+    {"name": "left", "type": "slider", "parts": ["base", "car"],
+     "point_mm": [0, 0, 0], "axis": [1, 0, 0], "limits_mm": [0, 50],
+     "motor": {"force_n": 100, "speed_mm_s": 10}},
+    {"name": "right", "type": "slider", "parts": ["car", "base"],
+     "point_mm": [0, 90, 0], "axis": [1, 0, 0], "limits_mm": [0, 50]}
+    `)
+  expect joint_in(description, "left")
+    == `prismatic lower="0" upper="0" effort="100" velocity="0.01"`
+  expect printed == `
+    t: 2 parts, 2 links, 1 joint kept, 1 cut, 0 locked
+    Mass: 2,000 mg in the parts, 2,000 mg in the links
+    Degrees of freedom: 1 in the assembly as drawn, 1 in the tree
+
+    Link  Parent  Joint      Mass  Parts
+    base  -       -      1,000 mg  base
+    car   base    left   1,000 mg  car
+
+    Cut joints
+      right: a slider between the parts car and base
+        Rest of its loop: left
+        Constraints lost: none, as the rest of the loop allows just the same motion
+        Point in link car: 0 0.09 0 m
+        Point in link base: 0 0.09 0 m
+        Axis in both links: 1 0 0
+        Limits passed to left: -0.05 to 0 m
+
+    Warnings
+      Joint left has no travel, as its stops meet.
+    `
+}

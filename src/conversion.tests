@@ -243,6 +243,8 @@ fn Output.check_kept(self, name: Str, drawn: Drawn, joint: Str, connections: [Dr
 
   expect attribute(joint, " type") == kind
   expect ["lower", "upper"].filter_map(end => attribute(joint, end)) == reach.map(end => "{end}")
+  expect @section("Warnings").count("  Joint {name} has no travel, as its stops meet.\n")
+    == if reach == [0.0, 0.0] { 1 } else { 0 }
   if reach.is_empty() and not drawn.has_motor {
     expect not joint.contains("<limit")
     return

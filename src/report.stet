@@ -180,6 +180,18 @@ fn jam_warning(design: Assembly, index: Size) -> Text {
   "  Powered joint {design.connections[index].name} can move in the tree, but the assembly jams it.\n"
 }
 
+fn travel_warnings(design: Assembly, built: Robot) -> List<Text> {
+  receivers = Set.of(built.cuts.filter_map(cut => stops.passed_by(design, built, cut)?.kept))
+  var lines = List<Text>()
+  for index, limits in stops.of_connections(design, built) {
+    if receivers.has(index) and limits is some(ends) and ends.lower == ends.upper {
+      lines.push("  Joint {design.connections[index].name} has no travel, as its stops meet.\n")
+    }
+  }
+
+  lines
+}
+
 fn contents_of(design: Assembly, converted: Conversion) -> Contents {
   proved require rules.is_faithful(design, converted.built)
   claim report_rules.tells(result, design, converted.built)
@@ -192,7 +204,7 @@ fn contents_of(design: Assembly, converted: Conversion) -> Contents {
     rows: link_rows(design, built, link_frames),
     cuts: built.cuts.map(cut => describe_cut(design, built, link_frames, cut)),
     locked: built.locked.map(index => heading(design, index)),
-    warnings: jams + mass_warnings(design, built, link_frames),
+    warnings: jams + travel_warnings(design, built) + mass_warnings(design, built, link_frames),
   }
 }
 

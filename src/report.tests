@@ -1,6 +1,6 @@
 import vectors { vec3 }
 import ./assembly { Matrix }
-import ./samples { assembly_of, fixed, hinge, powered, slider }
+import ./samples { assembly_of, fixed, hinge, limited, powered, slider }
 
 fn report_for(design: Assembly) -> Text {
   converted = conversion.convert(design) catch refusal { return of_refusal(design, refusal).trim() }
@@ -54,6 +54,32 @@ test "a motor whose bearing is out of line is kept, with a warning" {
   text = report_for(assembly_of(2, [hinge(0, 1, vec3(0.01, 0.0, 0.0)), powered(hinge(0, 1))]))
   expect text.contains("1 joint kept, 1 cut, 0 locked") and text.contains("Cut joints\n  c0:")
   expect text.contains("Powered joint c1 can move in the tree, but the assembly jams it.")
+}
+
+test "warnings are of jammed motors, then of stops that meet in the file's order, then of links" {
+  var design = assembly_of(4, [
+    hinge(1, 2),
+    limited(hinge(0, 1), 0.0, 1.0),
+    limited(hinge(0, 1), -1.0, 0.0),
+    limited(hinge(1, 2), 0.0, 1.0),
+    limited(hinge(2, 1), 0.0, 1.0),
+    powered(hinge(0, 3)),
+    slider(0, 3),
+  ])
+  for part in 1..4 { design.parts[part].inertia = Matrix.identity() }
+  expect report_for(design).ends_with(`
+    Warnings
+      Powered joint c5 can move in the tree, but the assembly jams it.
+      Joint c0 has no travel, as its stops meet.
+      Joint c1 has no travel, as its stops meet.
+      Link a has no inertia about some axis. Give its parts inertia_kg_mm2.
+    `)
+}
+
+test "a joint's own limits get no warning, even if they're too small to survive in meters" {
+  rail = limited(slider(0, 1), 0.0, 1e-323 / 1000.0)
+  expect not report_for(assembly_of(2, [rail])).contains("no travel")
+  expect not report_for(assembly_of(2, [rail, fixed(0, 1)])).contains("no travel")
 }
 
 test "each unsupported loop is traced from part to part" {

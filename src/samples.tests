@@ -32,6 +32,11 @@ pub fn powered(take connection: Connection) -> Connection {
   connection
 }
 
+pub fn limited(take connection: Connection, lower: F64, upper: F64) -> Connection {
+  if edit connection.joint is some(joint) { joint.limits = Limits { lower, upper } }
+  connection
+}
+
 // The parts weigh 1 kg, 2 kg, 4 kg and so on, and start again after z with aa. The connections are
 // named c0, c1 and so on.
 pub fn assembly_of(part_count: Size, take connections: List<Connection>) -> Assembly {
