@@ -83,3 +83,30 @@ test "any box is possible, and none is once a moment has the wrong sign" (sides:
   expect is_possible(diagonal(a, b, c))
   expect not is_possible(each(diagonal(-a, b, c), diagonal(b, -a, c), diagonal(b, c, -a)))
 }
+
+type Degrees = Int where -180 <= it <= 180
+
+fn turned_by(angles: [Degrees; 3], inertia: Matrix) -> Matrix {
+  rotation = vec3(F64(angles[0]), F64(angles[1]), F64(angles[2])).map(F64.to_radians)
+  balance_of([Part { name: "plate", mass: 1000, rotation, inertia }]).inertia
+}
+
+test "a plate of any shape, size and tilt may be off by a millionth, but no more" (
+  angles: [Degrees; 3],
+) {
+  (narrow, scale) = (each(10.0, 300_000.0, 499_999.0), each(1e-18, 1e-6, 1e3))
+  for excess in [-10.0, 0.0, 1.99, 2.0, 2.01, 10_000.0] {
+    // The moments add up to two million.
+    plate = diagonal(narrow, 1e6 - narrow - excess / 2.0, 1e6 + excess / 2.0) * scale
+    expect is_strictly_possible(turned_by(angles, plate)) == (excess <= 2.0)
+  }
+}
+
+test "a thin, tilted strip may be off by exactly a millionth" {
+  strip = diagonal(10.0, 999_989.0, 1_000_001.0) * 1e-18
+  expect is_strictly_possible(turned_by([0, -11, 14], strip))
+}
+
+test "an exact rod is strictly possible at any tilt" (angles: [Degrees; 3]) {
+  expect is_strictly_possible(turned_by(angles, diagonal(each(0.0, 1e-8), 1.0, 1.0)))
+}

@@ -215,3 +215,36 @@ test "a joint whose stops meet is kept, with a warning" {
       Joint left has no travel, as its stops meet.
     `
 }
+
+test "a rounded plate gets a warning, unless it's fused into a real body, and an exact one doesn't" {
+  parts = `
+    {"name": "base", "mass_mg": 1000, "inertia_kg_mm2": {"xx": 10, "yy": 10, "zz": 10}},
+    {"name": "lid", "mass_mg": 1000, "inertia_kg_mm2": {"xx": 36, "yy": 16, "zz": 53}},
+    {"name": "flap", "mass_mg": 1000, "inertia_kg_mm2": {"xx": 36, "yy": 16, "zz": 52},
+     "rotation_deg": [20, 35, 50]},
+    {"name": "shim", "mass_mg": 1000, "inertia_kg_mm2": {"xx": 36, "yy": 16, "zz": 53}}
+    `
+  (description, printed) = texts_for(parts, `
+    {"name": "a", "type": "hinge", "parts": ["base", "lid"],
+     "point_mm": [0, 0, 0], "axis": [0, 0, 1]},
+    {"name": "b", "type": "hinge", "parts": ["base", "flap"],
+     "point_mm": [100, 0, 0], "axis": [0, 0, 1]},
+    {"name": "bolt", "type": "fixed", "parts": ["base", "shim"]}
+    `)
+  expect (description.cut_text(`<link name="lid">`).1 else "").cut_text("</link>").0
+    .contains(`ixx="0.000036" ixy="0" ixz="0" iyy="0.000016" iyz="0" izz="0.000053"`)
+  expect printed == `
+    t: 4 parts, 3 links, 2 joints kept, 0 cut, 0 locked
+    Mass: 4,000 mg in the parts, 4,000 mg in the links
+    Degrees of freedom: 2 in the assembly as drawn, 2 in the tree
+
+    Link  Parent  Joint      Mass  Parts
+    base  -       -      2,000 mg  base
+                                   shim
+    lid   base    a      1,000 mg  lid
+    flap  base    b      1,000 mg  flap
+
+    Warnings
+      Link lid has an inertia that no real body has. Give its parts' inertia_kg_mm2 to more places.
+    `
+}

@@ -170,6 +170,11 @@ fn mass_warnings(design: Assembly, built: Robot, link_frames: [Frame]) -> List<T
 
     if not balance.resists_every_turn(combined.inertia) {
       lines.push("  Link {name} has no inertia about some axis. Give its parts inertia_kg_mm2.\n")
+    } else if not balance.is_strictly_possible(combined.inertia) {
+      lines.push(
+        "  Link {name} has an inertia that no real body has. "
+          + "Give its parts' inertia_kg_mm2 to more places.\n"
+      )
     }
   }
 

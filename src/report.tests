@@ -82,6 +82,23 @@ test "a joint's own limits get no warning, even if they're too small to survive 
   expect not report_for(assembly_of(2, [rail, fixed(0, 1)])).contains("no travel")
 }
 
+test "links get one warning each, in the table's order" {
+  var design = assembly_of(4, [hinge(0, 3), hinge(3, 2), hinge(2, 1)])
+  for part in 0..3 {
+    design.parts[part].inertia = Matrix.from_scale(vec3(36.0, 16.0, 53.0))
+  }
+
+  design.parts[2].mass = 0
+  design.parts[3].inertia = Matrix.from_scale(vec3(0.0, 100.0, 101.0))
+  expect report_for(design).ends_with(`
+    Warnings
+      Link a has an inertia that no real body has. Give its parts' inertia_kg_mm2 to more places.
+      Link d has no inertia about some axis. Give its parts inertia_kg_mm2.
+      Link c has no mass, so a simulator may drop it.
+      Link b has an inertia that no real body has. Give its parts' inertia_kg_mm2 to more places.
+    `)
+}
+
 test "each unsupported loop is traced from part to part" {
   design =
     assembly_of(3, [powered(hinge(0, 1)), fixed(2, 1), powered(slider(0, 2)), powered(hinge(1, 2))])
