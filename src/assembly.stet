@@ -19,7 +19,7 @@ pub data Part {
 
 pub type Motion = hinge | slider
 
-// How far a joint can travel from where it's drawn.
+// How far a joint can travel from where it's drawn. That's never past a stop, so any two overlap.
 pub data Limits { lower: F64, upper: F64 } where lower <= 0.0 <= upper
 
 // The most that a motor can do. Its effort is a torque on a hinge, and a force on a slider.

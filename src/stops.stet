@@ -4,6 +4,7 @@ import ./assembly { Assembly, Limits }
 import ./frames
 import ./mobility
 import ./robot { Loop, Robot }
+import ./stops_rules { allows }
 
 // A cut joint's limits, as the kept joint measures travel. `kept` is that joint's connection.
 pub data Passed { kept: Size, limits: Limits }
@@ -24,6 +25,14 @@ fn overlap(a: Limits, b: Limits) -> Limits {
 
 // Returns none if the cut has no limits, or loses them.
 pub fn passed_by(design: Assembly, built: Robot, cut: Loop) -> Passed? {
+  claim result?.kept == stops_rules.receiver(design, built, cut)
+  claim if result is some(passed) {
+    every travel: F64 {
+      allows(passed.limits, travel)
+        == stops_rules.cut_allows(design, built, cut, passed.kept, travel)
+    }
+  }
+
   limits = try frames.joint_at(design, cut.connection).limits
   [kept] = built.joints_around(cut) else return none
   if mobility.constraints_lost(design, built, cut) != 0 { return none }
@@ -33,6 +42,13 @@ pub fn passed_by(design: Assembly, built: Robot, cut: Loop) -> Passed? {
 
 // Returns each connection's limits, narrowed by all that are passed to it.
 pub fn of_connections(design: Assembly, built: Robot) -> List<Limits?> {
+  claim result.size == design.connections.size
+  claim every index, narrowed in result {
+    every travel: F64 {
+      allows(narrowed, travel) == stops_rules.all_allow(design, built, built.cuts, index, travel)
+    }
+  }
+
   var limits: List<Limits?> = design.connections.map(each => each.joint?.limits)
   for cut in built.cuts {
     passed = passed_by(design, built, cut) else continue
