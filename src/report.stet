@@ -129,6 +129,8 @@ fn describe_limits(motion: Motion, limits: Limits) -> Text {
 
 // Says what became of the cut's limits, if it has any.
 fn limits_line(design: Assembly, built: Robot, cut: Loop) -> Text {
+  claim result.bytes.starts_with(report_rules.fate_of_limits(design, built, cut))
+
   joint = frames.joint_at(design, cut.connection)
   limits = joint.limits else return ""
   passed = stops.passed_by(design, built, cut)
@@ -156,7 +158,14 @@ fn describe_cut(design: Assembly, built: Robot, link_frames: [Frame], cut: Loop)
   }
 
   text += "    Axis in both links: {triple(joint.axis)}\n"
-  text + limits_line(design, built, cut)
+  last_line = limits_line(design, built, cut)
+  proof contains_start_of_tail(text, last_line, report_rules.fate_of_limits(design, built, cut))
+  text + last_line
+}
+
+proof fn contains_start_of_tail(head: [u8], tail: [u8], start: [u8]) {
+  require tail.starts_with(start)
+  claim (head + tail).contains(start)
 }
 
 fn mass_warnings(design: Assembly, built: Robot, link_frames: [Frame]) -> List<Text> {

@@ -4,6 +4,7 @@ import ./report { Contents }
 import ./robot { Loop, Robot }
 import ./rules
 import ./spanning { Leg }
+import ./stops_rules
 
 pub spec fn part_name(design: Assembly, part: Int) -> [u8] {
   design.parts.get(part)?.name.bytes else []
@@ -91,7 +92,8 @@ pub spec fn heading(design: Assembly, index: Size) -> [u8] {
     + "\n"
 }
 
-// Whether the paragraph names the joint, which has no motor, and then the real rest of its loop.
+// Whether the paragraph names the joint, which has no motor, and then the real rest of its loop,
+// and says what became of its limits.
 pub spec fn tells_cut(paragraph: [u8], design: Assembly, built: Robot, cut: Loop) -> Bool {
   connection = design.connections.get(cut.connection) else return false
   joints = robot.crossings(built.link_of, cut.way_around)
@@ -101,6 +103,14 @@ pub spec fn tells_cut(paragraph: [u8], design: Assembly, built: Robot, cut: Loop
     and paragraph.starts_with(
       heading(design, cut.connection) + "    Rest of its loop: " + names + "\n"
     )
+    and paragraph.contains(fate_of_limits(design, built, cut))
+}
+
+// How the line about the cut's limits starts, if it has any.
+pub spec fn fate_of_limits(design: Assembly, built: Robot, cut: Loop) -> [u8] {
+  if stops_rules.own_limits(design, cut.connection) is none { return [] }
+  kept = stops_rules.receiver(design, built, cut) else return "    Limits lost: "
+  "    Limits passed to ".bytes + connection_name(design, kept) + ": "
 }
 
 pub spec fn tells(contents: Contents, design: Assembly, built: Robot) -> Bool {
