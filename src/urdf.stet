@@ -187,6 +187,7 @@ pub fn write(design: Assembly, built: Robot) -> Text {
   add_detail(edit lines, `<?xml version="1.0" encoding="UTF-8"?>`)
   add_detail(edit lines, "<robot name=\"{escaped(design.name)}\">")
   for number, link in built.links {
+    // The text so far has just the earlier links, and no joints yet.
     invariant has_written(read_lines(lines), design, built, link_frames, number, 0)
 
     add_link(edit lines, design, link, link_frames[number])
