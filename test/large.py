@@ -49,3 +49,14 @@ for k in range(SIZE // 2):
     if k > 0:
         scissors += [hinge(2 * k - 2, 2 * k + 1, 80, 100 * k), hinge(2 * k - 1, 2 * k, -80, 100 * k)]
 expect("scissor lift", SIZE, scissors, f"0 locked\nMass: {SIZE * 1000:,} mg in the parts")
+
+# Each joint has two more bearings, whose stops meet. The axes are tilted, and rounded differently.
+chain = []
+for k in range(1, SIZE):
+    chain += [
+        {**hinge(k - 1, k, 100 * k, 0), "axis": [2, 3, 6]},
+        {**hinge(k - 1, k, 100 * k, 0), "axis": [0.2857, 0.4286, 0.8571], "limits_deg": [0, 90]},
+        {**hinge(k, k - 1, 100 * k, 0), "axis": [-0.3333, -0.5, -1], "limits_deg": [-90, 0]},
+    ]
+stuck = "".join(f"  Joint c{k} has no travel, as its stops meet.\n" for k in range(0, len(chain), 3))
+expect("stopped chain", SIZE, chain, f"Warnings\n{stuck}")
