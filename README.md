@@ -19,7 +19,19 @@ The report lists each link's parts, the joints that were fused, any warnings, an
 The points and the axis are in the URDF's link frames, for closing the loop again in a simulator that
 can. A loop is cut at its unpowered joint that comes last in the file, so reorder them to choose.
 
-There are two things that it doesn't find:
+A second bearing or rail only repeats the motion of a joint that's kept, so its limits pass to that
+joint, which then goes only as far as they all allow. The cut's entry gives its own limits, as the
+kept joint measures travel:
+
+    Limits passed to shoulder: -0.523598776 to 1.570796327 rad
+
+Any other cut that has limits says `Limits lost`.
+
+The report warns of a jammed motor, of a joint whose stops meet, and of a link with no mass, no inertia
+about some axis, or an inertia that no real body has. Rounding can cause the last. It's written as it
+is, and a strict simulator may refuse it.
+
+There are two things that joint-tree doesn't find:
 - Parts that are kept in step only by a moving linkage, such as two arms that matching parallelograms
   drive from one crank, aren't fused. Their loops are cut and reported.
 - A motor that's jammed by a ball-ended strut, with hinges for its ball ends, gets no warning.
@@ -93,6 +105,13 @@ Decoding it, converting its other numbers, and accepting a valid file are only t
   unpowered joint. In the first case, just those parts are named. In the second, each loop that's named
   is such a loop, and every such loop passes through a motor that's named as closing one.
 
+**Limits** (src/stops_rules.stet, claimed in src/stops.stet):
+- A cut passes its limits on just when the rest of its loop is one joint, and it was found to lose no
+  constraints. Finding that is only tested.
+- The limits that are worked out for a kept joint allow just the positions that its own and all those
+  cuts' allow, mirrored for an opposite axis or swapped sides. Writing them in the URDF is only tested.
+  That they include the pose that's drawn is checked at run time.
+
 **The URDF's text** (src/urdf_rules.stet). Read back, it has just the tree's links and kept joints, with
 their names, masses, parents and children. So its masses add up to the parts', every link but the base
 is the child of one joint, and every powered joint is there. The proof reads just those five kinds of
@@ -105,6 +124,8 @@ tested, as are each joint's type, limits and motor figures, and the meshes.
   names as in the URDF. The proof stops at the cells, and lining them up is only tested.
 - It lists just the cut joints as cut, and just the locked ones as locked. "Rest of its loop" is a chain
   of distinct joints of the URDF, which leads from one side of the cut to the other.
+- The entry of a cut that has limits says "Limits passed to" and the right joint if they pass, and
+  "Limits lost" if they don't. That it never says both is only tested, as are the figures.
 - A refusal gives just the parts or the loops above.
 - The counts on its first line, the rest of each cut's entry and the warnings are only tested.
 
@@ -118,7 +139,7 @@ jammed motors, degrees of freedom, lost constraints, balance points, inertias an
   of five parts. It also checks that a loose pin or a small pinned tab doesn't hide a rigid loop.
 - test/rounded.py checks that linkages of hundreds of parts still move once they're turned and rounded.
 - src/conversion.tests takes generated files with loops and awkward names through to both texts, and
-  checks those against the file and each other.
+  checks those against the file and each other. It steps each joint to its first stop to check its limits.
 - test/posed.py reads back the URDF of 900 random parts with an XML parser, poses it, and compares it
   with the assembly in that pose.
 
