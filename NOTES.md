@@ -58,7 +58,7 @@ None.
   order. Those of links follow, in the table's order.
 - The file is refused for an unknown field, a blank or unprintable name, a name that two parts or two
   connections share, a part that's connected to itself, an axis of no length, limits that are equal or
-  leave out 0, a motor figure that isn't above 0, or an inertia that no real body has.
+  leave out 0, a motor figure that isn't above 0, or an inertia that's impossible beyond the 1% above.
 - A mass can't be negative, and the total has to be under 2^63 mg. Other numbers are within ±1e15.
 - If some parts aren't connected to the base, unsupported loops aren't looked for until they are.
 - A run that exits with 1 or 2 leaves an earlier URDF as it was. `--out` can't be the assembly itself.
