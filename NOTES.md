@@ -1,7 +1,10 @@
 # Notes
 
 ## Open questions
-None.
+- A link named `world` has the body `world_`. Is its copy `world@JOINT` or `world_@JOINT`? It's the
+  first for now, since a copy is named for its link.
+- A link with fewer milligrams than it has bodies leaves its copies at 0 mg, which MuJoCo may refuse.
+  Should that get a warning? It has none for now, since the rest of the report has to be unchanged.
 
 ## Rules that must always hold
 1. Every part belongs to exactly one link.
@@ -15,6 +18,10 @@ None.
 9. Where a cut's limits are passed on, the kept joint can reach just the positions that it and all those
    cuts allow in the assembly.
 10. Every cut joint that has limits is reported as either passing them on or losing them, never both.
+11. With its equalities held, the MJCF can take just the poses that the assembly can, within all its stops.
+12. The MJCF's bodies weigh what the parts weigh, to the milligram, and a link with its copies has the
+    link's balance point and inertia.
+13. No two bodies share a name, and every powered joint has exactly one actuator.
 
 ## Other rules
 - A fixed connection is never cut. So a powered joint whose two sides are also bolted together is an
@@ -61,4 +68,26 @@ None.
   leave out 0, a motor figure that isn't above 0, or an inertia that's impossible beyond the 1% above.
 - A mass can't be negative, and the total has to be under 2^63 mg. Other numbers are within ±1e15.
 - If some parts aren't connected to the base, unsupported loops aren't looked for until they are.
-- A run that exits with 1 or 2 leaves an earlier URDF as it was. `--out` can't be the assembly itself.
+- A run that exits with 1 or 2 leaves an earlier URDF and MJCF as they were. `--out` can't be the
+  assembly itself, and `--mjcf` can't be either of them, however it's spelled, even if the URDF is new.
+- The URDF is saved first, then the MJCF, and then the report is printed. So a run that exits with 3 may
+  have saved the earlier ones.
+
+## Other rules for the MJCF
+- Units, places and frames are the URDF's. Each link is a body inside its parent's, in the table's order,
+  and the base has no joint.
+- Every cut is closed again, unless it loses no constraints and the rest of its loop is one joint.
+- A closed cut's joint, with its name, sign of travel and own limits, is on a copy of its second part's
+  link, or of its first's if the second's is the base. The copy is welded to its link's body. It's inside
+  the other link's body, after that link's children, in the report's order, with its frame at the joint.
+- A link shares its mass evenly with its copies, in whole milligrams, and keeps the remainder. Each has
+  the link's balance point, and inertia in proportion to its mass. A body of 0 mg has no inertial element.
+- A copy is named `LINK@JOINT`, with `_` added until no link or earlier copy has that name. A link named
+  `world` gets `_` likewise, in the MJCF alone.
+- A joint whose limits are both written as 0 has no range, and is held by an equality. That goes for a
+  copy's joint too.
+- Each motor is a velocity actuator with its joint's name, in the file's order. Its `kv` is its effort
+  over its speed, before either is rounded.
+- A mesh has its part's name, and is on its link's body, never on a copy. It touches the surroundings, but
+  not the rest of the robot.
+- The report only has the section `Closed again in the MJCF` with `--mjcf`, and if a cut is closed.
