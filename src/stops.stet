@@ -23,6 +23,12 @@ fn overlap(a: Limits, b: Limits) -> Limits {
   Limits { lower: max(a.lower, b.lower), upper: min(a.upper, b.upper) }
 }
 
+// If the cut is a second bearing or rail, returns the kept joint whose motion it repeats.
+pub fn repeated_joint(design: Assembly, built: Robot, cut: Loop) -> Size? {
+  [kept] = built.joints_around(cut) else return none
+  if mobility.constraints_lost(design, built, cut) == 0 { kept } else { none }
+}
+
 // Returns none if the cut has no limits, or loses them.
 pub fn passed_by(design: Assembly, built: Robot, cut: Loop) -> Passed? {
   claim result?.kept == stops_rules.receiver(design, built, cut)
@@ -34,8 +40,7 @@ pub fn passed_by(design: Assembly, built: Robot, cut: Loop) -> Passed? {
   }
 
   limits = try frames.joint_at(design, cut.connection).limits
-  [kept] = built.joints_around(cut) else return none
-  if mobility.constraints_lost(design, built, cut) != 0 { return none }
+  kept = try repeated_joint(design, built, cut)
   is_opposed = are_opposed(design, built, cut.connection, kept)
   Passed { kept, limits: if is_opposed { mirrored(limits) } else { limits } }
 }
