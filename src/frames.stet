@@ -14,6 +14,13 @@ pub fn joint_at(design: Assembly, connection: Size) -> Joint {
   design.connections[connection].joint else panic("only a joint is mounted, cut or locked")
 }
 
+// A simulator's joint moves the child. If that's the link of the first part, the opposite axis
+// keeps the joint's sign and limits.
+pub fn axis_moving(design: Assembly, built: Robot, connection: Size, child: Size) -> Vector {
+  axis = joint_at(design, connection).axis
+  if built.link_of[design.connections[connection].second] == child { axis } else { axis * -1.0 }
+}
+
 // Returns a frame for each link. A joint is often drawn on a pin or a bearing, so a link is named
 // for its heaviest part. Links share no parts, so their names are distinct.
 pub fn of_links(design: Assembly, built: Robot) -> List<Frame> {

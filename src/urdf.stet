@@ -9,6 +9,7 @@ import ./robot { Link, Robot }
 import ./rules
 import ./stops
 import ./urdf_rules { read_lines }
+import ./xml { escaped }
 
 // URDF needs an effort and a speed wherever there are limits. Some simulators take a speed of 0 to
 // mean that the joint can't move, so a free joint gets one that it will never reach.
@@ -16,16 +17,6 @@ const no_motor = Motor { effort: 0.0, speed: 1000.0 }
 
 // The proof reads the text back by lines, so each is checked as it's written.
 type Line = Text where not it.bytes.has('\n')
-
-// HTML's references are all valid in XML.
-fn escaped(text: Str) -> Text {
-  claim not result.bytes.has('"')
-  claim text.bytes.has(0) or result.bytes.html_decoded() == text.bytes
-
-  var markup = ""
-  markup.add_html_escaped(text)
-  markup
-}
 
 // Adds a line that says nothing about which links there are, what they weigh or how they're joined.
 fn add_detail(edit lines: List<Line>, take line: Line) {
@@ -70,9 +61,7 @@ fn open_joint(edit lines: List<Line>, name: Str, kind: Str, parent: Str, child: 
 fn inertia_element(inertia: Matrix) -> Text {
   claim result.starts_with("<inertia")
 
-  // A screw's inertia is far below a billionth of a kg m², so a small one gets more places.
-  largest = max(inertia.x.x, max(inertia.y.y, inertia.z.z))
-  places = if largest < 1e-6 { 18 } else { 12 }
+  places = numbers.places_for(inertia)
   entries = [
     ("ixx", inertia.x.x),
     ("ixy", inertia.y.x),
@@ -163,10 +152,7 @@ fn add_joint(
   connection = design.connections[mount.connection]
   joint = Joint { ..frames.joint_at(design, mount.connection), limits }
   parent = link_frames[mount.parent]
-
-  // URDF moves the child. If that's the first part, the opposite axis keeps the joint's sign and
-  // limits.
-  axis = if built.link_of[connection.second] == child { joint.axis } else { joint.axis * -1.0 }
+  axis = frames.axis_moving(design, built, mount.connection, child)
   open_joint(edit lines, connection.name, joint_type(joint), parent.name, link_frames[child].name)
   add_detail(edit lines, "    <origin xyz=\"{triple(parent.local(joint.point))}\" rpy=\"0 0 0\"/>")
   add_detail(edit lines, "    <axis xyz=\"{triple(axis)}\"/>")
