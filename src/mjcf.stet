@@ -1,5 +1,5 @@
 // Writes the robot in MJCF, MuJoCo's format, with its loops closed.
-import ./assembly { Assembly, Limits, Matrix, Vector }
+import ./assembly { Assembly, Limits, Matrix, Part, Vector }
 import ./balance { Balance }
 import ./bodies { Body }
 import ./frames { Frame }
@@ -76,6 +76,19 @@ fn Model.add_joint(self, edit out: Writer, connection: Size, link: Size) {
   out.add("joint", attributes)
 }
 
+// The mesh touches the robot's surroundings, but not the rest of the robot.
+fn add_geom(edit out: Writer, part: Part, frame: Frame) {
+  if part.mesh is none { return }
+  out.add("geom", [
+    ("type", "mesh"),
+    ("mesh", part.name),
+    ("pos", triple(frame.local(part.position))),
+    ("euler", triple(part.rotation)),
+    ("contype", "1"),
+    ("conaffinity", "0"),
+  ])
+}
+
 // Adds all of the body but those inside it.
 fn Model.open_body(self, edit out: Writer, number: Size) {
   body = @bodies[number]
@@ -84,6 +97,11 @@ fn Model.open_body(self, edit out: Writer, number: Size) {
   out.open("body", [("name", body.name), ("pos", triple(position))])
   @add_inertial(edit out, number)
   if body.mount is some(mount) { @add_joint(edit out, mount.connection, body.link) }
+  if number == body.link {
+    for part in @built.links[number].parts {
+      add_geom(edit out, @design.parts[part], @frames[number])
+    }
+  }
 }
 
 type Step = open(Size) | close
@@ -125,6 +143,34 @@ fn Model.add_equalities(self, edit out: Writer) {
   out.close()
 }
 
+fn add_assets(edit out: Writer, design: Assembly) {
+  meshes = design.parts.filter_map(part => (part.name, try part.mesh))
+  if meshes.is_empty() { return }
+  out.open("asset")
+  for (name, file) in meshes {
+    out.add("mesh", [("name", name), ("file", file), ("scale", "0.001 0.001 0.001")])
+  }
+
+  out.close()
+}
+
+fn add_actuators(edit out: Writer, design: Assembly) {
+  motors = design.connections.filter_map(each => (each.name, try each.joint?.motor))
+  if motors.is_empty() { return }
+  out.open("actuator")
+  for (name, motor) in motors {
+    out.add("velocity", [
+      ("name", name),
+      ("joint", name),
+      ("ctrlrange", range(-motor.speed, motor.speed)),
+      ("forcerange", range(-motor.effort, motor.effort)),
+      ("kv", decimal(motor.effort / motor.speed)),
+    ])
+  }
+
+  out.close()
+}
+
 pub fn write(design: Assembly, built: Robot, bodies: [Body]) -> Text {
   model = Model(design, built, bodies)
   var out = Writer()
@@ -136,8 +182,10 @@ pub fn write(design: Assembly, built: Robot, bodies: [Body]) -> Text {
     ("inertiafromgeom", "false"),
   ])
   out.add("option", [("integrator", "implicitfast")])
+  add_assets(edit out, design)
   model.add_bodies(edit out)
   model.add_equalities(edit out)
+  add_actuators(edit out, design)
   out.close()
   out.finish()
 }

@@ -1,5 +1,5 @@
 import vectors { vec3 }
-import ./samples { assembly_of, hinge, limited, slider }
+import ./samples { assembly_of, fixed, hinge, limited, powered, slider }
 
 fn model_of(design: Assembly) -> Text {
   built = robot.build(design)
@@ -83,4 +83,32 @@ test "no name can add markup, and a weld names the body of a link called world" 
   text = model_of(design)
   expect text.contains(`<mujoco model="R&amp;D">`)
   expect text.contains(`<weld body1="world@&lt;1/4&quot;&gt;" body2="world_"/>`)
+}
+
+test "motors are in the assembly's order, and not the tree's" {
+  text = model_of(assembly_of(4, [powered(slider(2, 3)), hinge(1, 2), powered(hinge(0, 1))]))
+  expect text.cut_text("</worldbody>\n").1?.trim_end() == `
+      <actuator>
+        <velocity name="c0" joint="c0" ctrlrange="-3 3" forcerange="-2 2" kv="0.666666667"/>
+        <velocity name="c2" joint="c2" ctrlrange="-3 3" forcerange="-2 2" kv="0.666666667"/>
+      </actuator>
+    </mujoco>
+    `
+}
+
+test "a mesh is on its link's body, and not on the copy" {
+  var design = assembly_of(3, [
+    hinge(0, 1, vec3(1.0, 0.0, 0.0)),
+    fixed(1, 2),
+    hinge(0, 2, vec3(2.0, 0.0, 0.0)),
+  ])
+  design.parts[1].mesh = "b & c.stl"
+  design.parts[1].position = vec3(0.0, 0.5, 0.0)
+  design.parts[1].rotation = vec3(0.25, 0.0, -1.0)
+  (link, some(rest)) = model_of(design).cut_text(`<body name="c@c2"`) else panic("c has a copy")
+  expect link.contains(`<mesh name="b" file="b &amp; c.stl" scale="0.001 0.001 0.001"/>`)
+  expect link.cut_text(`<body name="c"`).1?.contains(
+    `<geom type="mesh" mesh="b" pos="-1 0.5 0" euler="0.25 0 -1" contype="1" conaffinity="0"/>`
+  ) == true
+  expect link.count("<geom") == 1 and link.count("<mesh") == 1 and not rest.contains("<geom")
 }
