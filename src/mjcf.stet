@@ -12,18 +12,19 @@ import ./xml { Writer }
 data Model {
   design: read Assembly,
   built: read Robot,
-  bodies: [Body],
+  bodies: List<Body>,
   frames: List<Frame>,       // One for each body.
   balances: List<Balance?>,  // One for each link.
   limits: List<Limits?>,     // One for each connection.
 }
 
-fn Model.new(design: Assembly, built: Robot, bodies: [Body]) -> Model {
+fn Model.new(design: Assembly, built: Robot) -> Model {
+  all_bodies = bodies.of_robot(design, built)
   Model {
     design,
     built,
-    bodies,
-    frames: bodies.map(body => Frame {
+    bodies: all_bodies,
+    frames: all_bodies.map(body => Frame {
       name: body.name,
       origin: body.mount.map(mount => frames.joint_at(design, mount.connection).point)
         else Vector.zero(),
@@ -171,8 +172,8 @@ fn add_actuators(edit out: Writer, design: Assembly) {
   out.close()
 }
 
-pub fn write(design: Assembly, built: Robot, bodies: [Body]) -> Text {
-  model = Model(design, built, bodies)
+pub fn write(design: Assembly, built: Robot) -> Text {
+  model = Model(design, built)
   var out = Writer()
   out.open("mujoco", [("model", design.name)])
   out.add("compiler", [

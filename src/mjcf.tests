@@ -1,10 +1,7 @@
 import vectors { vec3 }
 import ./samples { assembly_of, fixed, hinge, limited, powered, slider }
 
-fn model_of(design: Assembly) -> Text {
-  built = robot.build(design)
-  write(design, built, bodies.of_robot(design, built))
-}
+fn model_of(design: Assembly) -> Text { write(design, robot.build(design)) }
 
 test "bodies nest in the table's order, and a copy comes after its host's children" {
   var design = assembly_of(4, [

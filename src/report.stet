@@ -2,6 +2,7 @@
 import unicode
 import ./assembly { Assembly, Limits, Milligrams, Motion }
 import ./balance
+import ./bodies
 import ./conversion { Conversion }
 import ./frames { Frame }
 import ./mobility
@@ -16,6 +17,7 @@ pub data Contents {
   summary: Text,
   rows: List<List<Text>>,  // The table of links, without its header.
   cuts: List<Text>,
+  closed: List<Text>,
   locked: List<Text>,
   warnings: List<Text>,
 }
@@ -168,6 +170,15 @@ proof fn contains_start_of_tail(head: [u8], tail: [u8], start: [u8]) {
   claim (head + tail).contains(start)
 }
 
+// Has a line for each cut that the MJCF closes again.
+fn closed_lines(design: Assembly, built: Robot, link_frames: [Frame]) -> List<Text> {
+  bodies.of_robot(design, built)[built.links.size..].map(body => {
+    mount = body.mount else panic("a copy hangs from its cut joint")
+    (joint, link) = (design.connections[mount.connection].name, link_frames[body.link].name)
+    "  {joint}: on {body.name}, with {milligrams(body.mass)} of link {link}\n"
+  })
+}
+
 fn mass_warnings(design: Assembly, built: Robot, link_frames: [Frame]) -> List<Text> {
   var lines = List<Text>()
   for number, link in built.links {
@@ -206,7 +217,7 @@ fn travel_warnings(design: Assembly, built: Robot) -> List<Text> {
   lines
 }
 
-fn contents_of(design: Assembly, converted: Conversion) -> Contents {
+fn contents_of(design: Assembly, converted: Conversion, has_mjcf: Bool) -> Contents {
   proved require rules.is_faithful(design, converted.built)
   claim report_rules.tells(result, design, converted.built)
 
@@ -217,14 +228,15 @@ fn contents_of(design: Assembly, converted: Conversion) -> Contents {
     summary: summary(design, built),
     rows: link_rows(design, built, link_frames),
     cuts: built.cuts.map(cut => describe_cut(design, built, link_frames, cut)),
+    closed: if has_mjcf { closed_lines(design, built, link_frames) } else { [] },
     locked: built.locked.map(index => heading(design, index)),
     warnings: jams + travel_warnings(design, built) + mass_warnings(design, built, link_frames),
   }
 }
 
-pub fn of_conversion(design: Assembly, converted: Conversion) -> Text {
+pub fn of_conversion(design: Assembly, converted: Conversion, has_mjcf: Bool = false) -> Text {
   proved require rules.is_faithful(design, converted.built)
-  claim any contents_of(_, _) returned contents {
+  claim any contents_of(_, _, _) returned contents {
     report_rules.tells(contents, design, converted.built)
       and any unicode.format_table(rows, _) returned table_text {
         rows.size > 0
@@ -233,11 +245,12 @@ pub fn of_conversion(design: Assembly, converted: Conversion) -> Text {
       }
   }
 
-  contents = contents_of(design, converted)
+  contents = contents_of(design, converted, has_mjcf)
   header: List<List<Text>> = [["Link", "Parent", "Joint", "Mass", "Parts"]]
   table_text = unicode.format_table(header + contents.rows, [:left, :left, :left, :right])
   "{contents.summary}\n{table_text}"
     + section("Cut joints", contents.cuts)
+    + section("Closed again in the MJCF", contents.closed)
     + section(
       "Locked joints, whose parts can't move against each other and are fused",
       contents.locked,

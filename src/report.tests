@@ -123,3 +123,30 @@ test "parts that float free are named" {
       d
     `
 }
+
+test "the cuts that an MJCF closes get a section, and the rest is unchanged" {
+  var design = assembly_of(3, [
+    powered(hinge(0, 1)),
+    hinge(1, 0, vec3(1.0, 0.0, 0.0)),
+    hinge(0, 1),
+    hinge(0, 1, vec3(2.0, 0.0, 0.0)),
+    fixed(0, 2),
+    hinge(0, 2),
+  ])
+  design.parts[1].name = "world"
+  converted = conversion.convert(design)
+  closed = `
+    Closed again in the MJCF
+      c1: on world@c1, with 666,666 mg of link world
+      c3: on world@c3, with 666,666 mg of link world
+    `
+  expect of_conversion(design, converted, has_mjcf: true)
+    == of_conversion(design, converted).replace("\nLocked joints", "\n{closed}\n\nLocked joints")
+  expect of_conversion(design, converted, has_mjcf: true).contains(closed)
+}
+
+test "an MJCF that closes no cut doesn't change the report" {
+  design = assembly_of(2, [hinge(0, 1), hinge(0, 1)])
+  converted = conversion.convert(design)
+  expect of_conversion(design, converted, has_mjcf: true) == of_conversion(design, converted)
+}

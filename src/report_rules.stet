@@ -133,6 +133,7 @@ pub spec fn lays_out(text: [u8], contents: Contents, table_text: [u8]) -> Bool {
       + "\n"
       + table_text
       + titled("Cut joints", contents.cuts)
+      + titled("Closed again in the MJCF", contents.closed)
       + titled(
         "Locked joints, whose parts can't move against each other and are fused",
         contents.locked,
