@@ -1,20 +1,27 @@
-// joint-tree ASSEMBLY --out URDF
+// joint-tree ASSEMBLY --out URDF [--mjcf FILE]
 //
-// Saves the robot description, and prints the report. Only this module touches the outside world.
+// Saves the robot descriptions, and prints the report. Only this module touches the outside world.
 import cli
+import file_details
 import io
 import system
 import ./assembly { Assembly }
 import ./assembly_file
 import ./conversion
+import ./mjcf
 import ./report
 import ./urdf
 import ./urdf_rules
 
-// Whatever is saved is the URDF of an assembly that was read, and keeps the rules.
-claim before io.save(_, saved, _) {
+// Whatever is saved is the URDF of an assembly that was read, and keeps the rules. Or else it's
+// that assembly's MJCF, and goes where --mjcf says.
+claim before io.save(path, saved, _) {
   any assembly_file.read(_) returned design {
     urdf_rules.keeps_the_spec(urdf_rules.read(saved), design)
+      or (any cli.read<Options>(_, _, _, _, _) returned options { options.mjcf?.path() == path }
+        and any mjcf.write(written, _) returned text {
+          identical(written, design) and saved == text.bytes
+        })
   }
 }
 
@@ -24,17 +31,41 @@ claim never uses files except [files.read, io.save]
 data Options {
   assembly: cli.File,  // the parts and connections, in JSON
   out: cli.File,       // where to save the robot description, in URDF
+  mjcf: cli.File?,     // where to save it for MuJoCo too, with its loops closed
 }
 
-Options is cli.Cli { assembly as "ASSEMBLY", out as "-o --out URDF" }
+Options is cli.Cli {
+  assembly as "ASSEMBLY", out as "-o --out URDF", mjcf as "--mjcf FILE"
+}
 
 // The ways that a run can fail. Those with text hold the message for the user.
 type Failure = not_a_tree | bad_input(Text) | write_failed(Text)
+
+// Whether saving to one would replace the other. Neither has to exist yet, and a save follows even
+// a link that leads to nothing.
+fn is_same_output(first: Path, second: Path) -> Bool {
+  if io.is_same_file(first, second) { return true }
+  (a, b) = (file_details.resolve_link(first), file_details.resolve_link(second))
+  io.is_within(a, b) and io.is_within(b, a)
+}
+
+fn check_outputs(options: Options) {
+  file = options.mjcf else return
+  is_same = is_same_output(file.path(), options.out.path()) catch e {
+    fail Failure.write_failed("{e}")
+  }
+
+  if is_same { fail Failure.bad_input("--mjcf would overwrite the URDF") }
+}
 
 fn read_source(options: Options) -> List<u8> {
   {
     if io.is_same_file(options.assembly.path(), options.out.path()) {
       fail Failure.bad_input("--out would overwrite the assembly")
+    }
+
+    if options.mjcf is some(file) and io.is_same_file(options.assembly.path(), file.path()) {
+      fail Failure.bad_input("--mjcf would overwrite the assembly")
     }
 
     io.read(options.assembly.path())
@@ -57,7 +88,7 @@ spec fn was_read(options: Options, design: Assembly) -> Bool {
 }
 
 fn run(options: Options) {
-  // The URDF that's saved and the report that's printed are of one conversion of the file.
+  // The files that are saved and the report that's printed are of one conversion of the file.
   claim if succeeds {
     any conversion.convert(design) returned converted {
       was_read(options, design)
@@ -65,9 +96,17 @@ fn run(options: Options) {
           path == options.out.path()
             and urdf_rules.describes(urdf_rules.read(saved), design, converted.built)
         })
-        and any report.of_conversion(reported, outcome) returned text {
+        and (options.mjcf is none or any mjcf.write(written, built) returned text {
+          identical(written, design)
+            and identical(built, converted.built)
+            and any io.save(path, saved, _) returned _ {
+              options.mjcf?.path() == path and saved == text.bytes
+            }
+        })
+        and any report.of_conversion(reported, outcome, has_mjcf) returned text {
           identical(reported, design)
             and identical(outcome, converted)
+            and has_mjcf == (options.mjcf is not none)
             and io.printed() == text.bytes
         }
     }
@@ -81,6 +120,7 @@ fn run(options: Options) {
 
   claim conversion.convert never failed or fails Failure.not_a_tree or io.write_stdout failed _
 
+  check_outputs(options)
   source = read_source(options)
   design = assembly_file.read(source) catch e { fail Failure.bad_input(e.message) }
   converted = conversion.convert(design) catch refusal {
@@ -92,7 +132,13 @@ fn run(options: Options) {
     fail Failure.write_failed("{e}")
   }
 
-  print_report(report.of_conversion(design, converted))
+  if options.mjcf is some(file) {
+    io.save(file.path(), mjcf.write(design, converted.built)) catch e {
+      fail Failure.write_failed("{e}")
+    }
+  }
+
+  print_report(report.of_conversion(design, converted, has_mjcf: options.mjcf is not none))
 }
 
 // Prints the message on standard error, with any control characters escaped, and returns the code.

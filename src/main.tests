@@ -67,8 +67,56 @@ test "bad input exits with 2, and a failed save with 3" with scenarios {
   })
 }
 
+test "--mjcf saves a second file, and adds only its section to the report" with scenarios {
+  with_tool(() => {
+    plain = run_command("scoop.json --out plain.urdf").stdout
+    closed = "Closed again in the MJCF\n"
+      + "  rocker_pin: on bucket@rocker_pin, with 93,250 mg of link bucket\n"
+    expect run_command("scoop.json --out robot.urdf --mjcf robot.xml")
+      == CommandResult { stdout: plain.replace("\nLocked joints", "\n{closed}\nLocked joints") }
+    expect read_file("robot.urdf") == read_file("plain.urdf")
+    expect (read_file("robot.xml") else "").contains(
+      `<weld body1="bucket@rocker_pin" body2="bucket"/>`
+    )
+  })
+}
+
+test "--mjcf can't be the assembly or the URDF, whether or not that exists" with scenarios {
+  with_tool(() => {
+    expect run_command("brick.json -o robot.urdf --mjcf ./brick.json")
+      == failure(2, "--mjcf would overwrite the assembly")
+    for urdf_name in ["robot.urdf", "new.urdf"] {
+      expect run_command("brick.json -o {urdf_name} --mjcf ./{urdf_name}")
+        == failure(2, "--mjcf would overwrite the URDF")
+    }
+
+    expect read_file("robot.urdf") == "old" and read_file("brick.json") == brick
+    expect read_file("new.urdf") is none
+  })
+}
+
+test "bad input saves neither file, and a failed save of either exits with 3" with scenarios {
+  with_tool(() => {
+    write_file("bad.json", "[]")
+    expect run_command("bad.json -o robot.urdf --mjcf robot.xml").exit_code == 2
+    expect run_command("brick.json -o no/robot.urdf --mjcf robot.xml")
+      == failure(3, `"no/robot.urdf": no such file or folder`)
+    expect read_file("robot.urdf") == "old" and read_file("robot.xml") is none
+    expect run_command("brick.json -o robot.urdf --mjcf no/robot.xml")
+      == failure(3, `"no/robot.xml": no such file or folder`)
+  })
+}
+
 test "whatever fails, the description is the old one or the new one" with scenarios {
   with_tool(() => check_all_or_nothing("brick.json --out robot.urdf"))
+}
+
+test "whatever fails, each of two descriptions is the old one or the new one" with scenarios {
+  other = each("robot.urdf", "robot.xml")
+  with_tool(() => {
+    write_file("robot.xml", "old")
+    check_all_or_nothing("brick.json --out robot.urdf --mjcf robot.xml", ignored_files: [other])
+  })
 }
 
 test "two runs at once leave one whole description" with scenarios {
