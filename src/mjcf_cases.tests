@@ -1,0 +1,356 @@
+// The owner's worked examples for --mjcf, each through the real command.
+import server/scenarios { CommandResult, read_file, run_command }
+import ./main
+
+fn block(name: Str, mass: Int = 1000, more: Str = "") -> Text {
+  inertia = `"inertia_kg_mm2": {"xx": 1, "yy": 1, "zz": 1}`
+  "\{\"name\": \"{name}\", \"mass_mg\": {mass}, {inertia}{more}}"
+}
+
+fn assembly_text(base: Str, parts: [Text], connections: Str) -> Text {
+  lists = "\"parts\": [{parts.join(", ")}], \"connections\": [{connections}]"
+  "\{\"name\": \"t\", \"base\": \"{base}\", {lists}}"
+}
+
+fn with_assembly(source: Str, scene: fn()) {
+  scenarios.run(main.main, autostart: false, files: [("a.json", source.bytes)], scene)
+}
+
+fn check_model(source: Str, printed: Str, check: fn(Str)) {
+  with_assembly(source, () => {
+    expect run_command("a.json --out r.urdf --mjcf r.xml")
+      == CommandResult { stdout: "{printed}\n" }
+    check(read_file("r.xml") else panic("the MJCF wasn't saved"))
+  })
+}
+
+// The name of the body that this one is directly inside.
+fn parent_of(model: Str, name: Str) -> Text? {
+  var open = List<Text>()
+  for line in model.cut_text("<body name=\"{name}\"").0.lines() {
+    if line.cut_text("<body name=\"").1 is some(rest) { open.push(rest.cut('"').0) }
+    if line.contains("</body>") { _ = open.pop() }
+  }
+
+  open.last()
+}
+
+// The body's own text, from its position up to any body inside it.
+fn body_in(model: Str, name: Str) -> Text {
+  rest = model.cut_text("<body name=\"{name}\" ").1 else panic("there's no such body")
+  rest.cut_text("body").0
+}
+
+fn four_bar() -> Text {
+  parts = [
+    block("frame"),
+    block("crank"),
+    block("rod"),
+    block("rocker", 1001, `, "position_mm": [140, 0, 0], "center_mm": [5, 45, 0]`),
+  ]
+  assembly_text("frame", parts, `
+    {"name": "drive", "type": "hinge", "parts": ["frame", "crank"],
+     "point_mm": [0, 0, 0], "axis": [0, 0, 1],
+     "motor": {"torque_nm": 2, "speed_deg_s": 180}},
+    {"name": "elbow", "type": "hinge", "parts": ["crank", "rod"],
+     "point_mm": [20, 40, 0], "axis": [0, 0, 1]},
+    {"name": "wrist", "type": "hinge", "parts": ["rod", "rocker"],
+     "point_mm": [150, 90, 0], "axis": [0, 0, 1]},
+    {"name": "pivot", "type": "hinge", "parts": ["rocker", "frame"],
+     "point_mm": [140, 0, 0], "axis": [0, 0, -1], "limits_deg": [-30, 45]}
+    `)
+}
+
+test "a four-bar that's cut at the base is closed on a copy of its rocker" with scenarios {
+  printed = `
+    t: 4 parts, 4 links, 3 joints kept, 1 cut, 0 locked
+    Mass: 4,001 mg in the parts, 4,001 mg in the links
+    Degrees of freedom: 1 in the assembly as drawn, 3 in the tree
+
+    Link    Parent  Joint      Mass  Parts
+    frame   -       -      1,000 mg  frame
+    crank   frame   drive  1,000 mg  crank
+    rod     crank   elbow  1,000 mg  rod
+    rocker  rod     wrist  1,001 mg  rocker
+
+    Cut joints
+      pivot: a hinge between the parts rocker and frame
+        Rest of its loop: wrist, elbow, drive
+        Constraints lost: 2, which kept these points together and these axes in line
+        Point in link rocker: -0.01 -0.09 0 m
+        Point in link frame: 0.14 0 0 m
+        Axis in both links: 0 0 -1
+        Limits lost: -0.523598776 to 0.785398163 rad
+
+    Closed again in the MJCF
+      pivot: on rocker@pivot, with 500 mg of link rocker
+    `
+  check_model(four_bar(), printed, model => {
+    expect parent_of(model, "rocker@pivot") == "frame"
+    twin = body_in(model, "rocker@pivot")
+    expect twin.starts_with(`pos="0.14 0 0"`)
+    expect twin.contains(`<inertial pos="0.005 0.045 0" mass="0.000500"`)
+    expect twin.contains(`name="pivot" type="hinge" axis="0 0 1" range="-0.523598776 0.785398163"`)
+    expect body_in(model, "rocker").contains(`<inertial pos="-0.005 -0.045 0" mass="0.000501"`)
+    expect model.contains(`<weld body1="rocker@pivot" body2="rocker"/>`)
+    expect model.contains(
+      `joint="drive" ctrlrange="-3.141592654 3.141592654" forcerange="-2 2" kv="0.636619772"`
+    )
+  })
+}
+
+test "a piston's bore comes back on a copy of its whole link" with scenarios {
+  parts = [
+    block("frame"),
+    block("crank"),
+    block("rod"),
+    block("piston", 84000),
+    block("ring", 2500),
+  ]
+  source = assembly_text("frame", parts, `
+    {"name": "drive", "type": "hinge", "parts": ["frame", "crank"],
+     "point_mm": [0, 0, 0], "axis": [0, 0, 1],
+     "motor": {"torque_nm": 2, "speed_deg_s": 180}},
+    {"name": "big_end", "type": "hinge", "parts": ["crank", "rod"],
+     "point_mm": [30, 30, 0], "axis": [0, 0, 1]},
+    {"name": "small_end", "type": "hinge", "parts": ["rod", "piston"],
+     "point_mm": [150, 0, 0], "axis": [0, 0, 1]},
+    {"name": "clip", "type": "fixed", "parts": ["piston", "ring"]},
+    {"name": "bore", "type": "slider", "parts": ["frame", "ring"],
+     "point_mm": [150, 0, 0], "axis": [-1, 0, 0], "limits_mm": [-10, 80]}
+    `)
+  printed = `
+    t: 5 parts, 4 links, 3 joints kept, 1 cut, 0 locked
+    Mass: 89,500 mg in the parts, 89,500 mg in the links
+    Degrees of freedom: 1 in the assembly as drawn, 3 in the tree
+
+    Link    Parent  Joint           Mass  Parts
+    frame   -       -           1,000 mg  frame
+    crank   frame   drive       1,000 mg  crank
+    rod     crank   big_end     1,000 mg  rod
+    piston  rod     small_end  86,500 mg  piston
+                                          ring
+
+    Cut joints
+      bore: a slider between the parts frame and ring
+        Rest of its loop: drive, big_end, small_end
+        Constraints lost: 2, which kept these points on the axis and the links from turning
+        Point in link frame: 0.15 0 0 m
+        Point in link piston: 0 0 0 m
+        Axis in both links: -1 0 0
+        Limits lost: -0.01 to 0.08 m
+
+    Closed again in the MJCF
+      bore: on piston@bore, with 43,250 mg of link piston
+    `
+  check_model(source, printed, model => {
+    expect parent_of(model, "piston@bore") == "frame"
+    expect body_in(model, "piston@bore")
+      .contains(`name="bore" type="slide" axis="-1 0 0" range="-0.01 0.08"`)
+  })
+}
+
+test "a bar shares its mass with two copies, on a base named world" with scenarios {
+  parts = [block("world"), block("left"), block("bar"), block("mid"), block("right")]
+  source = assembly_text("world", parts, `
+    {"name": "drive", "type": "hinge", "parts": ["world", "left"],
+     "point_mm": [0, 0, 0], "axis": [0, 0, 1],
+     "motor": {"torque_nm": 2, "speed_deg_s": 180}},
+    {"name": "left_top", "type": "hinge", "parts": ["left", "bar"],
+     "point_mm": [30, 80, 0], "axis": [0, 0, 1]},
+    {"name": "mid_foot", "type": "hinge", "parts": ["world", "mid"],
+     "point_mm": [100, 0, 0], "axis": [0, 0, 1]},
+    {"name": "right_foot", "type": "hinge", "parts": ["world", "right"],
+     "point_mm": [200, 0, 0], "axis": [0, 0, 1]},
+    {"name": "mid_top", "type": "hinge", "parts": ["mid", "bar"],
+     "point_mm": [130, 80, 0], "axis": [0, 0, 1]},
+    {"name": "right_top", "type": "hinge", "parts": ["right", "bar"],
+     "point_mm": [230, 80, 0], "axis": [0, 0, 1]}
+    `)
+  printed = `
+    t: 5 parts, 5 links, 4 joints kept, 2 cut, 0 locked
+    Mass: 5,000 mg in the parts, 5,000 mg in the links
+    Degrees of freedom: 1 in the assembly as drawn, 4 in the tree
+
+    Link   Parent  Joint           Mass  Parts
+    world  -       -           1,000 mg  world
+    left   world   drive       1,000 mg  left
+    bar    left    left_top    1,000 mg  bar
+    mid    world   mid_foot    1,000 mg  mid
+    right  world   right_foot  1,000 mg  right
+
+    Cut joints
+      mid_top: a hinge between the parts mid and bar
+        Rest of its loop: mid_foot, drive, left_top
+        Constraints lost: 2, which kept these points together and these axes in line
+        Point in link mid: 0.03 0.08 0 m
+        Point in link bar: 0.1 0 0 m
+        Axis in both links: 0 0 1
+      right_top: a hinge between the parts right and bar
+        Rest of its loop: right_foot, drive, left_top
+        Constraints lost: 2, which kept these points together and these axes in line
+        Point in link right: 0.03 0.08 0 m
+        Point in link bar: 0.2 0 0 m
+        Axis in both links: 0 0 1
+
+    Closed again in the MJCF
+      mid_top: on bar@mid_top, with 333 mg of link bar
+      right_top: on bar@right_top, with 333 mg of link bar
+    `
+  check_model(source, printed, model => {
+    expect model.contains("<worldbody>\n    <body name=\"world_\"")
+    expect body_in(model, "bar").contains(`mass="0.000334"`)
+    for name in ["bar@mid_top", "bar@right_top"] {
+      expect body_in(model, name).contains(`mass="0.000333" fullinertia="0.000000333 `)
+    }
+  })
+}
+
+test "a screw whose stops meet is held, and its rail gets no copy" with scenarios {
+  parts = [
+    block("frame"),
+    block("car"),
+    block(
+      "cover",
+      400,
+      `, "position_mm": [10, 0, 20], "rotation_deg": [90, 0, 45], "mesh": "cover.stl"`,
+    ),
+  ]
+  source = assembly_text("frame", parts, `
+    {"name": "screw", "type": "slider", "parts": ["frame", "car"],
+     "point_mm": [0, 0, 0], "axis": [1, 0, 0], "limits_mm": [0, 50],
+     "motor": {"force_n": 100, "speed_mm_s": 10}},
+    {"name": "rail", "type": "slider", "parts": ["car", "frame"],
+     "point_mm": [0, 90, 0], "axis": [1, 0, 0], "limits_mm": [0, 50]},
+    {"name": "bolt", "type": "fixed", "parts": ["car", "cover"]}
+    `)
+  printed = `
+    t: 3 parts, 2 links, 1 joint kept, 1 cut, 0 locked
+    Mass: 2,400 mg in the parts, 2,400 mg in the links
+    Degrees of freedom: 1 in the assembly as drawn, 1 in the tree
+
+    Link   Parent  Joint      Mass  Parts
+    frame  -       -      1,000 mg  frame
+    car    frame   screw  1,400 mg  car
+                                    cover
+
+    Cut joints
+      rail: a slider between the parts car and frame
+        Rest of its loop: screw
+        Constraints lost: none, as the rest of the loop allows just the same motion
+        Point in link car: 0 0.09 0 m
+        Point in link frame: 0 0.09 0 m
+        Axis in both links: 1 0 0
+        Limits passed to screw: -0.05 to 0 m
+
+    Warnings
+      Joint screw has no travel, as its stops meet.
+    `
+  check_model(source, printed, model => {
+    expect model.count("<body ") == 2 and not model.contains("<weld")
+    expect model.contains("<equality>\n    <joint joint1=\"screw\"/>")
+    expect model.contains(`kv="10000"`)
+    car = body_in(model, "car")
+    expect car.contains(`<joint name="screw" type="slide" axis="1 0 0"/>`)
+    expect car.contains(`mesh="cover" pos="0.01 0 0.02" euler="1.570796327 0 0.785398163"`)
+  })
+}
+
+test "a stop on two joints and a peg that jams a motor both come back" with scenarios {
+  parts = [block("frame"), block("arm@stop"), block("arm"), block("cam"), block("tab")]
+  source = assembly_text("frame", parts, `
+    {"name": "a", "type": "hinge", "parts": ["frame", "arm@stop"],
+     "point_mm": [0, 0, 0], "axis": [0, 0, 1]},
+    {"name": "b", "type": "hinge", "parts": ["arm@stop", "arm"],
+     "point_mm": [0, 0, 10], "axis": [0, 0, 1]},
+    {"name": "stop", "type": "hinge", "parts": ["frame", "arm"],
+     "point_mm": [0, 0, 20], "axis": [0, 0, 1], "limits_deg": [0, 90]},
+    {"name": "drive", "type": "hinge", "parts": ["frame", "cam"],
+     "point_mm": [100, 0, 0], "axis": [0, 0, 1],
+     "motor": {"torque_nm": 2, "speed_deg_s": 180}},
+    {"name": "peg", "type": "hinge", "parts": ["frame", "cam"],
+     "point_mm": [140, 0, 0], "axis": [0, 0, 1]},
+    {"name": "pin1", "type": "hinge", "parts": ["frame", "tab"],
+     "point_mm": [0, 100, 0], "axis": [0, 0, 1]},
+    {"name": "pin2", "type": "hinge", "parts": ["frame", "tab"],
+     "point_mm": [40, 100, 0], "axis": [0, 0, 1]}
+    `)
+  printed = `
+    t: 5 parts, 4 links, 3 joints kept, 2 cut, 2 locked
+    Mass: 5,000 mg in the parts, 5,000 mg in the links
+    Degrees of freedom: 2 in the assembly as drawn, 3 in the tree
+
+    Link      Parent    Joint      Mass  Parts
+    frame     -         -      2,000 mg  frame
+                                         tab
+    cam       frame     drive  1,000 mg  cam
+    arm@stop  frame     a      1,000 mg  arm@stop
+    arm       arm@stop  b      1,000 mg  arm
+
+    Cut joints
+      stop: a hinge between the parts frame and arm
+        Rest of its loop: a, b
+        Constraints lost: none, as the rest of the loop allows just the same motion
+        Point in link frame: 0 0 0.02 m
+        Point in link arm: 0 0 0.01 m
+        Axis in both links: 0 0 1
+        Limits lost: 0 to 1.570796327 rad
+      peg: a hinge between the parts frame and cam
+        Rest of its loop: drive
+        Constraints lost: 1, which kept these points together and these axes in line
+        Point in link frame: 0.14 0 0 m
+        Point in link cam: 0.04 0 0 m
+        Axis in both links: 0 0 1
+
+    Closed again in the MJCF
+      stop: on arm@stop_, with 500 mg of link arm
+      peg: on cam@peg, with 500 mg of link cam
+
+    Locked joints, whose parts can't move against each other and are fused
+      pin1: a hinge between the parts frame and tab
+      pin2: a hinge between the parts frame and tab
+
+    Warnings
+      Powered joint drive can move in the tree, but the assembly jams it.
+    `
+  check_model(source, printed, model => {
+    expect parent_of(model, "arm@stop_") == "frame" and parent_of(model, "cam@peg") == "frame"
+    expect body_in(model, "arm@stop_")
+      .contains(`name="stop" type="hinge" axis="0 0 1" range="0 1.570796327"`)
+    expect body_in(model, "cam@peg").starts_with(`pos="0.14 0 0"`)
+    expect body_in(model, "cam").starts_with(`pos="0.1 0 0"`)
+    expect model.contains(`<weld body1="cam@peg" body2="cam"/>`)
+  })
+}
+
+test "neither file is saved if they're the same one" with scenarios {
+  with_assembly(four_bar(), () => {
+    expect run_command("a.json --out r.urdf --mjcf ./r.urdf")
+      == CommandResult { exit_code: 2, stderr: "joint-tree: --mjcf would overwrite the URDF\n" }
+    expect read_file("r.urdf") is none
+  })
+}
+
+test "neither file is saved for a loop of motors" with scenarios {
+  parts = [block("frame"), block("shaft")]
+  source = assembly_text("frame", parts, `
+    {"name": "m1", "type": "hinge", "parts": ["frame", "shaft"],
+     "point_mm": [0, 0, 0], "axis": [0, 0, 1],
+     "motor": {"torque_nm": 2, "speed_deg_s": 180}},
+    {"name": "m2", "type": "hinge", "parts": ["frame", "shaft"],
+     "point_mm": [0, 0, 120], "axis": [0, 0, 1],
+     "motor": {"torque_nm": 2, "speed_deg_s": 180}}
+    `)
+  printed = `
+    t: can't be made into a tree
+
+    Unsupported loops: each of these powered joints closes one with no unpowered joint to cut
+      m2: a hinge between the parts frame and shaft
+        frame to shaft by m1 (powered)
+    `
+  with_assembly(source, () => {
+    outcome = run_command("a.json --out r.urdf --mjcf r.xml")
+    expect outcome.exit_code == 1 and outcome.stdout == "{printed}\n"
+    expect read_file("r.urdf") is none and read_file("r.xml") is none
+  })
+}
