@@ -6,6 +6,7 @@ import os
 import subprocess
 import sys
 import time
+import xml.etree.ElementTree as xml
 
 SIZE = int(sys.argv[1]) if len(sys.argv) > 1 else 1000
 
@@ -14,7 +15,7 @@ def hinge(first, second, x, y):
     return {"type": "hinge", "parts": [str(first), str(second)], "point_mm": [x, y, 0], "axis": [0, 0, 1]}
 
 
-def expect(name, part_count, connections, summary):
+def expect(name, part_count, connections, summary, welds=0):
     with open("assembly.json", "w") as file:
         json.dump({
             "name": name,
@@ -23,10 +24,14 @@ def expect(name, part_count, connections, summary):
             "connections": [{"name": f"c{k}", **each} for k, each in enumerate(connections)],
         }, file)
     started = time.monotonic()
-    command = [os.environ["PROGRAM"], "assembly.json", "--out", "robot.urdf"]
+    command = [os.environ["PROGRAM"], "assembly.json", "--out", "robot.urdf", "--mjcf", "robot.xml"]
     report = subprocess.run(command, check=True, stdout=subprocess.PIPE, text=True).stdout
     print(f"{name}: {time.monotonic() - started:.2f} s")
     assert summary in report, report[:300]
+    assert len(xml.parse("robot.xml").findall("equality/weld")) == welds
+
+    # A long chain nests deeply, which mustn't make the MJCF grow with the square of its length.
+    assert os.path.getsize("robot.xml") < 600 * (part_count + welds)
 
 
 bolts = [{"type": "fixed", "parts": [str(k), str(k + 1)]} for k in range(SIZE - 1)]
@@ -34,7 +39,7 @@ expect("bolted stack", SIZE, bolts, "1 link, 0 joints kept, 0 cut, 0 locked")
 
 angles = [math.tau * k / SIZE for k in range(SIZE)]
 track = [hinge(k, (k + 1) % SIZE, 500 * math.cos(a), 500 * math.sin(a)) for k, a in enumerate(angles)]
-expect("track", SIZE, track, f"{SIZE - 3} in the assembly as drawn, {SIZE - 1} in the tree")
+expect("track", SIZE, track, f"{SIZE - 3} in the assembly as drawn, {SIZE - 1} in the tree", welds=1)
 
 # Each part is pinned to the two before it, so all the loops are one rigid mechanism.
 truss = [hinge(0, 1, 0, -50)]
@@ -48,7 +53,7 @@ for k in range(SIZE // 2):
     scissors.append(hinge(2 * k, 2 * k + 1, 0, 100 * k + 50))
     if k > 0:
         scissors += [hinge(2 * k - 2, 2 * k + 1, 80, 100 * k), hinge(2 * k - 1, 2 * k, -80, 100 * k)]
-expect("scissor lift", SIZE, scissors, f"0 locked\nMass: {SIZE * 1000:,} mg in the parts")
+expect("scissor lift", SIZE, scissors, f"0 locked\nMass: {SIZE * 1000:,} mg in the parts", welds=SIZE // 2 - 1)
 
 # Each joint has two more bearings, whose stops meet. The axes are tilted, and rounded differently.
 chain = []
@@ -60,3 +65,8 @@ for k in range(1, SIZE):
     ]
 stuck = "".join(f"  Joint c{k} has no travel, as its stops meet.\n" for k in range(0, len(chain), 3))
 expect("stopped chain", SIZE, chain, f"Warnings\n{stuck}")
+
+# One bar rides on many parallel cranks, and has a copy for each but the first.
+cranks = [hinge(0, k, 100 * k, 0) for k in range(2, SIZE // 2)]
+pins = [hinge(k, 1, 100 * k + 30, 80) for k in range(2, SIZE // 2)]
+expect("coupled cranks", SIZE // 2, cranks + pins, "Closed again in the MJCF", welds=len(pins) - 1)
