@@ -118,6 +118,7 @@ fn run(options: Options) {
     }
   }
 
+  claim if fails Failure.not_a_tree or fails Failure.bad_input(_) { io.save never called }
   claim conversion.convert never failed or fails Failure.not_a_tree or io.write_stdout failed _
 
   check_outputs(options)

@@ -1,10 +1,11 @@
 // Writes the robot in MJCF, MuJoCo's format, with its loops closed.
-import ./assembly { Assembly, Limits, Matrix, Part, Vector }
+import ./assembly { Assembly, Limits, Matrix, Motor, Part, Vector }
 import ./balance { Balance }
 import ./bodies { Body }
 import ./frames { Frame }
 import ./numbers { decimal, kilograms, triple }
 import ./robot { Robot }
+import ./rules
 import ./stops
 import ./xml { Writer }
 
@@ -19,6 +20,8 @@ data Model {
 }
 
 fn Model.new(design: Assembly, built: Robot) -> Model {
+  proved require rules.has_good_names(design) and rules.is_faithful(design, built)
+
   all_bodies = bodies.of_robot(design, built)
   Model {
     design,
@@ -155,11 +158,24 @@ fn add_assets(edit out: Writer, design: Assembly) {
   out.close()
 }
 
+data Actuator { name: Text, motor: Motor }
+
+fn actuators_of(design: Assembly) -> List<Actuator> {
+  claim if rules.has_good_names(design) {
+    every connection in design.connections {
+      result.count(each => each.name == connection.name)
+        == if rules.has_motor(connection) { 1 } else { 0 }
+    }
+  }
+
+  design.connections.filter_map(each => Actuator { name: each.name, motor: try each.joint?.motor })
+}
+
 fn add_actuators(edit out: Writer, design: Assembly) {
-  motors = design.connections.filter_map(each => (each.name, try each.joint?.motor))
-  if motors.is_empty() { return }
+  actuators = actuators_of(design)
+  if actuators.is_empty() { return }
   out.open("actuator")
-  for (name, motor) in motors {
+  for Actuator { name, motor } in actuators {
     out.add("velocity", [
       ("name", name),
       ("joint", name),
@@ -173,6 +189,8 @@ fn add_actuators(edit out: Writer, design: Assembly) {
 }
 
 pub fn write(design: Assembly, built: Robot) -> Text {
+  proved require rules.has_good_names(design) and rules.is_faithful(design, built)
+
   model = Model(design, built)
   var out = Writer()
   out.open("mujoco", [("model", design.name)])

@@ -172,6 +172,8 @@ proof fn contains_start_of_tail(head: [u8], tail: [u8], start: [u8]) {
 
 // Has a line for each cut that the MJCF closes again.
 fn closed_lines(design: Assembly, built: Robot, link_frames: [Frame]) -> List<Text> {
+  proved require rules.has_good_names(design) and rules.is_faithful(design, built)
+
   bodies.of_robot(design, built)[built.links.size..].map(body => {
     mount = body.mount else panic("a copy hangs from its cut joint")
     (joint, link) = (design.connections[mount.connection].name, link_frames[body.link].name)
@@ -218,7 +220,7 @@ fn travel_warnings(design: Assembly, built: Robot) -> List<Text> {
 }
 
 fn contents_of(design: Assembly, converted: Conversion, has_mjcf: Bool) -> Contents {
-  proved require rules.is_faithful(design, converted.built)
+  proved require rules.has_good_names(design) and rules.is_faithful(design, converted.built)
   claim report_rules.tells(result, design, converted.built)
 
   built = converted.built
@@ -235,7 +237,7 @@ fn contents_of(design: Assembly, converted: Conversion, has_mjcf: Bool) -> Conte
 }
 
 pub fn of_conversion(design: Assembly, converted: Conversion, has_mjcf: Bool = false) -> Text {
-  proved require rules.is_faithful(design, converted.built)
+  proved require rules.has_good_names(design) and rules.is_faithful(design, converted.built)
   claim any contents_of(_, _, _) returned contents {
     report_rules.tells(contents, design, converted.built)
       and any unicode.format_table(rows, _) returned table_text {
