@@ -60,8 +60,7 @@ fn free_names(link_names: [Text], copy_names: [Text]) -> List<Text> {
 
   var taken: Set<Text> = Set.of(link_names), names = List<Text>()
   taken.add(reserved_name)
-  for done, name in link_names {
-    invariant names.size == done and bodies_rules.are_distinct(names) and taken.has(reserved_name)
+  for name in link_names {
     invariant every each in link_names { taken.has(each) }
     invariant every k, each in names {
       each != reserved_name
