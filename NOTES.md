@@ -70,6 +70,7 @@
 - If some parts aren't connected to the base, unsupported loops aren't looked for until they are.
 - A run that exits with 1 or 2 leaves an earlier URDF and MJCF as they were. `--out` can't be the
   assembly itself, and `--mjcf` can't be either of them, however it's spelled, even if the URDF is new.
+  But on a disk that ignores case, two new files whose names differ only in case aren't seen to be one.
 - The URDF is saved first, then the MJCF, and then the report is printed. So a run that exits with 3 may
   have saved the earlier ones.
 
@@ -87,7 +88,7 @@
 - A joint whose limits are both written as 0 has no range, and is held by an equality. That goes for a
   copy's joint too.
 - Each motor is a velocity actuator with its joint's name, in the file's order. Its `kv` is its effort
-  over its speed, before either is rounded.
+  over its speed, before either is rounded. A figure that's written as 0 gives a range of 0 to 0.
 - A mesh has its part's name, and is on its link's body, never on a copy. It touches the surroundings, but
   not the rest of the robot.
 - The report only has the section `Closed again in the MJCF` with `--mjcf`, and if a cut is closed.

@@ -3,9 +3,10 @@
 Turns a mechanical assembly into the tree of rigid links and joints that a simulator needs. It fuses
 parts that can't move against each other, combines their masses, balance points and inertias, and
 cuts closed loops at unpowered joints. It saves the robot as URDF, and prints a report of what was lost.
+With `--mjcf`, it also saves the robot for MuJoCo, with its loops closed again.
 
     stet build
-    tmp/main examples/scoop.json --out tmp/scoop.urdf > tmp/scoop.txt
+    tmp/main examples/scoop.json --out tmp/scoop.urdf --mjcf tmp/scoop.xml > tmp/scoop.txt
 
 The report lists each link's parts, the joints that were fused, any warnings, and each cut:
 
@@ -38,10 +39,29 @@ There are two things that joint-tree doesn't find:
 
 | Exit code | Meaning |
 |-|-|
-| 0 | The URDF was saved |
+| 0 | The URDF was saved, and any MJCF |
 | 1 | A loop has no unpowered joint to cut, or some parts aren't connected to the base. The report names them |
-| 2 | The command line or the assembly is invalid, or can't be read |
-| 3 | The URDF or the report couldn't be written |
+| 2 | The command line or the assembly is invalid, or can't be read. An output can't be the assembly or the other output |
+| 3 | The URDF, the MJCF or the report couldn't be written |
+
+With 1 or 2, nothing is saved.
+
+## The model for MuJoCo
+
+`--mjcf FILE` saves the same links and joints in MJCF, and closes every cut but a second bearing or
+rail. The cut joint comes back with its own limits, on a copy of one of its links, and a weld holds the
+copy to that link. They share the link's mass and inertia. The report says where each one went:
+
+    Closed again in the MJCF
+      rocker_pin: on bucket@rocker_pin, with 93,250 mg of link bucket
+
+The rest of the report still describes the URDF, so limits that it calls lost are kept in the MJCF.
+
+Each motor is a velocity actuator with its joint's name. A joint whose stops meet is held by an equality.
+Meshes touch the robot's surroundings, but not the robot itself. A link named `world` is `world_`.
+
+MuJoCo may refuse a body for the mass or inertia that the report warns of. It may also refuse a copy of
+0 mg, which a link of only a few milligrams can have.
 
 ## The assembly file
 
@@ -70,7 +90,7 @@ A part needs a `name` and a whole `mass_mg`, and may have:
 | `position_mm`, `rotation_deg` | Where its own frame is in the assembly. The rotation is roll, then pitch, then yaw, about the assembly's x, y and z |
 | `center_mm` | Its balance point, in its own frame |
 | `inertia_kg_mm2` | Its inertia tensor about that point, in its own frame: `xx`, `yy`, `zz`, and optionally `xy`, `xz`, `yz`. As in URDF, `xy` is −∫xy dm, and some CAD programs print the opposite sign. Without it, the part is a point mass |
-| `mesh` | A mesh file in millimeters, in its own frame, for the URDF to name |
+| `mesh` | A mesh file in millimeters, in its own frame, for the URDF and the MJCF to name |
 
 A connection has a `name`, two `parts`, and a `type`: `fixed`, `hinge` or `slider`. The last two have:
 
@@ -118,6 +138,20 @@ is the child of one joint, and every powered joint is there. The proof reads jus
 line. That no name breaks a line is checked at run time. That the whole is well-formed XML is only
 tested, as are each joint's type, limits and motor figures, and the meshes.
 
+**The MJCF's bodies** (src/bodies_rules.stet, claimed in src/bodies.stet, and `actuators_of` in src/mjcf.stet):
+- Each link has a body, which hangs from the same parent by the same joint as in the tree.
+- Each cut that's not a second bearing or rail has one copy, and there are no others. It's a copy of the
+  second part's link, or of the first's if that's the base, and hangs from the other by the cut joint.
+  Finding that a cut loses no constraints is only tested.
+- A link and its copies weigh what the link does, and all the bodies weigh what the parts do, to the
+  milligram. That the shares are even is only tested.
+- No two bodies share a name, and none is named `world`. Which name each gets is only tested.
+- A powered joint has exactly one actuator, and any other has none.
+
+The proof stops at those lists. Writing them as text is only tested, and so are the welds, axes, ranges,
+balance points, inertias, motor figures and meshes. So it's only tested that the MJCF can take just the
+assembly's poses.
+
 **The report's text** (src/report_rules.stet):
 - Both totals on its Mass line are the parts' total.
 - Its table has each part once, under its link, with the link's mass, parent and joint, by the same
@@ -127,11 +161,13 @@ tested, as are each joint's type, limits and motor figures, and the meshes.
 - The entry of a cut that has limits says "Limits passed to" and the right joint if they pass, and
   "Limits lost" if they don't. That it never says both is only tested, as are the figures.
 - A refusal gives just the parts or the loops above.
-- The counts on its first line, the rest of each cut's entry and the warnings are only tested.
+- The counts on its first line, the rest of each cut's entry, the cuts that are closed again and the
+  warnings are only tested.
 
 **The command** (src/main.stet). A conversion that exits with 0 has saved that URDF and printed that
-report, for the file that was named. It exits with 1 only for a refusal, which it has printed. With 1
-or 2 it has saved nothing.
+report, for the file that was named, and with `--mjcf` it has saved the MJCF too. It exits with 1 only for
+a refusal, which it has printed. With 1 or 2 it has saved nothing. That an output can't overwrite the
+assembly or the other output is only tested.
 
 Also only tested are which of a loop's unpowered joints is cut, and all that uses geometry: rigid loops,
 jammed motors, degrees of freedom, lost constraints, balance points, inertias and frames.
@@ -142,7 +178,9 @@ jammed motors, degrees of freedom, lost constraints, balance points, inertias an
   checks those against the file and each other. It steps each joint to its first stop to check its limits.
 - test/posed.py reads back the URDF of 900 random parts with an XML parser, poses it, and compares it
   with the assembly in that pose.
+- test/closed.py reads back the MJCF of hundreds of random assemblies with loops, and poses it. It checks
+  that each joint moves and stops as the assembly's does, and checks the masses, motors and meshes.
 
-No test loads the URDF in a real simulator.
+No test loads the URDF or the MJCF in a real simulator.
 
 A thousand parts take a fraction of a second, or two seconds if they're all pinned into one truss.
