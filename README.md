@@ -141,8 +141,8 @@ tested, as are each joint's type, limits and motor figures, and the meshes.
 **The MJCF's bodies** (src/bodies_rules.stet, claimed in src/bodies.stet, and `actuators_of` in src/mjcf.stet):
 - Each link has a body, which hangs from the same parent by the same joint as in the tree.
 - Each cut that's not a second bearing or rail has one copy, and there are no others. It's a copy of the
-  second part's link, or of the first's if that's the base, and hangs from the other by the cut joint.
-  Finding that a cut loses no constraints is only tested.
+  second part's link, or of the first's if the second's is the base, and hangs from the other by the
+  cut joint. Finding that a cut loses no constraints is only tested.
 - A link and its copies weigh what the link does, and all the bodies weigh what the parts do, to the
   milligram. That the shares are even is only tested.
 - No two bodies share a name, and none is named `world`. Which name each gets is only tested.
