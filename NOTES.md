@@ -1,10 +1,8 @@
 # Notes
 
 ## Open questions
-- A link named `world` has the body `world_`. Is its copy `world@JOINT` or `world_@JOINT`? It's the
-  first for now, since a copy is named for its link.
-- A link with fewer milligrams than it has bodies leaves its copies at 0 mg, which MuJoCo may refuse.
-  Should that get a warning? It has none for now, since the rest of the report has to be unchanged.
+- The ticket has a loop cut at a named joint "ahead of any other", but rule 4 says that a powered joint
+  is never cut. Should naming one be an error? For now it's kept, and gets the warning that it's not cut.
 
 ## Rules that must always hold
 1. Every part belongs to exactly one link.
@@ -22,6 +20,8 @@
 12. The MJCF's bodies weigh what the parts weigh, to the milligram, and a link with its copies has the
     link's balance point and inertia.
 13. No two bodies share a name, and every powered joint has exactly one actuator.
+14. Every joint that `--cut` names is either cut or warned of, never both.
+15. `--cut` never changes which parts share a link, or the poses that the MJCF can take.
 
 ## Other rules
 - A fixed connection is never cut. So a powered joint whose two sides are also bolted together is an
@@ -62,7 +62,8 @@
   some axis. Any other link gets one if its combined inertia has a principal moment above the other two
   together by more than a millionth of all three.
 - Warnings of jammed motors come first, and then those of joints with no travel, each in the file's
-  order. Those of links follow, in the table's order.
+  order. Those of links follow, in the table's order. Last are those of named joints that aren't cut,
+  once each, in the file's order.
 - The file is refused for an unknown field, a blank or unprintable name, a name that two parts or two
   connections share, a part that's connected to itself, an axis of no length, limits that are equal or
   leave out 0, a motor figure that isn't above 0, or an inertia that's impossible beyond the 1% above.
@@ -74,6 +75,15 @@
 - The URDF is saved first, then the MJCF, and then the report is printed. So a run that exits with 3 may
   have saved the earlier ones.
 
+## Other rules for `--cut`
+- A loop is cut at a named unpowered joint ahead of any other. If named joints can't all be cut without
+  a link coming loose, the later ones in the file are cut first. Cuts are listed in the file's order.
+- The order of the options doesn't matter, nor does naming a joint twice.
+- The outputs follow from the cuts. So a named joint that isn't cut adds its warning, and doesn't move
+  its link in the table.
+- A name has to be exactly a hinge's or slider's, and may start with a dash. The first on the command line
+  that isn't exits with 2. That's checked once the assembly is read, ahead of any exit with 1.
+
 ## Other rules for the MJCF
 - Units, places and frames are the URDF's. Each link is a body inside its parent's, in the table's order,
   and the base has no joint.
@@ -82,9 +92,10 @@
   link, or of its first's if the second's is the base. The copy is welded to its link's body. It's inside
   the other link's body, after that link's children, in the report's order, with its frame at the joint.
 - A link shares its mass evenly with its copies, in whole milligrams, and keeps the remainder. Each has
-  the link's balance point, and inertia in proportion to its mass. A body of 0 mg has no inertial element.
+  the link's balance point, and inertia in proportion to its mass. A body of 0 mg has no inertial element,
+  and a copy of 0 mg gets no warning.
 - A copy is named `LINK@JOINT`, with `_` added until no link or earlier copy has that name. A link named
-  `world` gets `_` likewise, in the MJCF alone.
+  `world` gets `_` likewise, in the MJCF alone, but its copy is `world@JOINT`.
 - A joint whose limits are both written as 0 has no range, and is held by an equality. That goes for a
   copy's joint too.
 - Each motor is a velocity actuator with its joint's name, in the file's order. Its `kv` is its effort
