@@ -55,6 +55,9 @@ table Role  | rank: Int | fuses: Bool {
   unpowered | 3         | false
 }
 
+// The rank of an unpowered joint that the user has named to be cut.
+const named_rank = Role.unpowered.rank + 1
+
 fn role(design: Assembly, edge: Size) -> Role {
   connection = design.connections.get(edge) else return :tie
   if connection.is_fixed() { return :fixed }
@@ -65,13 +68,16 @@ spec fn spans(design: Assembly, ties: [Tie], tree: spanning.Tree) -> Bool {
   tree.root == design.base
     and tree.turns.size == design.parts.size
     and tree.edges.size == design.connections.size + ties.size
-    and every index, edge in tree.edges { edge == edge_at(design, ties, index) }
+    and every index, edge in tree.edges {
+      edge == edge_at(design, ties, index, is_named: edge.rank == named_rank)
+    }
 }
 
-fn edge_at(design: Assembly, ties: [Tie], index: Size) -> Edge {
+fn edge_at(design: Assembly, ties: [Tie], index: Size, is_named: Bool) -> Edge {
   require index < design.connections.size + ties.size
 
-  rank = role(design, index).rank
+  own = role(design, index)
+  rank = if is_named and own == :unpowered { named_rank } else { own.rank }
   if design.connections.get(index) is some(each) {
     return Edge { first: each.first, second: each.second, rank }
   }
@@ -80,13 +86,28 @@ fn edge_at(design: Assembly, ties: [Tie], index: Size) -> Edge {
   Edge { first: tie.first, second: tie.second, rank }
 }
 
-fn span(design: Assembly, ties: [Tie]) -> spanning.Tree {
+fn span(design: Assembly, ties: [Tie], named: Set<Size>) -> spanning.Tree {
   proved require ties.is_empty() or rules.is_one_piece(design)
   claim if succeeds { spans(design, ties, result) and rules.is_one_piece(design) }
   claim if fails spanning.Unreached(e) { rules.lists_loose_parts(design, e.nodes) }
 
-  edges = List.filled_by(design.connections.size + ties.size, index => edge_at(design, ties, index))
+  edges = List.filled_by(design.connections.size + ties.size, index => {
+    edge_at(design, ties, index, named.has(index))
+  })
+
   spanning.grow(design.parts.size, design.base, edges)
+}
+
+// Ranks also decide the order of the links. So if a named joint has to stay, the same tree is grown
+// again with that joint at its usual rank.
+fn span_cutting(design: Assembly, ties: [Tie], named: Set<Size>) -> spanning.Tree {
+  proved require ties.is_empty() or rules.is_one_piece(design)
+  claim if succeeds { spans(design, ties, result) and rules.is_one_piece(design) }
+  claim if fails spanning.Unreached(e) { rules.lists_loose_parts(design, e.nodes) }
+
+  tree = span(design, ties, named)
+  left_out = Set.of(named.keys().filter(index => not tree.has(index)))
+  if left_out.size == named.size { tree } else { span(design, ties, left_out) }
 }
 
 fn unsupported_loops(design: Assembly, ties: [Tie], tree: spanning.Tree) -> List<Loop> {
@@ -228,8 +249,9 @@ fn gather_parts(parts: [Part], link_of: [Size], link_count: Size) -> List<Link> 
   links
 }
 
-// Tied parts are fused as if they were fixed together, unless that would lose a powered joint.
-pub fn build(design: Assembly, ties: [Tie] = []) -> Robot {
+// Tied parts are fused as if they were fixed together, unless that would lose a powered joint. The
+// named connections are cut ahead of any others, if they're unpowered joints.
+pub fn build(design: Assembly, ties: [Tie] = [], named: Set<Size> = Set()) -> Robot {
   proved require ties.is_empty() or rules.is_one_piece(design)
   claim if succeeds { rules.has_each_part_once(design, result) }
   claim if succeeds { rules.keeps_mass(design, result) }
@@ -253,7 +275,7 @@ pub fn build(design: Assembly, ties: [Tie] = []) -> Robot {
     not found.is_empty() and rules.lists_unsupported(design, found)
   }
 
-  tree = span(design, ties) catch e { fail Refusal.unattached(e.nodes) }
+  tree = span_cutting(design, ties, named) catch e { fail Refusal.unattached(e.nodes) }
   loops = unsupported_loops(design, ties, tree)
   if not loops.is_empty() { fail Refusal.unsupported(loops) }
 

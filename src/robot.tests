@@ -17,6 +17,17 @@ test "a loop is cut at its last unpowered joint" {
   expect robot.cuts[0].way_around.map(leg => leg.edge) == [1, 0, 3]
 }
 
+test "a loop is cut at its last named joint, but never at a motor" {
+  design = assembly_of(4, [hinge(0, 1), hinge(1, 2), hinge(2, 3), powered(hinge(3, 0))])
+  (named, cut) = each<(List<Size>, Size)>(([0], 0), ([1, 0], 1), ([0, 3], 0), ([3], 2))
+  expect build(design, named: Set.of(named)).cuts.map(each => each.connection) == [cut]
+}
+
+test "a named joint that has to stay doesn't change the order of the links" {
+  design = assembly_of(3, [hinge(0, 1), hinge(0, 2)])
+  expect build(design, named: Set.of([0])) == build(design)
+}
+
 test "a motor whose sides are bolted together is unsupported, with the bolts named" {
   _ = build(assembly_of(3, [powered(hinge(0, 2)), fixed(0, 1), fixed(1, 2)])) catch e {
     :unsupported([only]) = e else panic("expected one unsupported loop")
@@ -60,15 +71,21 @@ fn is_joined(design: Assembly, start: Int, end: Int, is_allowed: fn(Int) -> Bool
   reached.has(end)
 }
 
-test "matches a model of the spec" (base: PartNumber, drawn: List<(PartNumber, PartNumber, Kind)>) {
-  listed = drawn.filter(((first, second, _)) => first != second).first_items(9)
-  kinds = listed.map(((_, _, kind)) => kind)
-  var design = assembly_of(part_count, listed.map(((first, second, kind)) => match kind {
+fn connection_of(first: PartNumber, second: PartNumber, kind: Kind) -> Connection {
+  match kind {
     :bolt => fixed(first, second)
     :pin => hinge(first, second)
     :motor => powered(hinge(first, second))
-  }))
+  }
+}
 
+test "matches a model of the spec" (base: PartNumber, drawn: List<(PartNumber, PartNumber, Kind)>) {
+  listed = drawn.filter(((first, second, _)) => first != second).first_items(9)
+  kinds = listed.map(((_, _, kind)) => kind)
+  var design = assembly_of(
+    part_count,
+    listed.map(((first, second, kind)) => connection_of(first, second, kind)),
+  )
   design.base = base
 
   var loose = List<Size>(), has_no_choice = false
@@ -109,4 +126,52 @@ test "matches a model of the spec" (base: PartNumber, drawn: List<(PartNumber, P
     expect robot.cuts.any(cut => cut.connection == index) == (is_spare and not is_locked)
     expect robot.mounts.any(mount => mount.connection == index) == not is_spare
   }
+}
+
+data Drawn { first: PartNumber, second: PartNumber, kind: Kind, is_named: Bool }
+
+test "named joints are cut first, from the last back, unless a link would come loose" (
+  stems: [Drawn; 4],
+  extras: [Drawn; 4],
+  tied: List<(PartNumber, PartNumber)>,
+) {
+  // The stems join each part to an earlier one.
+  var drawn = extras.filter(each => each.first != each.second)
+  for k, stem in stems {
+    drawn.push(Drawn { ..stem, first: k + 1, second: stem.second % (k + 1) })
+  }
+
+  design =
+    assembly_of(part_count, drawn.map(each => connection_of(each.first, each.second, each.kind)))
+  ties = tied.first_items(2).map(((first, second)) => Tie { first, second })
+  indexes: List<Size> = List.filled_by(drawn.size, index => index)
+  plain = build(design, ties) catch :unsupported(_) { return }
+  robot = build(design, ties, Set.of(indexes.filter(index => drawn[index].is_named)))
+  expect robot.links.map(link => link.parts).sorted()
+    == plain.links.map(link => link.parts).sorted()
+  expect robot.locked == plain.locked
+
+  // The model takes the pins away one at a time, from a design that has a part for each link.
+  links = assembly_of(plain.links.size, drawn.map(each => {
+    hinge(plain.link_of[each.first], plain.link_of[each.second])
+  }))
+
+  pins = indexes.filter(index => drawn[index].kind == :pin and not plain.locked.has(index))
+  var cut = List<Size>()
+  for index in reverse pins.sorted_by(pin => (drawn[pin].is_named, pin)) {
+    Connection { first, second, .. } = links.connections[index]
+    if is_joined(
+      links,
+      first,
+      second,
+      other => other != index and not cut.any(pin => pin == other),
+    ) {
+      cut.push(index)
+    }
+  }
+
+  expect robot.cuts.map(each => each.connection) == cut.sorted()
+
+  // All else follows from the cuts, whichever names led to them.
+  expect robot == build(design, ties, Set.of(cut))
 }
