@@ -7,9 +7,16 @@ import ./rules
 pub data Conversion {
   built: Robot,
   jammed: List<Size>,  // The powered joints that can turn in the tree, but not in the assembly.
+  uncut: List<Size>,   // The joints that were named to be cut, but aren't, in the file's order.
 }
 
-pub fn convert(design: Assembly) -> Conversion {
+fn uncut_among(named: Set<Size>, built: Robot) -> List<Size> {
+  cut = Set.of(built.cuts.map(each => each.connection))
+  named.keys().filter(index => not cut.has(index)).sorted()
+}
+
+// `named` has the joints to cut ahead of any others, by their positions among the connections.
+pub fn convert(design: Assembly, named: Set<Size> = Set()) -> Conversion {
   claim if succeeds { rules.has_each_part_once(design, result.built) }
   claim if succeeds { rules.keeps_mass(design, result.built) }
   claim if succeeds { rules.is_tree(design, result.built) }
@@ -39,7 +46,10 @@ pub fn convert(design: Assembly) -> Conversion {
     not loops.is_empty() and rules.lists_unsupported(design, loops)
   }
 
+  // What's rigid is judged without the names, since a close call can depend on the links' order.
   bolted = robot.build(design)
   rigidity = mobility.find_rigid(design, bolted)
-  Conversion { built: robot.build(design, rigidity.ties), jammed: rigidity.jammed }
+  built = robot.build(design, rigidity.ties, named)
+  uncut = uncut_among(named, built)
+  Conversion { built, jammed: rigidity.jammed, uncut }
 }

@@ -43,6 +43,7 @@ data Drawn {
   travel: Travel,
   is_free: Bool,
   has_motor: Bool,
+  is_named: Bool,
 }
 
 fn Drawn.is_powered(self) -> Bool { @kind != :fixed and @has_motor }
@@ -310,14 +311,36 @@ fn Output.check_connection(self, name: Str, drawn: Drawn, connections: [Drawn]) 
   }
 }
 
-fn check_conversion(base: PartNumber, parts: [DrawnPart], connections: [Drawn]) {
+fn checked_output(
+  base: PartNumber,
+  parts: [DrawnPart],
+  connections: [Drawn],
+  named: Set<Size>,
+) -> Output? {
   design = assembly_file.read(assembly_text(base, parts, connections))
-  converted = convert(design) catch :unsupported(_) { return }
+  converted = convert(design, named) catch :unsupported(_) { return none }
   output = Output(urdf.write(design, converted.built), report.of_conversion(design, converted))
   output.check_links(base, parts)
   for index, drawn in connections {
-    output.check_connection(connection_name(index), drawn, connections)
+    name = connection_name(index)
+    output.check_connection(name, drawn, connections)
+    times_cut = output.section("Cut joints\n").count("\n  {name}: ")
+    expect output.section("Warnings").count("  Joint {name} is not cut, though --cut names it.\n")
+      == if named.has(index) { 1 - times_cut } else { 0 }
   }
+
+  output
+}
+
+// Converts the file twice: as it is, and with some of its joints named to be cut.
+fn check_conversion(base: PartNumber, parts: [DrawnPart], connections: [Drawn]) {
+  var named = Set<Size>()
+  for index, drawn in connections {
+    if drawn.is_named and drawn.kind != :fixed { named.add(index) }
+  }
+
+  plain = checked_output(base, parts, connections, Set())
+  expect checked_output(base, parts, connections, named)?.link_of == plain?.link_of
 }
 
 test "the URDF and the report keep the rules, and agree with the file and each other" (

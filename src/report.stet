@@ -207,6 +207,10 @@ fn jam_warning(design: Assembly, index: Size) -> Text {
   "  Powered joint {design.connections[index].name} can move in the tree, but the assembly jams it.\n"
 }
 
+fn uncut_warning(design: Assembly, index: Size) -> Text {
+  "  Joint {design.connections[index].name} is not cut, though --cut names it.\n"
+}
+
 fn travel_warnings(design: Assembly, built: Robot) -> List<Text> {
   receivers = Set.of(built.cuts.filter_map(cut => stops.passed_by(design, built, cut)?.kept))
   var lines = List<Text>()
@@ -226,13 +230,14 @@ fn contents_of(design: Assembly, converted: Conversion, has_mjcf: Bool) -> Conte
   built = converted.built
   link_frames = frames.of_links(design, built)
   jams = converted.jammed.map(index => jam_warning(design, index))
+  others = jams + travel_warnings(design, built) + mass_warnings(design, built, link_frames)
   Contents {
     summary: summary(design, built),
     rows: link_rows(design, built, link_frames),
     cuts: built.cuts.map(cut => describe_cut(design, built, link_frames, cut)),
     closed: if has_mjcf { closed_lines(design, built, link_frames) } else { [] },
     locked: built.locked.map(index => heading(design, index)),
-    warnings: jams + travel_warnings(design, built) + mass_warnings(design, built, link_frames),
+    warnings: others + converted.uncut.map(index => uncut_warning(design, index)),
   }
 }
 

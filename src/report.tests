@@ -99,6 +99,16 @@ test "links get one warning each, in the table's order" {
     `)
 }
 
+test "named joints that aren't cut are warned of last, in the file's order" {
+  design = assembly_of(3, [powered(hinge(0, 1)), hinge(1, 2), hinge(0, 1, vec3(1.0, 0.0, 0.0))])
+  named = of_conversion(design, conversion.convert(design, Set.of([2, 1, 0])))
+  expect named.contains("\nWarnings\n  Powered joint c0 can move in the tree")
+  expect named
+    == of_conversion(design, conversion.convert(design))
+      + "  Joint c0 is not cut, though --cut names it.\n"
+      + "  Joint c1 is not cut, though --cut names it.\n"
+}
+
 test "each unsupported loop is traced from part to part" {
   design =
     assembly_of(3, [powered(hinge(0, 1)), fixed(2, 1), powered(slider(0, 2)), powered(hinge(1, 2))])
