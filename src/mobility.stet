@@ -92,8 +92,13 @@ fn solve(couplings: [Coupling], circuits: [Circuit], rounding: F64) -> Mechanism
 
 // How many independent constraints the cut joint put on the other joints of its loop, from 0 to 5.
 pub fn constraints_lost(design: Assembly, built: Robot, cut: Loop) -> Int {
+  var joints = built.joints_around(cut) + [cut.connection]
+
+  // Whether two bearings are in line can be a close call, which mustn't depend on which is cut.
+  if joints.size == 2 and not design.connections[joints[0]].is_powered() { joints.sort() }
+
   // In a single loop, a sign can't change the rank.
-  couplings = couplings_of(design, built.link_of, built.joints_around(cut) + [cut.connection])
+  couplings = couplings_of(design, built.link_of, joints)
   crossings = List.filled_by(couplings.size, edge => Crossing { edge, sign: 1.0 })
 
   // One equation only gives the velocity of the cut joint itself.

@@ -430,6 +430,16 @@ test "two motors that drive one pinned beam are both kept, so its pins are cut" 
   expect built.cuts.map(cut => cut.connection) == [0, 1] and built.locked.is_empty()
 }
 
+test "a bearing that's only just in line loses no constraints, whichever of the two is cut" {
+  tilted = hinge(0, 1, axis: vec3(F64.sin(0.0007), 0.0, F64.cos(0.0007)))
+  design = assembly_of(2, [tilted, hinge(0, 1, vec3(-0.0007, 0.0, 1.0))])
+  named: Size = each(0, 1)
+  built = conversion.convert(design, Set.of([named])).built
+  expect built.cuts is [cut]
+    and cut.connection == named
+    and constraints_lost(design, built, cut) == 0
+}
+
 // The stems join each part to an earlier one.
 fn in_one_piece(stems: [Sketch; 4], extras: [Sketch; 4]) -> List<Sketch> {
   var joined = extras.filter(each => each.ends[0] != each.ends[1])
