@@ -1,4 +1,4 @@
-// joint-tree ASSEMBLY --out URDF [--mjcf FILE]
+// joint-tree ASSEMBLY --out URDF [--mjcf FILE] [--cut JOINT]...
 //
 // Saves the robot descriptions, and prints the report. Only this module touches the outside world.
 import cli
@@ -29,13 +29,14 @@ claim never uses files except [files.read, io.save]
 
 // Turns a mechanical assembly into a tree of links and joints, and prints a report on it.
 data Options {
-  assembly: cli.File,  // the parts and connections, in JSON
-  out: cli.File,       // where to save the robot description, in URDF
-  mjcf: cli.File?,     // where to save it for MuJoCo too, with its loops closed
+  assembly: cli.File,      // the parts and connections, in JSON
+  out: cli.File,           // where to save the robot description, in URDF
+  mjcf: cli.File?,         // where to save it for MuJoCo too, with its loops closed
+  cut: List<cli.AnyText>,  // a hinge or slider to cut ahead of any other, which may be repeated
 }
 
 Options is cli.Cli {
-  assembly as "ASSEMBLY", out as "-o --out URDF", mjcf as "--mjcf FILE"
+  assembly as "ASSEMBLY", out as "-o --out URDF", mjcf as "--mjcf FILE", cut as "--cut JOINT"
 }
 
 // The ways that a run can fail. Those with text hold the message for the user.
@@ -74,6 +75,19 @@ fn read_source(options: Options) -> List<u8> {
   }
 }
 
+// Returns the positions of the named joints among the connections.
+fn find_joints(design: Assembly, names: [cli.AnyText]) -> Set<Size> {
+  var found = Set<Size>()
+  for each in names {
+    name = each.text()
+    index = design.connections.find_where(joint => joint.name == name and not joint.is_fixed())
+      else fail Failure.bad_input("--cut: no hinge or slider is named {name}")
+    found.add(index)
+  }
+
+  found
+}
+
 fn print_report(text: Str) {
   io.write_stdout(text) catch e { fail Failure.write_failed("the report is incomplete: {e}") }
 }
@@ -90,7 +104,7 @@ spec fn was_read(options: Options, design: Assembly) -> Bool {
 fn run(options: Options) {
   // The files that are saved and the report that's printed are of one conversion of the file.
   claim if succeeds {
-    any conversion.convert(design) returned converted {
+    any conversion.convert(design, _) returned converted {
       was_read(options, design)
         and (any io.save(path, saved, _) returned _ {
           path == options.out.path()
@@ -124,7 +138,8 @@ fn run(options: Options) {
   check_outputs(options)
   source = read_source(options)
   design = assembly_file.read(source) catch e { fail Failure.bad_input(e.message) }
-  converted = conversion.convert(design) catch refusal {
+  named = find_joints(design, options.cut)
+  converted = conversion.convert(design, named) catch refusal {
     print_report(report.of_refusal(design, refusal))
     fail Failure.not_a_tree
   }

@@ -107,6 +107,37 @@ test "bad input saves neither file, and a failed save of either exits with 3" wi
   })
 }
 
+test "--cut takes a joint's exact name, whatever is in it" with scenarios {
+  name = each("-pin", "--out", "a,b", " भुजा 1/4 ", "a=b")
+  with_tool(() => {
+    write_file("odd.json", scoop.replace("crank_pin", name))
+    outcome = run_command("--cut '{name}' odd.json -o robot.urdf")
+    expect outcome.exit_code == 0 and outcome.stdout.contains("\n  {name}: a hinge")
+    expect not outcome.stdout.contains("is not cut")
+  })
+}
+
+test "--cut refuses the first name that's no joint's, ahead of a loose part" with scenarios {
+  name = each("knee", "Lift", "lift ", "lif", "chassis", "")
+  with_tool(() => {
+    loose = `"parts": [{"name": "stray", "mass_mg": 1},`
+    write_file("loose.json", scoop.replace("\"parts\": [\n", loose))
+    expect run_command("loose.json -o robot.urdf --cut lift").exit_code == 1
+    expect run_command(
+      "loose.json -o robot.urdf --mjcf robot.xml --cut lift --cut '{name}' --cut a"
+    ) == failure(2, "--cut: no hinge or slider is named {name}")
+    expect read_file("robot.urdf") == "old" and read_file("robot.xml") is none
+  })
+}
+
+test "--cut isn't checked until the assembly is read" with scenarios {
+  with_tool(() => {
+    write_file("bad.json", brick.replace(`"base": "a"`, `"base": "b"`))
+    expect run_command("bad.json -o robot.urdf --cut knee")
+      == failure(2, `the base "b" isn't a part`)
+  })
+}
+
 test "whatever fails, the description is the old one or the new one" with scenarios {
   with_tool(() => check_all_or_nothing("brick.json --out robot.urdf"))
 }
