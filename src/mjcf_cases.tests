@@ -2,17 +2,17 @@
 import server/scenarios { CommandResult, read_file, run_command }
 import ./main
 
-fn block(name: Str, mass: Int = 1000, more: Str = "") -> Text {
+pub fn block(name: Str, mass: Int = 1000, more: Str = "") -> Text {
   inertia = `"inertia_kg_mm2": {"xx": 1, "yy": 1, "zz": 1}`
   "\{\"name\": \"{name}\", \"mass_mg\": {mass}, {inertia}{more}}"
 }
 
-fn assembly_text(base: Str, parts: [Text], connections: Str) -> Text {
+pub fn assembly_text(base: Str, parts: [Text], connections: Str) -> Text {
   lists = "\"parts\": [{parts.join(", ")}], \"connections\": [{connections}]"
   "\{\"name\": \"t\", \"base\": \"{base}\", {lists}}"
 }
 
-fn with_assembly(source: Str, scene: fn()) {
+pub fn with_assembly(source: Str, scene: fn()) {
   scenarios.run(main.main, autostart: false, files: [("a.json", source.bytes)], scene)
 }
 
@@ -25,7 +25,7 @@ fn check_model(source: Str, printed: Str, check: fn(Str)) {
 }
 
 // The name of the body that this one is directly inside.
-fn parent_of(model: Str, name: Str) -> Text? {
+pub fn parent_of(model: Str, name: Str) -> Text? {
   var open = List<Text>()
   for line in model.cut_text("<body name=\"{name}\"").0.lines() {
     if line.cut_text("<body name=\"").1 is some(rest) { open.push(rest.cut('"').0) }
@@ -36,7 +36,7 @@ fn parent_of(model: Str, name: Str) -> Text? {
 }
 
 // The body's own text, from its position up to any body inside it.
-fn body_in(model: Str, name: Str) -> Text {
+pub fn body_in(model: Str, name: Str) -> Text {
   rest = model.cut_text("<body name=\"{name}\" ").1 else panic("there's no such body")
   rest.cut_text("body").0
 }

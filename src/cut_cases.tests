@@ -1,0 +1,258 @@
+// The owner's worked examples for --cut, each through the real command.
+import server/scenarios { CommandResult, read_file, run_command }
+import ./mjcf_cases { assembly_text, block, body_in, parent_of, with_assembly }
+
+fn blocks(names: [Str]) -> List<Text> { names.map(name => block(name)) }
+
+fn saved(file: Str) -> Text { read_file(file) else panic("it wasn't saved") }
+
+fn urdf_joints() -> List<Text> {
+  saved("r.urdf").split_text(`<joint name="`).list()[1..].map(rest => "{rest.cut('"').0}")
+}
+
+fn urdf_joint(name: Str) -> Text {
+  description = saved("r.urdf")
+  rest = description.cut_text("<joint name=\"{name}\"").1 else panic("there's no such joint")
+  rest.cut_text("</joint>").0
+}
+
+const four_bar_parts: List<Text> = blocks(["frame", "crank", "rod", "rocker"])
+
+const four_bar_joints = `
+  {"name": "drive", "type": "hinge", "parts": ["frame", "crank"],
+   "point_mm": [0, 0, 0], "axis": [0, 0, 1],
+   "motor": {"torque_nm": 2, "speed_deg_s": 180}},
+  {"name": "elbow", "type": "hinge", "parts": ["crank", "rod"],
+   "point_mm": [20, 40, 0], "axis": [0, 0, 1]},
+  {"name": "wrist", "type": "hinge", "parts": ["rod", "rocker"],
+   "point_mm": [150, 90, 0], "axis": [0, 0, 1]},
+  {"name": "pivot", "type": "hinge", "parts": ["rocker", "frame"],
+   "point_mm": [140, 0, 0], "axis": [0, 0, 1], "limits_deg": [-30, 45]}
+  `
+
+test "a four-bar that's cut at its elbow keeps the rocker's stops" with scenarios {
+  source = assembly_text("frame", four_bar_parts, four_bar_joints)
+  printed = `
+    t: 4 parts, 4 links, 3 joints kept, 1 cut, 0 locked
+    Mass: 4,000 mg in the parts, 4,000 mg in the links
+    Degrees of freedom: 1 in the assembly as drawn, 3 in the tree
+
+    Link    Parent  Joint      Mass  Parts
+    frame   -       -      1,000 mg  frame
+    crank   frame   drive  1,000 mg  crank
+    rocker  frame   pivot  1,000 mg  rocker
+    rod     rocker  wrist  1,000 mg  rod
+
+    Cut joints
+      elbow: a hinge between the parts crank and rod
+        Rest of its loop: drive, pivot, wrist
+        Constraints lost: 2, which kept these points together and these axes in line
+        Point in link crank: 0.02 0.04 0 m
+        Point in link rod: -0.13 -0.05 0 m
+        Axis in both links: 0 0 1
+    `
+  with_assembly(source, () => {
+    expect run_command("a.json --out r.urdf --cut elbow") == CommandResult { stdout: "{printed}\n" }
+    expect not saved("r.urdf").contains("elbow")
+    pivot = urdf_joint("pivot")
+    expect pivot.contains(`<parent link="frame"/>`) and pivot.contains(`<child link="rocker"/>`)
+    expect pivot.contains(`<axis xyz="0 0 -1"/>`)
+    expect pivot.contains(`lower="-0.523598776" upper="0.785398163"`)
+  })
+}
+
+test "of two named joints on one loop, the later is cut and closed again" with scenarios {
+  source = assembly_text("frame", blocks(["frame", "crank", "rod", "rocker"]), `
+    {"name": "drive", "type": "hinge", "parts": ["frame", "crank"],
+     "point_mm": [0, 0, 0], "axis": [0, 0, 1],
+     "motor": {"torque_nm": 2, "speed_deg_s": 180}},
+    {"name": "wrist", "type": "hinge", "parts": ["rod", "rocker"],
+     "point_mm": [150, 90, 0], "axis": [0, 0, 1]},
+    {"name": "elbow", "type": "hinge", "parts": ["crank", "rod"],
+     "point_mm": [20, 40, 0], "axis": [0, 0, 1], "limits_deg": [-20, 60]},
+    {"name": "pivot", "type": "hinge", "parts": ["rocker", "frame"],
+     "point_mm": [140, 0, 0], "axis": [0, 0, 1], "limits_deg": [-30, 45]}
+    `)
+  printed = `
+    t: 4 parts, 4 links, 3 joints kept, 1 cut, 0 locked
+    Mass: 4,000 mg in the parts, 4,000 mg in the links
+    Degrees of freedom: 1 in the assembly as drawn, 3 in the tree
+
+    Link    Parent  Joint      Mass  Parts
+    frame   -       -      1,000 mg  frame
+    crank   frame   drive  1,000 mg  crank
+    rocker  frame   pivot  1,000 mg  rocker
+    rod     rocker  wrist  1,000 mg  rod
+
+    Cut joints
+      elbow: a hinge between the parts crank and rod
+        Rest of its loop: drive, pivot, wrist
+        Constraints lost: 2, which kept these points together and these axes in line
+        Point in link crank: 0.02 0.04 0 m
+        Point in link rod: -0.13 -0.05 0 m
+        Axis in both links: 0 0 1
+        Limits lost: -0.34906585 to 1.047197551 rad
+
+    Closed again in the MJCF
+      elbow: on rod@elbow, with 500 mg of link rod
+
+    Warnings
+      Joint wrist is not cut, though --cut names it.
+    `
+  with_assembly(source, () => {
+    expect run_command("a.json --out r.urdf --mjcf r.xml --cut elbow --cut wrist")
+      == CommandResult { stdout: "{printed}\n" }
+    model = saved("r.xml")
+    expect parent_of(model, "rod@elbow") == "crank"
+    expect model.contains(`<weld body1="rod@elbow" body2="rod"/>`)
+    expect body_in(model, "rod@elbow")
+      .contains(`<joint name="elbow" type="hinge" axis="0 0 1" range="-0.34906585 1.047197551"/>`)
+  })
+}
+
+test "a named bearing passes its limits to the later one" with scenarios {
+  source = assembly_text("post", blocks(["post", "door"]), `
+    {"name": "top", "type": "hinge", "parts": ["post", "door"],
+     "point_mm": [0, 0, 900], "axis": [0, 0, 1], "limits_deg": [0, 120]},
+    {"name": "bottom", "type": "hinge", "parts": ["door", "post"],
+     "point_mm": [0, 0, 100], "axis": [0, 0, 1], "limits_deg": [-90, 10]}
+    `)
+  printed = `
+    t: 2 parts, 2 links, 1 joint kept, 1 cut, 0 locked
+    Mass: 2,000 mg in the parts, 2,000 mg in the links
+    Degrees of freedom: 1 in the assembly as drawn, 1 in the tree
+
+    Link  Parent  Joint       Mass  Parts
+    post  -       -       1,000 mg  post
+    door  post    bottom  1,000 mg  door
+
+    Cut joints
+      top: a hinge between the parts post and door
+        Rest of its loop: bottom
+        Constraints lost: none, as the rest of the loop allows just the same motion
+        Point in link post: 0 0 0.9 m
+        Point in link door: 0 0 0.8 m
+        Axis in both links: 0 0 1
+        Limits passed to bottom: -2.094395102 to 0 rad
+    `
+  with_assembly(source, () => {
+    expect run_command("a.json --out r.urdf --cut top") == CommandResult { stdout: "{printed}\n" }
+    expect urdf_joint("bottom").contains(`<axis xyz="0 0 -1"/>`)
+    expect urdf_joint("bottom").contains(`lower="-1.570796327" upper="0"`)
+  })
+}
+
+test "a locked joint and one on no loop are each warned of once" with scenarios {
+  source = assembly_text(
+    "frame",
+    blocks(["frame", "mast", "brace"]) + [`{"name": "flag", "mass_mg": 1000}`],
+    `
+      {"name": "foot", "type": "hinge", "parts": ["frame", "mast"],
+       "point_mm": [0, 0, 0], "axis": [0, 0, 1]},
+      {"name": "top", "type": "hinge", "parts": ["mast", "brace"],
+       "point_mm": [50, 80, 0], "axis": [0, 0, 1]},
+      {"name": "heel", "type": "hinge", "parts": ["brace", "frame"],
+       "point_mm": [100, 0, 0], "axis": [0, 0, 1]},
+      {"name": "swing", "type": "hinge", "parts": ["mast", "flag"],
+       "point_mm": [0, 200, 0], "axis": [0, 0, 1]}
+      `,
+  )
+  printed = `
+    t: 4 parts, 2 links, 1 joint kept, 0 cut, 3 locked
+    Mass: 4,000 mg in the parts, 4,000 mg in the links
+    Degrees of freedom: 1 in the assembly as drawn, 1 in the tree
+
+    Link   Parent  Joint      Mass  Parts
+    frame  -       -      3,000 mg  frame
+                                    mast
+                                    brace
+    flag   frame   swing  1,000 mg  flag
+
+    Locked joints, whose parts can't move against each other and are fused
+      foot: a hinge between the parts frame and mast
+      top: a hinge between the parts mast and brace
+      heel: a hinge between the parts brace and frame
+
+    Warnings
+      Link flag has no inertia about some axis. Give its parts inertia_kg_mm2.
+      Joint heel is not cut, though --cut names it.
+      Joint swing is not cut, though --cut names it.
+    `
+  with_assembly(source, () => {
+    expect run_command("a.json --out r.urdf --cut swing --cut heel --cut swing")
+      == CommandResult { stdout: "{printed}\n" }
+    expect urdf_joints() == ["swing"]
+  })
+}
+
+test "two loops are cut at two named joints" with scenarios {
+  source = assembly_text("frame", blocks(["frame", "left", "bar", "mid", "right"]), `
+    {"name": "drive", "type": "hinge", "parts": ["frame", "left"],
+     "point_mm": [0, 0, 0], "axis": [0, 0, 1],
+     "motor": {"torque_nm": 2, "speed_deg_s": 180}},
+    {"name": "left_top", "type": "hinge", "parts": ["left", "bar"],
+     "point_mm": [30, 80, 0], "axis": [0, 0, 1]},
+    {"name": "mid_foot", "type": "hinge", "parts": ["frame", "mid"],
+     "point_mm": [100, 0, 0], "axis": [0, 0, 1]},
+    {"name": "right_foot", "type": "hinge", "parts": ["frame", "right"],
+     "point_mm": [200, 0, 0], "axis": [0, 0, 1]},
+    {"name": "mid_top", "type": "hinge", "parts": ["mid", "bar"],
+     "point_mm": [130, 80, 0], "axis": [0, 0, 1]},
+    {"name": "right_top", "type": "hinge", "parts": ["right", "bar"],
+     "point_mm": [230, 80, 0], "axis": [0, 0, 1]}
+    `)
+  printed = `
+    t: 5 parts, 5 links, 4 joints kept, 2 cut, 0 locked
+    Mass: 5,000 mg in the parts, 5,000 mg in the links
+    Degrees of freedom: 1 in the assembly as drawn, 4 in the tree
+
+    Link   Parent  Joint          Mass  Parts
+    frame  -       -          1,000 mg  frame
+    left   frame   drive      1,000 mg  left
+    bar    left    left_top   1,000 mg  bar
+    mid    bar     mid_top    1,000 mg  mid
+    right  bar     right_top  1,000 mg  right
+
+    Cut joints
+      mid_foot: a hinge between the parts frame and mid
+        Rest of its loop: drive, left_top, mid_top
+        Constraints lost: 2, which kept these points together and these axes in line
+        Point in link frame: 0.1 0 0 m
+        Point in link mid: -0.03 -0.08 0 m
+        Axis in both links: 0 0 1
+      right_foot: a hinge between the parts frame and right
+        Rest of its loop: drive, left_top, right_top
+        Constraints lost: 2, which kept these points together and these axes in line
+        Point in link frame: 0.2 0 0 m
+        Point in link right: -0.03 -0.08 0 m
+        Axis in both links: 0 0 1
+    `
+  with_assembly(source, () => {
+    expect run_command("a.json --out r.urdf --cut right_foot --cut mid_foot")
+      == CommandResult { stdout: "{printed}\n" }
+    expect urdf_joints() == ["drive", "left_top", "mid_top", "right_top"]
+  })
+}
+
+fn check_refused(source: Str, name: Str) {
+  with_assembly(source, () => {
+    expect run_command("a.json --out r.urdf --cut elbow --cut {name}") == CommandResult {
+      exit_code: 2,
+      stderr: "joint-tree: --cut: no hinge or slider is named {name}\n",
+    }
+
+    expect read_file("r.urdf") is none
+  })
+}
+
+test "a name that nothing has is refused" with scenarios {
+  check_refused(assembly_text("frame", four_bar_parts, four_bar_joints), "knee")
+}
+
+test "a fixed connection's name is refused" with scenarios {
+  clip = `, {"name": "clip", "type": "fixed", "parts": ["rod", "tag"]}`
+  check_refused(
+    assembly_text("frame", four_bar_parts + [block("tag")], four_bar_joints + clip),
+    "clip",
+  )
+}
