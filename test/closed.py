@@ -4,6 +4,7 @@
 The MJCF is put in a random pose. Each of its joints has to move a link, or a copy that's welded to
 it, just as the assembly's joint does. So the welds hold just when the assembly's loops are closed.
 A joint that's left out has to repeat one that's there, whose range has to end at the first stop.
+All that has to hold again, with the same links, when random joints are named to be cut.
 """
 import collections
 import json
@@ -17,6 +18,7 @@ from decimal import Decimal
 from poses import AXES, meters, moments, motion, part_moments, random_part, shift, times, triple
 
 random.seed(1)
+naming = random.Random(1)
 STILL = shift([0, 0, 0])
 PART_NAMES = ["world", "world_", "a", "a@j", "a@j_", "world@j", "a@j@j", 'भुजा <1/4"> & co']
 JOINT_NAMES = ["j", "j_", "j__", "j@j", "j@j_", "world", "a", "<'&>", *"klmnopqrstuv"]
@@ -213,6 +215,7 @@ def check(assembly, model):
 
     check_joints(assembly, model, bodies, body_of, {**{link: link for link in links}, **dict(welds)})
     check_motors(assembly, model)
+    return body_of
 
 
 for _ in range(500):
@@ -224,7 +227,14 @@ for _ in range(500):
     if outcome.returncode == 1 and "Unsupported loops" in outcome.stdout:
         continue
     assert outcome.returncode == 0, outcome.stderr
-    check(assembly, xml.parse("robot.xml").getroot())
+    plain = xml.parse("robot.xml").getroot()
+
+    joints = [each["name"] for each in assembly["connections"] if each["type"] != "fixed"]
+    options = [word for name in naming.sample(joints, len(joints) // 2) for word in ("--cut", name)]
+    subprocess.run(command + options, check=True, stdout=subprocess.DEVNULL)
+    named = xml.parse("robot.xml").getroot()
+    assert check(assembly, named) == check(assembly, plain)
+    seen["moved cuts"] += xml.tostring(named) != xml.tostring(plain)
 
 print(dict(seen))
-assert len(seen) == 4 and min(seen.values()) >= 10, "the assemblies don't try enough"
+assert len(seen) == 5 and min(seen.values()) >= 10, "the assemblies don't try enough"

@@ -33,6 +33,16 @@ def expect(name, part_count, connections, summary, welds=0):
     # A long chain nests deeply, which mustn't make the MJCF grow with the square of its length.
     assert os.path.getsize("robot.xml") < 600 * (part_count + welds)
 
+    # Naming every joint favors none, so it only adds a warning for each that isn't cut.
+    joints = [f"c{k}" for k, each in enumerate(connections) if each["type"] != "fixed"]
+    started = time.monotonic()
+    options = [f"--cut={joint}" for joint in reversed(joints)]
+    named = subprocess.run(command + options, check=True, stdout=subprocess.PIPE, text=True).stdout
+    print(f"{name}, with every joint named: {time.monotonic() - started:.2f} s")
+    cuts = report.partition("\nCut joints\n")[2].partition("\n\n")[0]
+    uncut = [joint for joint in joints if f"  {joint}: " not in cuts]
+    assert named == report + "".join(f"  Joint {joint} is not cut, though --cut names it.\n" for joint in uncut)
+
 
 bolts = [{"type": "fixed", "parts": [str(k), str(k + 1)]} for k in range(SIZE - 1)]
 expect("bolted stack", SIZE, bolts, "1 link, 0 joints kept, 0 cut, 0 locked")
