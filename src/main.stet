@@ -32,7 +32,7 @@ data Options {
   assembly: cli.File,      // the parts and connections, in JSON
   out: cli.File,           // where to save the robot description, in URDF
   mjcf: cli.File?,         // where to save it for MuJoCo too, with its loops closed
-  cut: List<cli.AnyText>,  // a hinge or slider to cut ahead of any other, which may be repeated
+  cut: List<cli.AnyText>,  // a hinge or slider to cut ahead of any other
 }
 
 Options is cli.Cli {
