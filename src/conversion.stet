@@ -10,9 +10,15 @@ pub data Conversion {
   uncut: List<Size>,   // The joints that were named to be cut, but aren't, in the file's order.
 }
 
-fn uncut_among(named: Set<Size>, built: Robot) -> List<Size> {
-  cut = Set.of(built.cuts.map(each => each.connection))
-  named.keys().filter(index => not cut.has(index)).sorted()
+fn uncut_among(design: Assembly, named: Set<Size>, built: Robot) -> List<Size> {
+  claim rules.lists_uncut(design, named, built, result)
+
+  var uncut = List<Size>()
+  for index in 0..design.connections.size {
+    if named.has(index) and built.cuts.all(cut => cut.connection != index) { uncut.push(index) }
+  }
+
+  uncut
 }
 
 // `named` has the joints to cut ahead of any others, by their positions among the connections.
@@ -32,6 +38,7 @@ pub fn convert(design: Assembly, named: Set<Size> = Set()) -> Conversion {
 
   claim if succeeds { rules.accounts_for_every_joint(design, result.built) }
   claim if succeeds { rules.cuts_real_loops(design, result.built) }
+  claim if succeeds { rules.lists_uncut(design, named, result.built, result.uncut) }
   claim if fails robot.Refusal.unattached(parts) {
     rules.lists_loose_parts(design, parts)
   } else {
@@ -50,6 +57,6 @@ pub fn convert(design: Assembly, named: Set<Size> = Set()) -> Conversion {
   bolted = robot.build(design)
   rigidity = mobility.find_rigid(design, bolted)
   built = robot.build(design, rigidity.ties, named)
-  uncut = uncut_among(named, built)
+  uncut = uncut_among(design, named, built)
   Conversion { built, jammed: rigidity.jammed, uncut }
 }

@@ -10,6 +10,7 @@ import ./assembly_file
 import ./conversion
 import ./mjcf
 import ./report
+import ./rules
 import ./urdf
 import ./urdf_rules
 
@@ -75,8 +76,28 @@ fn read_source(options: Options) -> List<u8> {
   }
 }
 
+spec fn is_joint_named(design: Assembly, index: Int, name: cli.AnyText) -> Bool {
+  design.connections.get(index) is some(each)
+    and each.joint is not none
+    and each.name == name.text()
+}
+
+// Whether the set has just the hinges and sliders with these names.
+spec fn are_named(design: Assembly, names: [cli.AnyText], joints: Set<Size>) -> Bool {
+  every index: Size {
+    joints.has(index) == any name in names { is_joint_named(design, index, name) }
+  }
+}
+
 // Returns the positions of the named joints among the connections.
 fn find_joints(design: Assembly, names: [cli.AnyText]) -> Set<Size> {
+  proved require rules.has_good_names(design)
+  claim succeeds == every name in names {
+    any index in 0..design.connections.size { is_joint_named(design, index, name) }
+  }
+
+  claim if succeeds { are_named(design, names, result) } else { fails Failure.bad_input(_) }
+
   var found = Set<Size>()
   for each in names {
     name = each.text()
@@ -104,8 +125,10 @@ spec fn was_read(options: Options, design: Assembly) -> Bool {
 fn run(options: Options) {
   // The files that are saved and the report that's printed are of one conversion of the file.
   claim if succeeds {
-    any conversion.convert(design, _) returned converted {
+    any conversion.convert(design, named) returned converted {
       was_read(options, design)
+        and find_joints returned _
+        and are_named(design, options.cut, named)
         and (any io.save(path, saved, _) returned _ {
           path == options.out.path()
             and urdf_rules.describes(urdf_rules.read(saved), design, converted.built)

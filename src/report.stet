@@ -208,6 +208,8 @@ fn jam_warning(design: Assembly, index: Size) -> Text {
 }
 
 fn uncut_warning(design: Assembly, index: Size) -> Text {
+  claim result.bytes == report_rules.uncut_line(design, index)
+
   "  Joint {design.connections[index].name} is not cut, though --cut names it.\n"
 }
 
@@ -226,6 +228,7 @@ fn travel_warnings(design: Assembly, built: Robot) -> List<Text> {
 fn contents_of(design: Assembly, converted: Conversion, has_mjcf: Bool) -> Contents {
   proved require rules.has_good_names(design) and rules.is_faithful(design, converted.built)
   claim report_rules.tells(result, design, converted.built)
+  claim report_rules.warns_of_uncut(result, design, converted.uncut)
 
   built = converted.built
   link_frames = frames.of_links(design, built)
@@ -245,6 +248,7 @@ pub fn of_conversion(design: Assembly, converted: Conversion, has_mjcf: Bool = f
   proved require rules.has_good_names(design) and rules.is_faithful(design, converted.built)
   claim any contents_of(_, _, _) returned contents {
     report_rules.tells(contents, design, converted.built)
+      and report_rules.warns_of_uncut(contents, design, converted.uncut)
       and any unicode.format_table(rows, _) returned table_text {
         rows.size > 0
           and rows[1..] == contents.rows

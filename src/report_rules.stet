@@ -122,6 +122,18 @@ pub spec fn tells(contents: Contents, design: Assembly, built: Robot) -> Bool {
     and every k, index in built.locked { contents.locked[k].bytes == heading(design, index) }
 }
 
+pub spec fn uncut_line(design: Assembly, index: Size) -> [u8] {
+  "  Joint ".bytes + connection_name(design, index) + " is not cut, though --cut names it.\n"
+}
+
+// Whether the last warnings are one for each of these joints, in order.
+pub spec fn warns_of_uncut(contents: Contents, design: Assembly, uncut: [Size]) -> Bool {
+  first = contents.warnings.size - uncut.size
+  first >= 0 and every k, index in uncut {
+    contents.warnings[first + k].bytes == uncut_line(design, index)
+  }
+}
+
 pub spec fn titled(title: [u8], paragraphs: [[u8]]) -> [u8] {
   if paragraphs.is_empty() { [] } else { "\n".bytes + title + "\n" + paragraphs.join("") }
 }

@@ -118,6 +118,16 @@ pub spec fn accounts_for_every_joint(design: Assembly, built: Robot) -> Bool {
     }
 }
 
+// The list has just the named joints that aren't cut, once each, in the file's order.
+pub spec fn lists_uncut(design: Assembly, named: Set<Size>, built: Robot, uncut: [Size]) -> Bool {
+  (every k, index in uncut {
+    index < design.connections.size and every j in 0..k { uncut[j] < index }
+  })
+    and every index in 0..design.connections.size {
+      uncut.has(index) == (named.has(index) and every cut in built.cuts { cut.connection != index })
+    }
+}
+
 // The link that's reached from `start` by crossing each joint in turn, or none if they don't join
 // up.
 pub spec fn link_after(design: Assembly, link_of: [Size], start: Int, joints: [Size]) -> Int? {
