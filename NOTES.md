@@ -3,6 +3,9 @@
 ## Open questions
 - The ticket has a loop cut at a named joint "ahead of any other", but rule 4 says that a powered joint
   is never cut. Should naming one be an error? For now it's kept, and gets the warning that it's not cut.
+- Of three bearings, two can each be just within 0.001 radians of the first, but not of each other. If the
+  first is named, the third then loses a constraint against the second, and the MJCF welds it, which
+  strains rule 15. Should it still count as in line? For now it's judged against the joint that's kept.
 
 ## Rules that must always hold
 1. Every part belongs to exactly one link.
@@ -81,6 +84,7 @@
 - The order of the options doesn't matter, nor does naming a joint twice.
 - The outputs follow from the cuts. So a named joint that isn't cut adds its warning, and doesn't move
   its link in the table.
+- Whether two bearings or rails are in line doesn't depend on which of them is cut.
 - A name has to be exactly a hinge's or slider's, and may start with a dash. The first on the command line
   that isn't exits with 2. That's checked once the assembly is read, ahead of any exit with 1.
 

@@ -18,7 +18,7 @@ The report lists each link's parts, the joints that were fused, any warnings, an
         Axis in both links: 0 1 0
 
 The points and the axis are in the URDF's link frames, for closing the loop again in a simulator that
-can. A loop is cut at its unpowered joint that comes last in the file, so reorder them to choose.
+can. A loop is cut at its unpowered joint that comes last in the file, unless you name one with `--cut`.
 
 A second bearing or rail only repeats the motion of a joint that's kept, so its limits pass to that
 joint, which then goes only as far as they all allow. The cut's entry gives its own limits, as the
@@ -45,6 +45,22 @@ There are two things that joint-tree doesn't find:
 | 3 | The URDF, the MJCF or the report couldn't be written |
 
 With 1 or 2, nothing is saved.
+
+## Choosing the cuts
+
+The URDF may lose a cut joint's stops. To keep them, cut its loop somewhere else:
+
+    tmp/main examples/scoop.json --out tmp/scoop.urdf --cut crank_pin --cut lid_left
+
+`--cut JOINT` takes a hinge's or slider's exact name, and may be given many times, in any order. A loop is
+cut at a named joint ahead of any other. Where they can't all be cut without a link coming loose, those
+later in the file are cut first. The same parts share a link, and the MJCF can take the same poses.
+
+A named joint that isn't cut, such as one that's powered, locked or on no loop, gets a warning:
+
+    Joint lift is not cut, though --cut names it.
+
+A name that no hinge or slider has exits with 2.
 
 ## The model for MuJoCo
 
@@ -125,6 +141,15 @@ Decoding it, converting its other numbers, and accepting a valid file are only t
   unpowered joint. In the first case, just those parts are named. In the second, each loop that's named
   is such a loop, and every such loop passes through a motor that's named as closing one.
 
+**Named joints** (src/conversion.stet, src/report.stet and src/main.stet):
+- All that's proved here holds with `--cut` too, so a powered joint is kept even if it's named.
+- The names are accepted just when each is a hinge's or a slider's. Which one an error gives is only tested.
+- The report's warnings end with one for each named joint that isn't cut, in the file's order, and those
+  are for no other joint. So a named joint is either cut or warned of, never both.
+
+It's only tested that named joints are cut ahead of others, and that the links and the MJCF's poses stay
+the same.
+
 **Limits** (src/stops_rules.stet, claimed in src/stops.stet):
 - A cut passes its limits on just when the rest of its loop is one joint, and it was found to lose no
   constraints. Finding that is only tested.
@@ -162,7 +187,7 @@ assembly's poses.
   "Limits lost" if they don't. That it never says both is only tested, as are the figures.
 - A refusal gives just the parts or the loops above.
 - The counts on its first line, the rest of each cut's entry, the cuts that are closed again and the
-  warnings are only tested.
+  other warnings are only tested.
 
 **The command** (src/main.stet). A conversion that exits with 0 has saved that URDF and printed that
 report, for the file that was named, and with `--mjcf` it has saved the MJCF too. It exits with 1 only for
@@ -171,6 +196,7 @@ assembly or the other output is only tested.
 
 Also only tested are which of a loop's unpowered joints is cut, and all that uses geometry: rigid loops,
 jammed motors, degrees of freedom, lost constraints, balance points, inertias and frames.
+- src/robot.tests compares the cuts with a plain model, with and without named joints.
 - src/mobility.tests compares the first four with a model in exact arithmetic, on generated mechanisms
   of five parts. It also checks that a loose pin or a small pinned tab doesn't hide a rigid loop.
 - test/rounded.py checks that linkages of hundreds of parts still move once they're turned and rounded.
@@ -180,6 +206,7 @@ jammed motors, degrees of freedom, lost constraints, balance points, inertias an
   with the assembly in that pose.
 - test/closed.py reads back the MJCF of hundreds of random assemblies with loops, and poses it. It checks
   that each joint moves and stops as the assembly's does, and checks the masses, motors and meshes.
+  It does that again with half of the joints named by `--cut`.
 
 No test loads the URDF or the MJCF in a real simulator.
 
