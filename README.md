@@ -122,6 +122,10 @@ NOTES.md has the finer rules.
 
 The proofs cover every run that finishes. They don't rule out a panic or an endless loop.
 
+Nothing that's worked out from the geometry is proved. It's only tested which parts are rigid, which motors
+are jammed and which cuts are a second bearing or rail. So are the degrees of freedom, lost constraints,
+balance points, inertias, and the places and axes of joints. The rules below take those answers as given.
+
 **Reading** (src/assembly_file.stet). If a file is accepted, the assembly has its base, its parts with
 their names and masses, and its connections with their names, parts and types, and a motor just where
 the file has one. No two parts or connections share a name. The proof starts from the decoded JSON.
@@ -133,26 +137,29 @@ Decoding it, converting its other numbers, and accepting a valid file are only t
 - Every link except the base hangs from exactly one parent, by a joint that the assembly has between
   the two, and following parents leads to the base.
 - Every powered joint is in the tree, and only unpowered joints are cut.
-- Parts that are fixed together share a link. Parts only share one if they're joined by a chain of
-  fixed connections and pairs of parts that were found to be rigid. Finding those pairs, and that they
-  do get fused, are only tested.
+- Parts that are fixed together share a link. Others only share one if they were found to be rigid
+  together. So it's only tested that parts which can move are kept apart, and that rigid loops get fused.
 - A joint inside a link is listed once as locked. Any other is either kept once or cut once.
-- An assembly is refused just when a part isn't connected to the base, or a loop has a motor and no
-  unpowered joint. In the first case, just those parts are named. In the second, each loop that's named
-  is such a loop, and every such loop passes through a motor that's named as closing one.
+- Once it's read, an assembly is refused just when a part isn't connected to the base, or a loop is
+  unsupported, which means that it has a motor and no unpowered joint.
+- A refusal names just the parts that aren't connected, or else only unsupported loops. Where those
+  overlap it may not list them all, but it names a motor on each.
+
+Which of a loop's unpowered joints is cut is only tested.
 
 **Named joints** (src/conversion.stet, src/report.stet and src/main.stet):
 - All that's proved here holds with `--cut` too, so a powered joint is kept even if it's named.
 - The names are accepted just when each is a hinge's or a slider's. Which one an error gives is only tested.
-- The report's warnings end with one for each named joint that isn't cut, in the file's order, and those
-  are for no other joint. So a named joint is either cut or warned of, never both.
+- Each named joint is cut or warned of. The report ends with a warning for each one that isn't cut, in the
+  file's order. That a joint is never both cut and warned of is only tested, since the proof doesn't read
+  the warnings before those.
 
 It's only tested that named joints are cut ahead of others, and that the links and the MJCF's poses stay
-the same.
+the same. The poses can change if three bearings are only just in line, as REVIEWS.md shows.
 
 **Limits** (src/stops_rules.stet, claimed in src/stops.stet):
-- A cut passes its limits on just when the rest of its loop is one joint, and it was found to lose no
-  constraints. Finding that is only tested.
+- A cut passes its limits on just when it's a second bearing or rail. That means that the rest of its loop
+  is one joint, and it loses no constraints.
 - The limits that are worked out for a kept joint allow just the positions that its own and all those
   cuts' allow, mirrored for an opposite axis or swapped sides. Writing them in the URDF is only tested.
   That they include the pose that's drawn is checked at run time.
@@ -165,17 +172,17 @@ tested, as are each joint's type, limits and motor figures, and the meshes.
 
 **The MJCF's bodies** (src/bodies_rules.stet, claimed in src/bodies.stet, and `actuators_of` in src/mjcf.stet):
 - Each link has a body, which hangs from the same parent by the same joint as in the tree.
-- Each cut that's not a second bearing or rail has one copy, and there are no others. It's a copy of the
-  second part's link, or of the first's if the second's is the base, and hangs from the other by the
-  cut joint. Finding that a cut loses no constraints is only tested.
+- Each cut that's not a second bearing or rail has one copy of a link, and there are no other copies. The
+  cut's second link is copied, or its first if the second is the base. The copy hangs from the other link
+  by the cut joint.
 - A link and its copies weigh what the link does, and all the bodies weigh what the parts do, to the
   milligram. That the shares are even is only tested.
 - No two bodies share a name, and none is named `world`. Which name each gets is only tested.
 - A powered joint has exactly one actuator, and any other has none.
 
-The proof stops at those lists. Writing them as text is only tested, and so are the welds, axes, ranges,
-balance points, inertias, motor figures and meshes. So it's only tested that the MJCF can take just the
-assembly's poses.
+The proof stops at the lists of bodies and actuators. Writing them in the file is only tested, and so are
+the welds, ranges, motor figures and meshes. So it's only tested that the MJCF can take just the assembly's
+poses.
 
 **The report's text** (src/report_rules.stet):
 - Both totals on its Mass line are the parts' total.
@@ -194,11 +201,11 @@ report, for the file that was named, and with `--mjcf` it has saved the MJCF too
 a refusal, which it has printed. With 1 or 2 it has saved nothing. That an output can't overwrite the
 assembly or the other output is only tested.
 
-Also only tested are which of a loop's unpowered joints is cut, and all that uses geometry: rigid loops,
-jammed motors, degrees of freedom, lost constraints, balance points, inertias and frames.
+**The main tests:**
 - src/robot.tests compares the cuts with a plain model, with and without named joints.
-- src/mobility.tests compares the first four with a model in exact arithmetic, on generated mechanisms
-  of five parts. It also checks that a loose pin or a small pinned tab doesn't hide a rigid loop.
+- src/mobility.tests compares rigid loops, jammed motors, degrees of freedom and lost constraints with a
+  model in exact arithmetic, on generated mechanisms of five parts. It also checks that a loose pin or a
+  small pinned tab doesn't hide a rigid loop.
 - test/rounded.py checks that linkages of hundreds of parts still move once they're turned and rounded.
 - src/conversion.tests takes generated files with loops and awkward names through to both texts, and
   checks those against the file and each other. It steps each joint to its first stop to check its limits.
@@ -210,4 +217,5 @@ jammed motors, degrees of freedom, lost constraints, balance points, inertias an
 
 No test loads the URDF or the MJCF in a real simulator.
 
-A thousand parts take a fraction of a second, or two seconds if they're all pinned into one truss.
+A thousand parts usually take a fraction of a second. If they're all in one truss or linkage, they can take
+from a few seconds to half a minute.
