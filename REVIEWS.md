@@ -63,3 +63,72 @@ Each of these was seen. They follow the rules as written, or no rule covers them
 - `--out robot.urdf > robot.urdf` exits with 0, and the report is lost.
 - At 1,000 parts, a chain of four-bars that each halve the motion took 11 s. A tilted truss with two
   bearings at each pin took 29 s. At 300 parts, every shape took under a second.
+
+## 2027-01-08, a second review, of commit a82375b
+
+The program is the same as above, so bugs 1 to 3 are still open, and these are numbered after them.
+
+### What was tried
+- 5,000 flat linkages of up to about 50 parts, with links from a few millimeters to 3 m, sliders and second
+  bearings, as drawn and then turned and rounded, against a model in exact arithmetic. Nothing that moves
+  was fused. About 8% kept a rigid loop unfused, and in those that were looked at it was nearly flat.
+- 400 each of Stewart platforms, delta robots, Jansen walkers, free and propped scissor lifts, and shafts
+  with two universal joints. All had the right degrees of freedom and number of locked joints, and no jam.
+- Louvres of 3 to 100 slats with one slat bolted (bug 4), and stops that meet on cut joints (bug 5).
+- The written inertias of 12,000 links, checked exactly (bug 6). Turned rods and plates were all sound.
+- Tracks, louvres and folded sheets of 100 to 900 parts, with two to five hinges at each joint. The slowest
+  took 9 s and 420 MB.
+- Odd command lines, a closed standard output, misplaced and null fields, invisible names, UTF-16, the
+  program's own outputs as input, and two runs at once. Nothing panicked, and no file was torn.
+- There was still no simulator at hand.
+
+### Bugs
+The inputs are given in the same way as above.
+
+**4. A long linkage that's locked solid isn't fused, and its jammed motor gets no warning.** Take a louvre
+with 24 slats, `s0` to `s23`, and a `rod`. For each k in order, hinge `frame`-`sk` at [100k, 0, 0], and then
+`sk`-`rod` at [100k, 15, 0]. But make `frame`-`s23` fixed, as if that slat had been bolted by mistake.
+- Right: 1 link, and 47 joints locked. `frame`, `s22` and `rod` are a pinned triangle of 100 by 15 mm, which
+  is far from flat, and every other slat is pinned to both `frame` and `rod`. SPEC.md fuses parts that can't
+  move against each other. With a motor on `frame`-`s0`, README.md promises a warning of the jam.
+- Seen: 25 links, 23 cut and 0 locked, so the URDF's slats all spin freely. With the motor, there's no
+  warning. Yet the same report gives 0 degrees of freedom "in the assembly as drawn".
+- NOTES.md allows a large linkage more before it's fused, but these numbers are exact, and it doesn't go by
+  size. It's wrong with 24 to 53 slats and with 76 to 85, while all other counts from 3 to 100 are fused
+  without the motor and warned of with it. The 24 slats are fused if their connections are reversed.
+  With slats 200 mm apart and the rod 10 mm from their hinges, 12 slats are enough to go wrong.
+- Unlike bug 2, no joint here can move.
+
+**5. Stops that meet get no warning if both of their bearings are cut.** A four-bar has the hinges `drive`,
+`frame`-`crank` at [0, 0, 0] with a motor, `elbow`, `crank`-`rod` at [0, 40, 0], and `knee`, `rod`-`rocker`
+at [100, 80, 0]. Then two join `frame`-`rocker`: `top` at [100, 0, 20] with `limits_deg` [0, 45], and `low`
+at [100, 0, -20] with [-45, 0]. That's what one flipped axis does to a pair of equal stops.
+- Right: a warning that the rocker's pivot has no travel. README.md says that the report warns "of a joint
+  whose stops meet", with no exception. The ticket that added it only spoke of kept joints, so the owner may
+  prefer to narrow README.md.
+- Seen: no warning, and two entries that say `Limits lost`. The URDF moves freely, while the MJCF's two
+  ranges hold the rocker still. With `top` and `low` ahead of `elbow`, the report does say `Joint top has no
+  travel`, and then `--cut top --cut low` makes the warning go away.
+
+**6. An inertia is written with a negative principal moment, and no warning.** This is bug 3's neighbor, but
+it takes no unusual part. Hinge `a` to `frame` at [0, 0, 0], and fix `b` and `c` to `a`. None of the three has
+an inertia. They lie in a slanted row, to 0.01 mm: `a` is 2,000 mg at [0, 0, 0], `b` is 500 mg at
+[-12.59, 15.54, 0], and `c` is 10,000 mg at [-25.17, 31.09, 0].
+- Right: the warning that the link has no inertia about some axis, or else an inertia that a body can have.
+- Seen: no warning, and both files have xx 0.000001662581, yy 0.000001089629 and xy 0.000001345956. Since
+  xy² is above xx times yy, the smallest moment is -3.9e-13 kg m², where the parts give +2.3e-14.
+  Of 3,000 such rows, from 20 to 300 mm long, 142 were written as 0 or negative with no warning.
+
+### For the owner to decide
+- A link of just three point masses is exactly flat. For a third of 3,000 such links, rounding put the
+  largest written moment above the other two together. It's within the millionth that gets no warning, but
+  a simulator that allows no excess would refuse the file.
+- A parallelogram whose crank has the stops [0, 45] and whose rocker has [-45, 0] can't move. Its motor gets
+  no warning, and the report gives it 1 degree of freedom.
+- Where a hinge's point is along its axis can change the answer. A triangle of 100 by 2 mm with a motor is
+  warned of as jammed, but isn't once one of its points is moved 2 m along the axis.
+- A free louvre of 600 slats, turned and rounded, is given 20 degrees of freedom for its 1. NOTES.md says that
+  the count can be off, but the report doesn't.
+- A `mass_mg` of `1000.0` or `1e3` is refused, though it's whole and an export script may well write it.
+  For `1.2e6`, the message says that it "must be a whole number".
+- Two runs at once with the same outputs both exit with 0, and can leave one's URDF beside the other's MJCF.
