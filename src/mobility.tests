@@ -1,9 +1,8 @@
 import random
 import vectors { vec3 }
-import extra/space
 import ./assembly { Connection }
 import ./conversion
-import ./samples { assembly_of, fixed, hinge, powered, slider, x_axis, y_axis, z_axis }
+import ./samples { assembly_of, fixed, hinge, powered, redrawn, slider, x_axis, y_axis, z_axis }
 
 // Hinges about z at these points, each joining a part to the next, and the last back to the first.
 fn flat_ring(points: [(F64, F64)]) -> List<Connection> {
@@ -164,21 +163,6 @@ fn Linkage.connections(self) -> List<Connection> {
     })
     :door => [hinge(0, 1), hinge(0, 1, vec3(0.0, 0.0, 2.0))]
   }
-}
-
-// Turns and moves a drawing, and rounds it as an export might: points to 0.01 mm, and axes to four
-// places. The bits of `swaps` say which connections list their parts the other way around.
-fn redrawn(take connections: List<Connection>, angles: [u8; 3], swaps: u8) -> List<Connection> {
-  turn = space.Quat.from_euler(:xyz, F64(angles[0]), F64(angles[1]), F64(angles[2]))
-  for k in 0..connections.size {
-    edit connection = connections[k]
-    if (swaps >> (k % 8)) & 1 == 1 { swap(edit connection.first, edit connection.second) }
-    edit joint = connection.joint else continue
-    joint.point = (turn.rotate(joint.point) + vec3(30.0, -20.0, 5.0)).map(x => x.round_to(5))
-    joint.axis = turn.rotate(joint.axis).map(x => x.round_to(4))
-  }
-
-  connections
 }
 
 test "a linkage moves, however it's turned and rounded" (

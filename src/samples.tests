@@ -1,5 +1,6 @@
 // Short ways to write assemblies in tests. Parts are named a, b, c and so on, and a is the base.
 import vectors { vec3 }
+import extra/space
 import ./assembly { Assembly, Connection, Joint, Limits, Motor, Part, Vector }
 
 pub const x_axis: Vector = vec3(1.0, 0.0, 0.0)
@@ -47,4 +48,19 @@ pub fn assembly_of(part_count: Size, take connections: List<Connection>) -> Asse
   })
 
   Assembly { name: "sample", base: 0, parts, connections }
+}
+
+// Turns and moves a drawing, and rounds it as an export might: points to 0.01 mm, and axes to four
+// places. The bits of `swaps` say which connections list their parts the other way around.
+pub fn redrawn(take connections: List<Connection>, angles: [u8; 3], swaps: u8) -> List<Connection> {
+  turn = space.Quat.from_euler(:xyz, F64(angles[0]), F64(angles[1]), F64(angles[2]))
+  for k in 0..connections.size {
+    edit connection = connections[k]
+    if (swaps >> (k % 8)) & 1 == 1 { swap(edit connection.first, edit connection.second) }
+    edit joint = connection.joint else continue
+    joint.point = (turn.rotate(joint.point) + vec3(30.0, -20.0, 5.0)).map(x => x.round_to(5))
+    joint.axis = turn.rotate(joint.axis).map(x => x.round_to(4))
+  }
+
+  connections
 }
