@@ -1,11 +1,7 @@
 # Notes
 
 ## Open questions
-- The ticket has a loop cut at a named joint "ahead of any other", but rule 4 says that a powered joint
-  is never cut. Should naming one be an error? For now it's kept, and gets the warning that it's not cut.
-- Of three bearings, two can each be just within 0.001 radians of the first, but not of each other. If the
-  first is named, the third then loses a constraint against the second, and the MJCF welds it, which
-  strains rule 15. Should it still count as in line? For now it's judged against the joint that's kept.
+None.
 
 ## Rules that must always hold
 1. Every part belongs to exactly one link.
@@ -35,6 +31,9 @@
   jammed. Whatever would be rigid even without that motor is still fused, as far as that keeps the motor.
 - A rigid loop isn't fused if that would leave a loop of motors alone. So two motors on one axis, whose
   cranks are pinned together twice, are both kept, and the pins are cut. Bolted cranks are unsupported.
+- Between the same two links, two bearings or rails are in line if a chain of them joins the two, each in
+  line with the next. That doesn't depend on their order, or on which are cut. Those that are in line
+  count as one joint, and a cut one loses no constraints against a kept one. Any others hold the links still.
 - A cut joint passes its limits on if it loses no constraints and the rest of its loop is one joint. Any
   other cut loses them. The kept joint gets the overlap of its own limits, if any, and all that are
   passed to it, so a continuous hinge becomes revolute.
@@ -84,7 +83,7 @@
 - The order of the options doesn't matter, nor does naming a joint twice.
 - The outputs follow from the cuts. So a named joint that isn't cut adds its warning, and doesn't move
   its link in the table.
-- Whether two bearings or rails are in line doesn't depend on which of them is cut.
+- A named powered joint is kept, and gets the warning that it's not cut.
 - A name has to be exactly a hinge's or slider's, and may start with a dash. The first on the command line
   that isn't exits with 2. That's checked once the assembly is read, ahead of any exit with 1.
 

@@ -28,6 +28,9 @@ kept joint measures travel:
 
 Any other cut that has limits says `Limits lost`.
 
+Bearings or rails that are within about 0.1 mm and 0.001 radians are in line. Between the same two links,
+so are any two that a chain of such steps joins, like a door's outer hinges by way of its middle one.
+
 The report warns of a jammed motor, of a joint whose stops meet, and of a link with no mass, no inertia
 about some axis, or an inertia that no real body has. Rounding can cause the last. It's written as it
 is, and a strict simulator may refuse it.
@@ -155,7 +158,7 @@ Which of a loop's unpowered joints is cut is only tested.
   the warnings before those.
 
 It's only tested that named joints are cut ahead of others, and that the links and the MJCF's poses stay
-the same. The poses can change if three bearings are only just in line, as REVIEWS.md shows.
+the same.
 
 **Limits** (src/stops_rules.stet, claimed in src/stops.stet):
 - A cut passes its limits on just when it's a second bearing or rail. That means that the rest of its loop
@@ -206,6 +209,7 @@ assembly or the other output is only tested.
 - src/mobility.tests compares rigid loops, jammed motors, degrees of freedom and lost constraints with a
   model in exact arithmetic, on generated mechanisms of five parts. It also checks that a loose pin or a
   small pinned tab doesn't hide a rigid loop.
+- src/bearings.tests hangs a door on bearings or rails that are only just in line, in any order and with any cut.
 - test/rounded.py checks that linkages of hundreds of parts still move once they're turned and rounded.
 - src/conversion.tests takes generated files with loops and awkward names through to both texts, and
   checks those against the file and each other. It steps each joint to its first stop to check its limits.

@@ -3,6 +3,7 @@
 // sides of a loose pin or a roller can be still against each other, though each of its joints
 // moves.
 import ./assembly { Joint }
+import ./bearings
 import ./mobility { Coupling }
 
 // Rounding can give this much speed to a joint of a small rigid loop. It's safe to be generous,
@@ -30,7 +31,7 @@ fn follow_axle(
     touching = at_link.get(link) else panic("a coupling led to this link")
     for index in touching {
       each = couplings[index]
-      if is_taken[index] or not mobility.is_in_line(axle.line, each.joint) { continue }
+      if is_taken[index] or not bearings.is_in_line(axle.line, each.joint) { continue }
       is_taken[index] = true
       axle.members.push(index)
       step = speeds[index] * each.joint.axis.dot(axle.line.axis)

@@ -19,7 +19,7 @@ fn Drift.bearing(self, first: Size, second: Size, rung: Rung, height: F64) -> Co
   tilted = vec3(F64.sin(0.0008 * F64(rung)), 0.0, F64.cos(0.0008 * F64(rung)))
   match self {
     :offset_hinge => hinge(first, second, vec3(0.00008 * F64(rung), 0.0, height))
-    :tilted_hinge => hinge(first, second, vec3(0.0, 0.0, height), tilted)
+    :tilted_hinge => hinge(first, second, tilted * height, tilted)
     :tilted_rail => slider(first, second, tilted)
   }
 }

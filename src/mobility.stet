@@ -3,6 +3,7 @@
 import graph
 import ./assembly { Assembly, Connection, Joint, Vector }
 import ./axles
+import ./bearings
 import ./equations
 import ./frames
 import ./loops { Crossing }
@@ -11,22 +12,14 @@ import ./robot { Loop, Robot, Tie }
 // A drawing's numbers are rounded, so a misalignment of less than this counts as none. It's in
 // radians, or is a fraction of the loop's size. If it's too large, a rigid loop is only cut and
 // reported, but if it's too small, a linkage that moves is fused.
-const tolerance = 1e-3
-const smallest_loop_size = 0.1  // In meters, so that 0.1 mm is always within the tolerance.
+pub const tolerance = 1e-3
+pub const smallest_loop_size = 0.1  // In meters, so that 0.1 mm is always within the tolerance.
 
 // What each joint is off by, in the same units, with the digits that README.md asks for. In a large
 // linkage that adds up to more than the tolerance. Counts go by the likely figure, and fusing by
 // the safe one.
 const likely_rounding = 1.5e-4
 const safe_rounding = tolerance
-
-// Whether two joints allow the same motion.
-pub fn is_in_line(a: Joint, b: Joint) -> Bool {
-  if a.motion != b.motion or a.axis.cross(b.axis).length() > tolerance { return false }
-  apart = b.point - a.point
-  a.motion == :slider
-    or apart.cross(a.axis).length() <= tolerance * max(smallest_loop_size, apart.length())
-}
 
 // A joint between two links.
 pub data Coupling { first: Size, second: Size, joint: Joint }
@@ -92,10 +85,14 @@ fn solve(couplings: [Coupling], circuits: [Circuit], rounding: F64) -> Mechanism
 
 // How many independent constraints the cut joint put on the other joints of its loop, from 0 to 5.
 pub fn constraints_lost(design: Assembly, built: Robot, cut: Loop) -> Int {
-  var joints = built.joints_around(cut) + [cut.connection]
-
-  // Whether two bearings are in line can be a close call, which mustn't depend on which is cut.
-  if joints.size == 2 and not design.connections[joints[0]].is_powered() { joints.sort() }
+  joints = built.joints_around(cut) + [cut.connection]
+  if joints is [kept, _] {
+    is_repeat = bearings.is_in_line(
+      frames.joint_at(design, kept),
+      frames.joint_at(design, cut.connection),
+    ) or bearings.in_line_with(design, built, kept).has(cut.connection)
+    return if is_repeat { 0 } else { 1 }
+  }
 
   // In a single loop, a sign can't change the rank.
   couplings = couplings_of(design, built.link_of, joints)
@@ -130,7 +127,11 @@ fn rigid_among(link_count: Size, take suspects: List<Coupling>) -> List<Coupling
   var rigid = List<Coupling>()
   while not suspects.is_empty() {
     var still = List<Coupling>()
-    for mechanism in mechanisms_among(link_count, suspects, safe_rounding) {
+    for mechanism in mechanisms_among(
+      link_count,
+      bearings.without_repeats(suspects),
+      safe_rounding,
+    ) {
       if mechanism.solution.rank == mechanism.couplings.size {
         rigid.extend(mechanism.couplings)
       } else {
@@ -144,20 +145,39 @@ fn rigid_among(link_count: Size, take suspects: List<Coupling>) -> List<Coupling
   rigid
 }
 
+// Merges the parts' bodies wherever these joints hold one still against another.
+fn merge_rigid(design: Assembly, body_count: Size, edit body_of: List<Size>, joints: [Size]) {
+  // A new body may complete an axle, and so hold more parts still.
+  loop {
+    between = couplings_of(design, body_of, joints).filter(each => each.first != each.second)
+    var rigid = bearings.clashing(between)
+    if rigid.is_empty() { rigid = rigid_among(body_count, between) }
+    if rigid.is_empty() { return }
+    var merged = graph.UnionFind.new()
+    for each in rigid { _ = merged.union(each.first, each.second) }
+    labels = merged.labels(body_count)
+    body_of = body_of.map(body => labels[body])
+  }
+}
+
 // Gives each part a number, which is shared by the parts that these joints hold still against it.
 fn bodies(design: Assembly, bolted: Robot, joints: [Size]) -> List<Size> {
   var body_of = bolted.link_of
 
-  // A new body may complete an axle, and so hold more parts still.
-  loop {
-    between = couplings_of(design, body_of, joints).filter(each => each.first != each.second)
-    rigid = rigid_among(bolted.links.size, between)
-    if rigid.is_empty() { return body_of }
-    var merged = graph.UnionFind.new()
-    for each in rigid { _ = merged.union(each.first, each.second) }
-    labels = merged.labels(bolted.links.size)
-    body_of = body_of.map(body => labels[body])
+  // A door's middle hinge may be on a bracket, which has to join the frame before the door is
+  // judged.
+  undecided = bearings.undecided(couplings_of(design, body_of, joints)).map(k => joints[k])
+  if not undecided.is_empty() {
+    merge_rigid(
+      design,
+      bolted.links.size,
+      edit body_of,
+      joints.filter(index => not undecided.has(index)),
+    )
   }
+
+  merge_rigid(design, bolted.links.size, edit body_of, joints)
+  body_of
 }
 
 // What can't move at all.
@@ -195,7 +215,7 @@ pub fn find_rigid(design: Assembly, bolted: Robot) -> Rigidity {
 
 // How many independent ways the robot could move from the drawn pose, if no joint were cut.
 pub fn degrees_of_freedom(design: Assembly, built: Robot) -> Int {
-  couplings = couplings_of(design, built.link_of, built.moving_joints())
+  couplings = bearings.without_repeats(couplings_of(design, built.link_of, built.moving_joints()))
   mechanisms = mechanisms_among(built.links.size, couplings, likely_rounding)
   couplings.size - mechanisms.sum(each => each.solution.rank)
 }
