@@ -244,8 +244,6 @@ fn Output.check_kept(self, name: Str, drawn: Drawn, joint: Str, connections: [Dr
 
   expect attribute(joint, " type") == kind
   expect ["lower", "upper"].filter_map(end => attribute(joint, end)) == reach.map(end => "{end}")
-  expect @section("Warnings").count("  Joint {name} has no travel, as its stops meet.\n")
-    == if reach == [0.0, 0.0] { 1 } else { 0 }
   if reach.is_empty() and not drawn.has_motor {
     expect not joint.contains("<limit")
     return
@@ -311,6 +309,28 @@ fn Output.check_connection(self, name: Str, drawn: Drawn, connections: [Drawn]) 
   }
 }
 
+// Joints in line that have no travel together get one warning. It names the one that's kept, or
+// else the first that has limits.
+fn Output.check_travel_warnings(self, connections: [Drawn]) {
+  joints = List.filled_by(connections.size, index => index).filter(index => {
+    ends = connections[index].ends
+    @link_with(ends[0]) != @link_with(ends[1])
+  })
+
+  stopped = joints.filter(index => {
+    twins = joints.filter(other => @are_twins(connections[index], connections[other]))
+    kept = twins.first_where(twin => @joints.has(connection_name(twin)))
+    first = twins.first_where(twin => connections[twin].limits() is not none)
+    (kept else first) == index
+      and @reach(connections[index], twins.map(twin => connections[twin])) == [0.0, 0.0]
+  })
+
+  expect @section("Warnings").lines().filter(line => line.contains("no travel")).join("\n")
+    == stopped
+      .map(index => "  Joint {connection_name(index)} has no travel, as its stops meet.")
+      .join("\n")
+}
+
 fn checked_output(
   base: PartNumber,
   parts: [DrawnPart],
@@ -321,6 +341,7 @@ fn checked_output(
   converted = convert(design, named) catch :unsupported(_) { return none }
   output = Output(urdf.write(design, converted.built), report.of_conversion(design, converted))
   output.check_links(base, parts)
+  output.check_travel_warnings(connections)
   for index, drawn in connections {
     name = connection_name(index)
     output.check_connection(name, drawn, connections)
@@ -359,6 +380,23 @@ test "the URDF and the report keep the rules, and agree with the file and each o
   check_conversion(base, parts, connections)
 }
 
+// Puts each twin in line with one of the first `count` connections, and somewhere among them.
+fn with_twins(take connections: List<Drawn>, count: Size, twins: [Drawn]) -> List<Drawn> {
+  for twin in twins {
+    Drawn { ends, kind, point, axis, .. } = connections[twin.ends[0] % count]
+    var beside = Drawn { ..twin, ends, kind, axis, has_motor: false }
+    if kind == :hinge {
+      beside.point = point
+      beside.point[axis] = twin.point[axis]
+    }
+
+    if twin.ends[1] % 2 == 1 { beside.ends.reverse() }
+    connections.insert(twin.ends[1], beside)
+  }
+
+  connections
+}
+
 // The test above seldom draws two joints in line.
 test "a joint goes just as far as all the bearings or rails beside it allow" (
   base: PartNumber,
@@ -372,17 +410,23 @@ test "a joint goes just as far as all the bearings or rails beside it allow" (
     connections.push(Drawn { ..stem, ends })
   }
 
-  for twin in twins {
-    Drawn { ends, kind, point, axis, .. } = connections[twin.ends[0] % stems.size]
-    var beside = Drawn { ..twin, ends, kind, axis, has_motor: false }
-    if kind == :hinge {
-      beside.point = point
-      beside.point[axis] = twin.point[axis]
-    }
+  check_conversion(base, parts, with_twins(connections, stems.size, twins))
+}
 
-    if twin.ends[1] % 2 == 1 { beside.ends.reverse() }
-    connections.insert(twin.ends[1], beside)
+// In a ring, all of a joint's bearings may be cut.
+test "stops that meet are warned of once, whichever of their bearings or rails are cut" (
+  base: PartNumber,
+  parts: [DrawnPart; 6],
+  sides: [Drawn; 6],
+  twins: [Drawn; 6],
+) {
+  // It's flat, so that it moves. Only the joints that get twins can be cut.
+  var ring = List<Drawn>()
+  for k, side in sides {
+    ends: [PartNumber; 2] = [k, (k + 1) % part_count]
+    axis: Axis = if side.kind == :slider { k % 2 } else { 2 }
+    ring.push(Drawn { ..side, ends, axis, has_motor: k >= 2 })
   }
 
-  check_conversion(base, parts, connections)
+  check_conversion(base, parts, with_twins(ring, 2, twins))
 }
