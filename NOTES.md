@@ -1,7 +1,8 @@
 # Notes
 
 ## Open questions
-None.
+- When cut bearings' stops meet, the ticket warns of "the first of them in the file". Does a bearing with
+  no limits count? For now it doesn't, since it has none to lose.
 
 ## Rules that must always hold
 1. Every part belongs to exactly one link.
@@ -41,6 +42,9 @@ None.
   two sides in the other order. Both together cancel. The cut's entry gives its own limits, measured
   that way, whether or not they narrow anything.
 - If the overlap is 0 alone, the joint stays in the URDF with both limits 0, and gets a warning.
+- Cut bearings or rails that are in line between the same two links, and lose their limits, have those
+  overlapped in the same way. If that's 0 alone, the first of them in the file gets the warning, even if
+  `--cut` names it. Their entries and the MJCF's ranges still give each one's own limits.
 - A part's inertia is used as it is if a principal moment is above the other two together by under 1% of
   all three. A part of 0 mg may have an inertia too, but xx, yy and zz can't be negative.
 - A misalignment under about 0.001 radians, a thousandth of a loop's size or 0.1 mm counts as none.

@@ -35,10 +35,12 @@ The report warns of a jammed motor, of a joint whose stops meet, and of a link w
 about some axis, or an inertia that no real body has. Rounding can cause the last. It's written as it
 is, and a strict simulator may refuse it.
 
-There are two things that joint-tree doesn't find:
+There are some things that joint-tree doesn't find:
 - Parts that are kept in step only by a moving linkage, such as two arms that matching parallelograms
   drive from one crank, aren't fused. Their loops are cut and reported.
 - A motor that's jammed by a ball-ended strut, with hinges for its ball ends, gets no warning.
+- Stops that meet only through a linkage, such as those on a parallelogram's two cranks, get no warning.
+  Only bearings or rails that are in line between the same two links are compared, whether kept or cut.
 
 | Exit code | Meaning |
 |-|-|
@@ -165,7 +167,7 @@ the same.
   is one joint, and it loses no constraints.
 - The limits that are worked out for a kept joint allow just the positions that its own and all those
   cuts' allow, mirrored for an opposite axis or swapped sides. Writing them in the URDF is only tested.
-  That they include the pose that's drawn is checked at run time.
+  That they include the pose that's drawn is checked at run time. Finding stops that meet is only tested.
 
 **The URDF's text** (src/urdf_rules.stet). Read back, it has just the tree's links and kept joints, with
 their names, masses, parents and children. So its masses add up to the parts', every link but the base

@@ -213,16 +213,8 @@ fn uncut_warning(design: Assembly, index: Size) -> Text {
   "  Joint {design.connections[index].name} is not cut, though --cut names it.\n"
 }
 
-fn travel_warnings(design: Assembly, built: Robot) -> List<Text> {
-  receivers = Set.of(built.cuts.filter_map(cut => stops.passed_by(design, built, cut)?.kept))
-  var lines = List<Text>()
-  for index, limits in stops.of_connections(design, built) {
-    if receivers.has(index) and limits is some(ends) and ends.lower == ends.upper {
-      lines.push("  Joint {design.connections[index].name} has no travel, as its stops meet.\n")
-    }
-  }
-
-  lines
+fn travel_warning(design: Assembly, index: Size) -> Text {
+  "  Joint {design.connections[index].name} has no travel, as its stops meet.\n"
 }
 
 fn contents_of(design: Assembly, converted: Conversion, has_mjcf: Bool) -> Contents {
@@ -233,7 +225,8 @@ fn contents_of(design: Assembly, converted: Conversion, has_mjcf: Bool) -> Conte
   built = converted.built
   link_frames = frames.of_links(design, built)
   jams = converted.jammed.map(index => jam_warning(design, index))
-  others = jams + travel_warnings(design, built) + mass_warnings(design, built, link_frames)
+  stopped = stops.without_travel(design, built).map(index => travel_warning(design, index))
+  others = jams + stopped + mass_warnings(design, built, link_frames)
   Contents {
     summary: summary(design, built),
     rows: link_rows(design, built, link_frames),

@@ -1,6 +1,7 @@
 // Keeps the stops of cut bearings and rails. Such a cut only repeats the motion of a joint that's
 // kept, so its limits can pass to that joint.
 import ./assembly { Assembly, Limits }
+import ./bearings
 import ./frames
 import ./mobility
 import ./robot { Loop, Robot }
@@ -61,4 +62,33 @@ pub fn of_connections(design: Assembly, built: Robot) -> List<Limits?> {
   }
 
   limits
+}
+
+// Whether these joints, which are in line, have limits that together leave only 0.
+fn stops_meet(design: Assembly, built: Robot, joints: [Size]) -> Bool {
+  ranges = joints.filter_map(index => {
+    limits = try frames.joint_at(design, index).limits
+    if are_opposed(design, built, index, joints[0]) { mirrored(limits) } else { limits }
+  })
+
+  ranges.any(ends => ends.lower == 0.0) and ranges.any(ends => ends.upper == 0.0)
+}
+
+// Returns a joint for each set of bearings or rails whose stops meet, in the file's order. It's the
+// one that's kept, or if they're all cut, the first that has limits.
+pub fn without_travel(design: Assembly, built: Robot) -> List<Size> {
+  var stopped = List<Size>(), seen = Set<Size>()
+  for cut in built.cuts {
+    if seen.has(cut.connection) or frames.joint_at(design, cut.connection).limits is none {
+      continue
+    }
+
+    in_line = bearings.in_line_with(design, built, cut.connection)
+    seen.extend(in_line)
+    if in_line.size > 1 and stops_meet(design, built, in_line) {
+      stopped.push(repeated_joint(design, built, cut) else cut.connection)
+    }
+  }
+
+  stopped.sorted()
 }
