@@ -141,3 +141,91 @@ test "stops that meet are warned of when both of their bearings are cut" with sc
     `
   check_report(source, printed)
 }
+
+fn hinge_text(name: Str, first: Str, second: Str, x: Int, y: Int, more: Str = "") -> Text {
+  sides = "\"type\": \"hinge\", \"parts\": [\"{first}\", \"{second}\"]"
+  "\{\"name\": \"{name}\", {sides}, \"point_mm\": [{x}, {y}, 0], \"axis\": [0, 0, 1]{more}}"
+}
+
+// The last slat is bolted to the frame. `drive` goes on the first one's hinge.
+fn louvre(count: Size, pitch: Int, arm: Int, drive: Str) -> Text {
+  slats = List.filled_by(count, k => "s{k}")
+  var connections = List<Text>()
+  for k, slat in slats {
+    connections.push(
+      if k == count - 1 {
+        "\{\"name\": \"bolt\", \"type\": \"fixed\", \"parts\": [\"frame\", \"{slat}\"]}"
+      } else {
+        hinge_text("p{k}", "frame", slat, pitch * k, 0, if k == 0 { drive } else { "" })
+      }
+    )
+
+    connections.push(hinge_text("q{k}", slat, "rod", pitch * k, arm))
+  }
+
+  parts = blocks(["frame", "s0", "rod"]) + slats[1..].map(slat => block(slat))
+  assembly_text("frame", parts, connections.join(", "))
+}
+
+// The report's section on locked joints, if they're those of the slats from `first` on.
+fn locked_slats(first: Size, count: Size) -> Text {
+  var text = "Locked joints, whose parts can't move against each other and are fused"
+  for k in first..count {
+    if k < count - 1 { text += "\n  p{k}: a hinge between the parts frame and s{k}" }
+    text += "\n  q{k}: a hinge between the parts s{k} and rod"
+  }
+
+  text
+}
+
+test "a louvre with one slat bolted is one link" with scenarios {
+  start = `
+    t: 26 parts, 1 link, 0 joints kept, 0 cut, 47 locked
+    Mass: 26,000 mg in the parts, 26,000 mg in the links
+    Degrees of freedom: 0 in the assembly as drawn, 0 in the tree
+
+    Link   Parent  Joint       Mass  Parts
+    frame  -       -      26,000 mg  frame
+                                     s0
+                                     rod
+    `
+  rows = List.filled_by(23, k => "{" ".repeat(33)}s{k + 1}\n").join("")
+  check_report(louvre(24, 100, 15, ""), "{start}\n{rows}\n{locked_slats(0, 24)}")
+}
+
+test "a motor on a bolted louvre is jammed, and the rest is fused" with scenarios {
+  start = `
+    t: 14 parts, 2 links, 1 joint kept, 1 cut, 21 locked
+    Mass: 14,000 mg in the parts, 14,000 mg in the links
+    Degrees of freedom: 0 in the assembly as drawn, 1 in the tree
+
+    Link   Parent  Joint       Mass  Parts
+    frame  -       -      13,000 mg  frame
+                                     rod
+                                     s1
+                                     s2
+                                     s3
+                                     s4
+                                     s5
+                                     s6
+                                     s7
+                                     s8
+                                     s9
+                                     s10
+                                     s11
+    s0     frame   p0      1,000 mg  s0
+
+    Cut joints
+      q0: a hinge between the parts s0 and rod
+        Rest of its loop: p0
+        Constraints lost: 1, which kept these points together and these axes in line
+        Point in link s0: 0 0.01 0 m
+        Point in link frame: 0 0.01 0 m
+        Axis in both links: 0 0 1
+    `
+  warnings = "Warnings\n  Powered joint p0 can move in the tree, but the assembly jams it."
+  check_report(
+    louvre(12, 200, 10, `, "motor": {"torque_nm": 2, "speed_deg_s": 180}`),
+    "{start}\n\n{locked_slats(1, 12)}\n\n{warnings}",
+  )
+}
