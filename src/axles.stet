@@ -5,6 +5,7 @@
 import ./assembly { Joint }
 import ./bearings
 import ./mobility { Coupling }
+import ./spanning { Leg }
 
 // Rounding can give this much speed to a joint of a small rigid loop. It's safe to be generous,
 // since a joint that's slower is only looked at again.
@@ -12,41 +13,70 @@ const creep = 0.1
 
 data Axle {
   line: Joint,
-  members: List<Size>,       // Positions in the list of couplings.
-  speed_of: Map<Size, F64>,  // Each link's speed along the line, as seen from the first link.
+  members: List<Size>,  // Positions in the list of couplings.
+  legs: List<Leg>,      // How each link but the first is reached from an earlier one.
 }
 
 fn follow_axle(
   couplings: [Coupling],
-  speeds: [F64],
   at_link: Map<Size, List<Size>>,
   start: Size,
   edit is_taken: [Bool],
 ) -> Axle {
-  var axle = Axle { line: couplings[start].joint, members: [], speed_of: Map() }
-  var open: List<(Size, F64)> = [(couplings[start].first, 0.0)]
-  while open.pop() is some((link, speed)) {
-    if axle.speed_of.has(link) { continue }
-    axle.speed_of[link] = speed
+  var axle = Axle { line: couplings[start].joint, members: [], legs: [] }
+  var open: List<Size> = [couplings[start].first], reached = Set.of(open)
+  while open.pop() is some(link) {
     touching = at_link.get(link) else panic("a coupling led to this link")
-    for index in touching {
-      each = couplings[index]
-      if is_taken[index] or not bearings.is_in_line(axle.line, each.joint) { continue }
-      is_taken[index] = true
-      axle.members.push(index)
-      step = speeds[index] * each.joint.axis.dot(axle.line.axis)
-      open.push(
-        if link == each.first { (each.second, speed + step) } else { (each.first, speed - step) }
-      )
+    for edge in touching {
+      each = couplings[edge]
+      if is_taken[edge] or not bearings.is_in_line(axle.line, each.joint) { continue }
+      is_taken[edge] = true
+      axle.members.push(edge)
+      end = if link == each.first { each.second } else { each.first }
+      if reached.has(end) { continue }
+      reached.add(end)
+      axle.legs.push(Leg { edge, start: link, end })
+      open.push(end)
     }
   }
 
   axle
 }
 
+// Each coupling is on just one of these.
+fn axles_among(couplings: [Coupling]) -> List<Axle> {
+  var at_link = Map<Size, List<Size>>()
+  for index, each in couplings {
+    for link in [each.first, each.second] { at_link.get_or_insert(link, []).push(index) }
+  }
+
+  var found = List<Axle>(), is_taken = List.filled(couplings.size, false)
+  for start in 0..couplings.size {
+    if not is_taken[start] {
+      found.push(follow_axle(couplings, at_link, start, edit is_taken))
+    }
+  }
+
+  found
+}
+
+// Each link's speed along the line, as seen from the first link.
+fn Axle.link_speeds(self, couplings: [Coupling], speeds: [F64]) -> Map<Size, F64> {
+  var speed_of = Map<Size, F64>()
+  speed_of[@legs[0].start] = 0.0
+  for leg in @legs {
+    each = couplings[leg.edge]
+    before = speed_of.get(leg.start) else panic("a leg starts at an earlier link")
+    step = speeds[leg.edge] * each.joint.axis.dot(@line.axis)
+    speed_of[leg.end] = if leg.start == each.first { before + step } else { before - step }
+  }
+
+  speed_of
+}
+
 // Couples the links that have nearly the same speed. The widest gap is always left open.
-fn Axle.couple_alike(self) -> List<Coupling> {
-  links = @speed_of.entry_list().sorted_by(link => link.value)
+fn Axle.couple_alike(self, speed_of: Map<Size, F64>) -> List<Coupling> {
+  links = speed_of.entry_list().sorted_by(link => link.value)
   gaps = List.filled_by(links.size - 1, k => links[k + 1].value - links[k].value)
   widest = gaps.find_max_by(gap => gap)
   var alike = List<Coupling>()
@@ -62,19 +92,12 @@ fn Axle.couple_alike(self) -> List<Coupling> {
 // Given each coupling's speed, returns couplings for the links that are still against each other.
 // If anything moves, there are fewer than were given.
 pub fn still_couplings(couplings: [Coupling], speeds: [F64]) -> List<Coupling> {
-  var at_link = Map<Size, List<Size>>()
-  for index, each in couplings {
-    for link in [each.first, each.second] { at_link.get_or_insert(link, []).push(index) }
-  }
-
-  var still = List<Coupling>(), is_taken = List.filled(couplings.size, false)
-  for start in 0..couplings.size {
-    if is_taken[start] { continue }
-    axle = follow_axle(couplings, speeds, at_link, start, edit is_taken)
+  var still = List<Coupling>()
+  for axle in axles_among(couplings) {
     if axle.members.all(index => speeds[index].abs() < creep) {
       still.append(axle.members.map(index => couplings[index]))
     } else {
-      still.append(axle.couple_alike())
+      still.append(axle.couple_alike(axle.link_speeds(couplings, speeds)))
     }
   }
 

@@ -26,7 +26,7 @@ fn search_turns(node_count: Size, edges: [(Int, Int)]) -> List<Int> {
 
 // Returns just enough loops that any other is a sum of these. It adds the edges from the first node
 // outward, and closes each by the shortest way through those before it.
-pub fn basis(node_count: Size, edges: [(Int, Int)]) -> List<List<Crossing>> {
+fn basis(node_count: Size, edges: [(Int, Int)]) -> List<List<Crossing>> {
   turns = search_turns(node_count, edges)
   order = List
     .filled_by(edges.size, edge => edge)
@@ -47,8 +47,21 @@ pub fn basis(node_count: Size, edges: [(Int, Int)]) -> List<List<Crossing>> {
   found
 }
 
+// The same loops, in groups that share no edges, and so don't affect each other.
+pub fn groups(node_count: Size, edges: [(Int, Int)]) -> List<List<List<Crossing>>> {
+  found = basis(node_count, edges)
+  var joined = graph.UnionFind.new()
+  for crossings in found {
+    for each in crossings { _ = joined.union(crossings[0].edge, each.edge) }
+  }
+
+  labels = joined.labels(edges.size)
+  found.group_by(crossings => labels[crossings[0].edge]).values()
+}
+
 test "a ladder's loops are its squares, and a separate pair of edges is a loop too" {
   rails = [(0, 1), (1, 2), (2, 3), (4, 5), (5, 6), (6, 7)]
   edges = rails[..] + [(3, 7), (2, 6), (1, 5), (0, 4), (8, 9), (9, 8)]
   expect basis(10, edges).map(crossings => crossings.size) == [4, 4, 4, 2]
+  expect groups(10, edges).map(group => group.size) == [3, 1]
 }

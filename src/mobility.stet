@@ -102,20 +102,13 @@ pub fn constraints_lost(design: Assembly, built: Robot, cut: Loop) -> Int {
   solve(couplings, [Circuit(couplings, crossings)], likely_rounding).solution.rank - 1
 }
 
-// Loops that share no joints don't affect each other, so they're solved apart.
-fn mechanisms_among(link_count: Size, couplings: [Coupling], rounding: F64) -> List<Mechanism> {
-  ends = couplings.map(each => (Int(each.first), Int(each.second)))
-  circuits = loops.basis(link_count, ends).map(crossings => Circuit(couplings, crossings))
-  var groups = graph.UnionFind.new()
-  for circuit in circuits {
-    for each in circuit.crossings { _ = groups.union(circuit.crossings[0].edge, each.edge) }
-  }
+fn loop_groups(link_count: Size, couplings: [Coupling]) -> List<List<List<Crossing>>> {
+  loops.groups(link_count, couplings.map(each => (Int(each.first), Int(each.second))))
+}
 
-  labels = groups.labels(couplings.size)
-  circuits
-    .group_by(circuit => labels[circuit.crossings[0].edge])
-    .values()
-    .map(group => solve(couplings, group, rounding))
+fn mechanisms_among(link_count: Size, couplings: [Coupling], rounding: F64) -> List<Mechanism> {
+  loop_groups(link_count, couplings)
+    .map(group => solve(couplings, group.map(crossings => Circuit(couplings, crossings)), rounding))
 }
 
 // Returns couplings that hold each other still.
@@ -163,20 +156,22 @@ fn merge_rigid(design: Assembly, body_count: Size, edit body_of: List<Size>, joi
 // Gives each part a number, which is shared by the parts that these joints hold still against it.
 fn bodies(design: Assembly, bolted: Robot, joints: [Size]) -> List<Size> {
   var body_of = bolted.link_of
+  count = bolted.links.size
+  for group in loop_groups(count, couplings_of(design, bolted.link_of, joints)) {
+    own = Set.of(group.flat_map(crossings => crossings.map(each => joints[each.edge])))
+      .keys()
+      .sorted()
 
-  // A door's middle hinge may be on a bracket, which has to join the frame before the door is
-  // judged.
-  undecided = bearings.undecided(couplings_of(design, body_of, joints)).map(k => joints[k])
-  if not undecided.is_empty() {
-    merge_rigid(
-      design,
-      bolted.links.size,
-      edit body_of,
-      joints.filter(index => not undecided.has(index)),
-    )
+    // A door's middle hinge may be on a bracket, which has to join the frame before the door is
+    // judged.
+    undecided = bearings.undecided(couplings_of(design, body_of, own)).map(k => own[k])
+    if not undecided.is_empty() {
+      merge_rigid(design, count, edit body_of, own.filter(index => not undecided.has(index)))
+    }
+
+    merge_rigid(design, count, edit body_of, own)
   }
 
-  merge_rigid(design, bolted.links.size, edit body_of, joints)
   body_of
 }
 
