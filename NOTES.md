@@ -28,6 +28,8 @@
   unsupported loop.
 - Parts are fused if they're fixed together, or are in a loop of unpowered joints that can't move at
   all, such as a pinned triangle.
+- A triangle that's fused alone is fused in any linkage and in any order, even if its pins are loose. What's
+  left is then judged again, with the triangle as one body.
 - A rigid loop with a motor in it is cut at an unpowered joint, and the report warns that the motor is
   jammed. Whatever would be rigid even without that motor is still fused, as far as that keeps the motor.
 - A rigid loop isn't fused if that would leave a loop of motors alone. So two motors on one axis, whose
@@ -48,8 +50,8 @@
 - A part's inertia is used as it is if a principal moment is above the other two together by under 1% of
   all three. A part of 0 mg may have an inertia too, but xx, yy and zz can't be negative.
 - A misalignment under about 0.001 radians, a thousandth of a loop's size or 0.1 mm counts as none.
-  A large linkage is allowed more before it's fused, since the errors of its joints add up. With hundreds
-  of joints in one linkage, those errors can also put the count of its degrees of freedom off.
+  Apart from its triangles, a large linkage is allowed more before it's fused, since the errors of its
+  joints add up. With hundreds of joints in one linkage, those errors can also put the count of its degrees of freedom off.
 - Motion is judged in the pose that's drawn. A linkage that's drawn at a dead point may show more
   degrees of freedom and fewer lost constraints than it has elsewhere, but isn't fused for that. A
   rigid loop that's drawn at one, such as a flat triangle, is cut and not fused.

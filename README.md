@@ -212,6 +212,7 @@ assembly or the other output is only tested.
   model in exact arithmetic, on generated mechanisms of five parts. It also checks that a loose pin or a
   small pinned tab doesn't hide a rigid loop.
 - src/bearings.tests hangs a door on bearings or rails that are only just in line, in any order and with any cut.
+- src/triangles.tests checks that a triangle locks a louvre of any length and order, however thin it can be alone.
 - test/rounded.py checks that linkages of hundreds of parts still move once they're turned and rounded.
 - src/conversion.tests takes generated files with loops and awkward names through to both texts, and
   checks those against the file and each other. It steps each joint to its first stop to check its limits.

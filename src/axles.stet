@@ -60,6 +60,33 @@ fn axles_among(couplings: [Coupling]) -> List<Axle> {
   found
 }
 
+// For each axle, returns a coupling for each two links that it joins by way of others. It leaves
+// out a link that's on just one axle, such as a loose pin, since no other loop goes through that.
+pub fn shortcuts(couplings: [Coupling]) -> List<List<Coupling>> {
+  all = axles_among(couplings)
+  var axle_counts = Map<Size, Int>()
+  for axle in all {
+    axle_counts.increment(axle.legs[0].start)
+    for leg in axle.legs { axle_counts.increment(leg.end) }
+  }
+
+  all.map(axle => {
+    var found = List<Coupling>()
+    var earlier = [axle.legs[0].start].filter(link => axle_counts.get(link) != 1)
+    for leg in axle.legs {
+      if axle_counts.get(leg.end) == 1 { continue }
+      for first in earlier {
+        if first == leg.start { continue }
+        found.push(Coupling { first, second: leg.end, joint: couplings[leg.edge].joint })
+      }
+
+      earlier.push(leg.end)
+    }
+
+    found
+  })
+}
+
 // Each link's speed along the line, as seen from the first link.
 fn Axle.link_speeds(self, couplings: [Coupling], speeds: [F64]) -> Map<Size, F64> {
   var speed_of = Map<Size, F64>()

@@ -47,7 +47,7 @@ fn chains(couplings: [Coupling]) -> List<List<Size>> {
   found
 }
 
-fn sides(first: Size, second: Size) -> (Size, Size) { (min(first, second), max(first, second)) }
+pub fn sides(first: Size, second: Size) -> (Size, Size) { (min(first, second), max(first, second)) }
 
 fn by_sides(couplings: [Coupling]) -> List<List<Coupling>> {
   couplings.group_by(each => sides(each.first, each.second)).values()

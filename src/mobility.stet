@@ -8,6 +8,7 @@ import ./equations
 import ./frames
 import ./loops { Crossing }
 import ./robot { Loop, Robot, Tie }
+import ./triangles
 
 // A drawing's numbers are rounded, so a misalignment of less than this counts as none. It's in
 // radians, or is a fraction of the loop's size. If it's too large, a rigid loop is only cut and
@@ -45,6 +46,11 @@ fn Circuit.new(couplings: [Coupling], take crossings: List<Crossing>) -> Circuit
   var size = smallest_loop_size
   for point in points { size = max(size, (point - origin).length()) }
   Circuit { crossings, origin, size }
+}
+
+// The couplings as a single loop, in which a sign can't change the rank.
+fn Circuit.around(couplings: [Coupling]) -> Circuit {
+  Circuit(couplings, List.filled_by(couplings.size, edge => Crossing { edge, sign: 1.0 }))
 }
 
 // The angular and linear velocity that a joint adds when it moves by a radian, or by one `stroke`.
@@ -94,12 +100,14 @@ pub fn constraints_lost(design: Assembly, built: Robot, cut: Loop) -> Int {
     return if is_repeat { 0 } else { 1 }
   }
 
-  // In a single loop, a sign can't change the rank.
-  couplings = couplings_of(design, built.link_of, joints)
-  crossings = List.filled_by(couplings.size, edge => Crossing { edge, sign: 1.0 })
-
   // One equation only gives the velocity of the cut joint itself.
-  solve(couplings, [Circuit(couplings, crossings)], likely_rounding).solution.rank - 1
+  couplings = couplings_of(design, built.link_of, joints)
+  solve(couplings, [Circuit.around(couplings)], likely_rounding).solution.rank - 1
+}
+
+// Whether no joint of this one loop can move.
+pub fn is_rigid_loop(couplings: [Coupling]) -> Bool {
+  solve(couplings, [Circuit.around(couplings)], safe_rounding).solution.rank == couplings.size
 }
 
 fn loop_groups(link_count: Size, couplings: [Coupling]) -> List<List<List<Crossing>>> {
@@ -138,13 +146,27 @@ fn rigid_among(link_count: Size, take suspects: List<Coupling>) -> List<Coupling
   rigid
 }
 
+// Returns some couplings that are rigid, if any are. The smallest loops are the surest and
+// quickest.
+fn some_rigid(link_count: Size, couplings: [Coupling]) -> List<Coupling> {
+  var rigid = bearings.clashing(couplings)
+  if not rigid.is_empty() { return rigid }
+  shortcuts = axles.shortcuts(bearings.without_repeats(couplings))
+  rigid = bearings.clashing(couplings + shortcuts.flat_map(axle => axle))
+  if rigid.is_empty() {
+    rigid = triangles.rigid_among(shortcuts + couplings.map(each => [each]))
+  }
+
+  if rigid.is_empty() { rigid = rigid_among(link_count, couplings) }
+  rigid
+}
+
 // Merges the parts' bodies wherever these joints hold one still against another.
 fn merge_rigid(design: Assembly, body_count: Size, edit body_of: List<Size>, joints: [Size]) {
   // A new body may complete an axle, and so hold more parts still.
   loop {
     between = couplings_of(design, body_of, joints).filter(each => each.first != each.second)
-    var rigid = bearings.clashing(between)
-    if rigid.is_empty() { rigid = rigid_among(body_count, between) }
+    rigid = some_rigid(body_count, between)
     if rigid.is_empty() { return }
     var merged = graph.UnionFind.new()
     for each in rigid { _ = merged.union(each.first, each.second) }

@@ -80,3 +80,19 @@ expect("stopped chain", SIZE, chain, f"Warnings\n{stuck}")
 cranks = [hinge(0, k, 100 * k, 0) for k in range(2, SIZE // 2)]
 pins = [hinge(k, 1, 100 * k + 30, 80) for k in range(2, SIZE // 2)]
 expect("coupled cranks", SIZE // 2, cranks + pins, "Closed again in the MJCF", welds=len(pins) - 1)
+
+# The same cranks, with the last one bolted.
+bolt = {"type": "fixed", "parts": ["0", str(SIZE // 2 - 1)]}
+expect("bolted cranks", SIZE // 2, cranks + pins + [bolt], f"1 link, 0 joints kept, 0 cut, {2 * len(pins)} locked")
+
+# Each four-bar only becomes a triangle once the one before it is fused.
+row = [{"type": "fixed", "parts": ["0", "1"]}]
+for k in range(3, SIZE, 2):
+    row += [hinge(0, k, 50 * k, 0), hinge(k - 2, k - 1, 50 * k - 100, 50), hinge(k - 1, k, 50 * k, 50)]
+expect("bolted row of four-bars", SIZE, row, f"1 link, 0 joints kept, 0 cut, {len(row) - 1} locked")
+
+# Any two of these arms are joined by their shaft, and each drives the same rocker by a rod.
+arms = [hinge(0, 1, 100, 0)]
+for k in range(2, SIZE, 2):
+    arms += [hinge(0, k, 0, 0), hinge(k, k + 1, 0, 50), hinge(k + 1, 1, 100, 80)]
+expect("arms on one shaft", SIZE, arms, "0 locked", welds=SIZE // 2 - 1)
