@@ -66,6 +66,32 @@ test "one slat that's held still locks a whole louvre, however it's ordered and 
   expect converted.built.links.size == 1 + pin_count + converted.jammed.size
 }
 
+type Slope = Int where -1 <= it <= 1
+
+// Once the stand is fused, there's no triangle left, but the rod can't follow both slats and tie.
+test "a triangle locks a whole louvre by a tie to its rod, in any order" (
+  count: SlatCount,
+  pitch: Pitch,
+  arm: Arm,
+  slope: Slope,
+  seed: u8,
+  angles: [u8; 3],
+) {
+  var rng = random.new(seed)
+  (mast, brace, tie) = (count + 2, count + 3, count + 4)
+  x = pitch * each(count - 1, rng.below(count)) + 20
+  var connections = louvre(count, pitch, arm) + [
+    hinge(frame, mast, at(x, -80)),
+    hinge(mast, brace, at(x + 20, -40)),
+    hinge(brace, frame, at(x + 50, -80)),
+    hinge(mast, tie, at(x + 40, arm + 30 * slope)),
+    hinge(tie, rod, at(x, arm)),
+  ]
+  if seed % 2 == 1 { rng.shuffle(edit connections) }
+  design = assembly_of(count + 5, redrawn(connections, angles, seed))
+  expect conversion.convert(design).built.links.size == 1
+}
+
 type Hundredths = Int where 0 <= it <= 200
 
 // The heights are on both sides of the tolerance.
