@@ -50,8 +50,9 @@
 - A part's inertia is used as it is if a principal moment is above the other two together by under 1% of
   all three. A part of 0 mg may have an inertia too, but xx, yy and zz can't be negative.
 - A misalignment under about 0.001 radians, a thousandth of a loop's size or 0.1 mm counts as none.
-  Apart from its triangles, a large linkage is allowed more before it's fused, since the errors of its
-  joints add up. With hundreds of joints in one linkage, those errors can also put the count of its degrees of freedom off.
+  A large linkage is allowed more before it's fused, since the errors of its joints add up. But its triangles
+  are judged alone, and so are the two short loops between any three neighboring joints of a link.
+  With hundreds of joints in one linkage, the count of its degrees of freedom can be off.
 - Motion is judged in the pose that's drawn. A linkage that's drawn at a dead point may show more
   degrees of freedom and fewer lost constraints than it has elsewhere, but isn't fused for that. A
   rigid loop that's drawn at one, such as a flat triangle, is cut and not fused.

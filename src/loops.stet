@@ -5,7 +5,7 @@ import graph
 // An edge on a loop. The sign is 1 if the loop goes from its first node to its second, or else -1.
 pub data Crossing { edge: Size, sign: F64 }
 
-fn network(node_count: Size, edges: [(Int, Int)]) -> graph.Network {
+pub fn network(node_count: Size, edges: [(Int, Int)]) -> graph.Network {
   graph.Network.undirected(node_count, edges) else panic("each edge is between two of the nodes")
 }
 

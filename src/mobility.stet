@@ -6,6 +6,7 @@ import ./axles
 import ./bearings
 import ./equations
 import ./frames
+import ./hubs
 import ./loops { Crossing }
 import ./robot { Loop, Robot, Tie }
 import ./triangles
@@ -151,13 +152,18 @@ fn rigid_among(link_count: Size, take suspects: List<Coupling>) -> List<Coupling
 fn some_rigid(link_count: Size, couplings: [Coupling]) -> List<Coupling> {
   var rigid = bearings.clashing(couplings)
   if not rigid.is_empty() { return rigid }
-  shortcuts = axles.shortcuts(bearings.without_repeats(couplings))
+  distinct = bearings.without_repeats(couplings)
+  shortcuts = axles.shortcuts(distinct)
   rigid = bearings.clashing(couplings + shortcuts.flat_map(axle => axle))
   if rigid.is_empty() {
     rigid = triangles.rigid_among(shortcuts + couplings.map(each => [each]))
   }
 
   if rigid.is_empty() { rigid = rigid_among(link_count, couplings) }
+  if rigid.is_empty() {
+    rigid = hubs.neighborhoods(link_count, distinct).flat_map(few => rigid_among(link_count, few))
+  }
+
   rigid
 }
 
