@@ -229,3 +229,85 @@ test "a motor on a bolted louvre is jammed, and the rest is fused" with scenario
     "{start}\n\n{locked_slats(1, 12)}\n\n{warnings}",
   )
 }
+
+test "a five-bar's motor with a mistyped axis is jammed" with scenarios {
+  source = assembly_text("frame", blocks(["frame", "a", "b", "c", "d"]), `
+    {"name": "left", "type": "hinge", "parts": ["frame", "a"],
+     "point_mm": [0, 0, 0], "axis": [1, 0, 0],
+     "motor": {"torque_nm": 2, "speed_deg_s": 180}},
+    {"name": "ab", "type": "hinge", "parts": ["a", "b"],
+     "point_mm": [-40, 90, 0], "axis": [0, 0, 1]},
+    {"name": "bc", "type": "hinge", "parts": ["b", "c"],
+     "point_mm": [50, 170, 0], "axis": [0, 0, 1]},
+    {"name": "cd", "type": "hinge", "parts": ["c", "d"],
+     "point_mm": [140, 90, 0], "axis": [0, 0, 1]},
+    {"name": "right", "type": "hinge", "parts": ["frame", "d"],
+     "point_mm": [100, 0, 0], "axis": [0, 0, 1],
+     "motor": {"torque_nm": 2, "speed_deg_s": 180}}
+    `)
+  printed = `
+    t: 5 parts, 5 links, 4 joints kept, 1 cut, 0 locked
+    Mass: 5,000 mg in the parts, 5,000 mg in the links
+    Degrees of freedom: 1 in the assembly as drawn, 4 in the tree
+
+    Link   Parent  Joint      Mass  Parts
+    frame  -       -      1,000 mg  frame
+    a      frame   left   1,000 mg  a
+    d      frame   right  1,000 mg  d
+    b      a       ab     1,000 mg  b
+    c      b       bc     1,000 mg  c
+
+    Cut joints
+      cd: a hinge between the parts c and d
+        Rest of its loop: bc, ab, left, right
+        Constraints lost: 3, which kept these points together and these axes in line
+        Point in link c: 0.09 -0.08 0 m
+        Point in link d: 0.04 0.09 0 m
+        Axis in both links: 0 0 1
+
+    Warnings
+      Powered joint left can move in the tree, but the assembly jams it.
+    `
+  check_report(source, printed)
+}
+
+test "a triangle is fused, though it has a slider along one pin" with scenarios {
+  source = assembly_text("frame", blocks(["frame", "mast", "brace", "bush", "pin"]), `
+    {"name": "foot", "type": "hinge", "parts": ["frame", "mast"],
+     "point_mm": [0, 0, 0], "axis": [0, 0, 1]},
+    {"name": "heel", "type": "hinge", "parts": ["frame", "brace"],
+     "point_mm": [100, 0, 0], "axis": [0, 0, 1]},
+    {"name": "outer", "type": "hinge", "parts": ["brace", "bush"],
+     "point_mm": [0, 150, 0], "axis": [0, 0, 1]},
+    {"name": "play", "type": "slider", "parts": ["bush", "pin"],
+     "point_mm": [0, 150, 0], "axis": [0, 0, 1], "limits_mm": [-50, 50]},
+    {"name": "inner", "type": "hinge", "parts": ["pin", "mast"],
+     "point_mm": [0, 150, 0], "axis": [0, 0, 1]}
+    `)
+  printed = `
+    t: 5 parts, 2 links, 1 joint kept, 1 cut, 3 locked
+    Mass: 5,000 mg in the parts, 5,000 mg in the links
+    Degrees of freedom: 1 in the assembly as drawn, 1 in the tree
+
+    Link   Parent  Joint      Mass  Parts
+    frame  -       -      3,000 mg  frame
+                                    mast
+                                    brace
+    bush   frame   outer  2,000 mg  bush
+                                    pin
+
+    Cut joints
+      inner: a hinge between the parts pin and mast
+        Rest of its loop: outer
+        Constraints lost: none, as the rest of the loop allows just the same motion
+        Point in link bush: 0 0 0 m
+        Point in link frame: 0 0.15 0 m
+        Axis in both links: 0 0 1
+
+    Locked joints, whose parts can't move against each other and are fused
+      foot: a hinge between the parts frame and mast
+      heel: a hinge between the parts frame and brace
+      play: a slider between the parts bush and pin
+    `
+  check_report(source, printed)
+}
