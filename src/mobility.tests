@@ -380,7 +380,46 @@ fn join_groups(parts: [PartNumber], group_of: [Size], line: Sketch) -> List<Sket
   })
 }
 
-// Tries every set of parts, and bolts it together if the lines between them leave it no freedom.
+// Every plane that the model's joints can move in is across one of these.
+const model_normals = [[0, 0, 1], [0, 1, 0], [1, 0, 0], [1, 1, 0], [1, -1, 0]]
+
+// Whether it only turns about the normal, or only slides across it unless `may_rise`.
+fn Sketch.keeps_to(self, normal: [Int; 3], may_rise: Bool) -> Bool {
+  axis = model_axes[@axis]
+  match @kind {
+    :bolt => true
+    :rail => may_rise or [0, 1, 2].sum(k => axis[k] * normal[k]) == 0
+    :pin | :motor => axis == normal
+  }
+}
+
+// Two parts that a line joins, and that are also joined within a kind of motion that the line
+// leaves.
+fn stuck_parts(connections: [Sketch]) -> List<PartNumber>? {
+  body_of = groups_along(connections, bolt(0, 0))
+  for normal in model_normals {
+    for may_rise in [false, true] {
+      within =
+        connections.filter(each => each.keeps_to(normal, may_rise)).map(each => each.bolted())
+      side_of = groups_along(within, bolt(0, 0))
+      for line in connections.filter(each => not each.keeps_to(normal, may_rise)) {
+        axle_of = groups_along(connections, line)
+        for a in model_parts {
+          b = model_parts.first_where(b => {
+            body_of[a] != body_of[b] and axle_of[a] == axle_of[b] and side_of[a] == side_of[b]
+          }) else continue
+
+          return [a, b]
+        }
+      }
+    }
+  }
+
+  none
+}
+
+// Tries every set of parts, and bolts it together if the lines between them leave it no freedom. It
+// bolts parts that are stuck too.
 fn exact_bodies(take connections: List<Sketch>) -> List<Size> {
   sets = List.filled_by(32, bits => model_parts.filter(part => (bits >> part) & 1 == 1))
   lines = connections.group_by(each => each.motion()).values().map(same => same[0]) + [bolt(0, 0)]
@@ -390,7 +429,9 @@ fn exact_bodies(take connections: List<Sketch>) -> List<Size> {
       if parts.all(part => body_of[part] == body_of[parts[0]]) { return false }
       inside = lines.flat_map(line => join_groups(parts, groups_along(connections, line), line))
       exact_freedoms(inside) == 6 * (model_part_count - parts.size + 1)
-    }) else return body_of
+    })
+      else stuck_parts(connections)
+      else return body_of
 
     connections += rigid[1..].map(part => bolt(rigid[0], part))
   }
