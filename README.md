@@ -38,7 +38,12 @@ is, and a strict simulator may refuse it.
 There are some things that joint-tree doesn't find:
 - Parts that are kept in step only by a moving linkage, such as two arms that matching parallelograms
   drive from one crank, aren't fused. Their loops are cut and reported.
-- A motor that's jammed by a ball-ended strut, with hinges for its ball ends, gets no warning.
+- In a loop that can move, a stuck joint is only sure to be found if it leaves the plane of the rest, or is a
+  hinge whose loop otherwise has only sliders. Others may not be fused, and a motor there gets no warning.
+  Examples are two mistyped axes on one loop, one that misses the center of a spherical linkage, and a mast
+  that's held by a ball-ended strut, with hinges for its ball ends.
+- A rigid loop that's drawn flat, such as a triangle with its pins in a row, looks like a piston at dead
+  center, and isn't fused. Nor is a large linkage that's only just rigid, if no small part of it is.
 - Stops that meet only through a linkage, such as those on a parallelogram's two cranks, get no warning.
   Only bearings or rails that are in line between the same two links are compared, whether kept or cut.
 
@@ -213,6 +218,7 @@ assembly or the other output is only tested.
   small pinned tab doesn't hide a rigid loop.
 - src/bearings.tests hangs a door on bearings or rails that are only just in line, in any order and with any cut.
 - src/triangles.tests checks that a triangle locks a louvre of any length and order, however thin it can be alone.
+- src/stuck.tests checks that a stuck joint acts as a bolt would, and that one which only pauses stays free.
 - test/rounded.py checks that linkages of hundreds of parts still move once they're turned and rounded.
 - src/conversion.tests takes generated files with loops and awkward names through to both texts, and
   checks those against the file and each other. It steps each joint to its first stop to check its limits.

@@ -9,6 +9,7 @@ import ./frames
 import ./hubs
 import ./loops { Crossing }
 import ./robot { Loop, Robot, Tie }
+import ./stuck
 import ./triangles
 
 // A drawing's numbers are rounded, so a misalignment of less than this counts as none. It's in
@@ -20,7 +21,7 @@ pub const smallest_loop_size = 0.1  // In meters, so that 0.1 mm is always withi
 // What each joint is off by, in the same units, with the digits that README.md asks for. In a large
 // linkage that adds up to more than the tolerance. Counts go by the likely figure, and fusing by
 // the safe one.
-const likely_rounding = 1.5e-4
+pub const likely_rounding = 1.5e-4
 const safe_rounding = tolerance
 
 // A joint between two links.
@@ -111,12 +112,32 @@ pub fn is_rigid_loop(couplings: [Coupling]) -> Bool {
   solve(couplings, [Circuit.around(couplings)], safe_rounding).solution.rank == couplings.size
 }
 
-fn loop_groups(link_count: Size, couplings: [Coupling]) -> List<List<List<Crossing>>> {
-  loops.groups(link_count, couplings.map(each => (Int(each.first), Int(each.second))))
+// Whether the rest of a loop has a motion, as drawn, that lets its last joint move.
+pub fn can_follow(rest: [Coupling], last: Coupling) -> Bool {
+  couplings = rest + [last]
+  whole = Circuit.around(couplings)
+  open = Circuit { ..whole, crossings: whole.crossings[..rest.size] }
+  solve(couplings, [whole], safe_rounding).solution.rank
+    <= solve(couplings, [open], safe_rounding).solution.rank
+}
+
+fn ends_of(couplings: [Coupling]) -> List<(Int, Int)> {
+  couplings.map(each => (Int(each.first), Int(each.second)))
+}
+
+pub fn network_of(link_count: Size, couplings: [Coupling]) -> graph.Network {
+  loops.network(link_count, ends_of(couplings))
+}
+
+// The positions of the couplings on each group of loops, in order.
+pub fn on_loops(link_count: Size, couplings: [Coupling]) -> List<List<Size>> {
+  loops.groups(link_count, ends_of(couplings)).map(group => {
+    Set.of(group.flat_map(crossings => crossings.map(each => each.edge))).keys().sorted()
+  })
 }
 
 fn mechanisms_among(link_count: Size, couplings: [Coupling], rounding: F64) -> List<Mechanism> {
-  loop_groups(link_count, couplings)
+  loops.groups(link_count, ends_of(couplings))
     .map(group => solve(couplings, group.map(crossings => Circuit(couplings, crossings)), rounding))
 }
 
@@ -154,9 +175,14 @@ fn some_rigid(link_count: Size, couplings: [Coupling]) -> List<Coupling> {
   if not rigid.is_empty() { return rigid }
   distinct = bearings.without_repeats(couplings)
   shortcuts = axles.shortcuts(distinct)
-  rigid = bearings.clashing(couplings + shortcuts.flat_map(axle => axle))
+  indirect = shortcuts.flat_map(axle => axle)
+  rigid = bearings.clashing(couplings + indirect)
   if rigid.is_empty() {
     rigid = triangles.rigid_among(shortcuts + couplings.map(each => [each]))
+  }
+
+  if rigid.is_empty() {
+    rigid = stuck.among(link_count, distinct, distinct + indirect)
   }
 
   if rigid.is_empty() { rigid = rigid_among(link_count, couplings) }
@@ -185,10 +211,8 @@ fn merge_rigid(design: Assembly, body_count: Size, edit body_of: List<Size>, joi
 fn bodies(design: Assembly, bolted: Robot, joints: [Size]) -> List<Size> {
   var body_of = bolted.link_of
   count = bolted.links.size
-  for group in loop_groups(count, couplings_of(design, bolted.link_of, joints)) {
-    own = Set.of(group.flat_map(crossings => crossings.map(each => joints[each.edge])))
-      .keys()
-      .sorted()
+  for group in on_loops(count, couplings_of(design, bolted.link_of, joints)) {
+    own = group.map(k => joints[k])
 
     // A door's middle hinge may be on a bracket, which has to join the frame before the door is
     // judged.
