@@ -9,7 +9,8 @@
 2. The links together weigh what the parts weigh, to the milligram.
 3. Every link except the base has exactly one parent, and following parents leads to the base.
 4. A powered joint is never cut. A loop is unsupported just when it has a motor and no unpowered joint.
-5. Parts that are fixed together share a link, and parts that can move against each other never do.
+5. Parts that are fixed together share a link, and parts that can move against each other never do. A motor
+   that can turn is never called jammed. Both hold in a turned and rounded export too.
 6. No joint vanishes silently: it's in the robot description, or else the report says what became of it.
 7. The robot has its joints, axes and balance points where the assembly has them.
 8. A valid assembly is only refused for an unsupported loop, or a part that isn't connected to the base.
@@ -18,10 +19,11 @@
 10. Every cut joint that has limits is reported as either passing them on or losing them, never both.
 11. With its equalities held, the MJCF can take just the poses that the assembly can, within all its stops.
 12. The MJCF's bodies weigh what the parts weigh, to the milligram, and a link with its copies has the
-    link's balance point and inertia.
+    link's balance point and inertia, as nearly as they're written.
 13. No two bodies share a name, and every powered joint has exactly one actuator.
 14. Every joint that `--cut` names is either cut or warned of, never both.
 15. `--cut` never changes which parts share a link, or the poses that the MJCF can take.
+16. Every inertia that's written for a link with no warning, or for its copies, is one that a body can have.
 
 ## Other rules
 - A fixed connection is never cut. So a powered joint whose two sides are also bolted together is an
@@ -73,6 +75,9 @@
 - A link with no mass has no inertial element. It gets a warning, as does one with no inertia about
   some axis. Any other link gets one if its combined inertia has a principal moment above the other two
   together by more than a millionth of all three.
+- An inertia is written to 12 places of a kg m², or to 18 if xx, yy and zz are all under 1e-6. If its link
+  has no warning, and those exact digits have a principal moment of 0 or less, or one above the other two
+  together, it gets at least 13 digits of the moments' sum. If it's flat too, each moment gains 2e-6 of the sum.
 - Warnings of jammed motors come first, and then those of joints with no travel, each in the file's
   order. Those of links follow, in the table's order. Last are those of named joints that aren't cut,
   once each, in the file's order.

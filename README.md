@@ -33,7 +33,9 @@ so are any two that a chain of such steps joins, like a door's outer hinges by w
 
 The report warns of a jammed motor, of a joint whose stops meet, and of a link with no mass, no inertia
 about some axis, or an inertia that no real body has. Rounding can cause the last. It's written as it
-is, and a strict simulator may refuse it.
+is, and a strict simulator may refuse it. Any other link and its copies are written with inertias that a body
+can have. Where that needs it, the figures get more places, or move by under a hundred-thousandth of the
+three moments' sum.
 
 There are some things that joint-tree doesn't find:
 - Parts that are kept in step only by a moving linkage, such as two arms that matching parallelograms
@@ -194,6 +196,9 @@ The proof stops at the lists of bodies and actuators. Writing them in the file i
 the welds, ranges, motor figures and meshes. So it's only tested that the MJCF can take just the assembly's
 poses.
 
+**Inertias** (src/inertias.stet). That the figures of a link with no warning are possible isn't proved, but is
+checked exactly each time that they're written. How little they move is only tested.
+
 **The report's text** (src/report_rules.stet):
 - Both totals on its Mass line are the parts' total.
 - Its table has each part once, under its link, with the link's mass, parent and joint, by the same
@@ -222,6 +227,7 @@ assembly or the other output is only tested.
 - test/rounded.py checks that linkages of hundreds of parts still move once they're turned and rounded.
 - src/conversion.tests takes generated files with loops and awkward names through to both texts, and
   checks those against the file and each other. It steps each joint to its first stop to check its limits.
+- test/inertias.py reads back the inertias of thin and flat links and their copies, in exact arithmetic.
 - test/posed.py reads back the URDF of 900 random parts with an XML parser, poses it, and compares it
   with the assembly in that pose.
 - test/closed.py reads back the MJCF of hundreds of random assemblies with loops, and poses it. It checks

@@ -43,7 +43,7 @@ pub fn combine(parts: [Part]) -> Balance? {
   Balance { center, inertia }
 }
 
-fn trace(matrix: Matrix) -> F64 { matrix.x.x + matrix.y.y + matrix.z.z }
+pub fn trace(matrix: Matrix) -> F64 { matrix.x.x + matrix.y.y + matrix.z.z }
 
 // Whether all the eigenvalues of a symmetric matrix are above `floor`. It goes by the pivots of an
 // elimination, since a thin strip's determinant loses too many digits.
@@ -57,7 +57,7 @@ fn exceeds(matrix: Matrix, floor: F64) -> Bool {
 
 // Whether a principal moment is above the other two together, by at least this share of all three.
 // No real body has such a moment, and a thin plate is just at the bound.
-fn has_excess_moment(inertia: Matrix, share: F64) -> Bool {
+pub fn has_excess_moment(inertia: Matrix, share: F64) -> Bool {
   spread = Matrix.identity() * (trace(inertia) / 2.0) - inertia
   inertia != Matrix.from_scale(Vector.zero())
     and not exceeds(spread, -share / 2.0 * trace(inertia).abs())

@@ -1,8 +1,9 @@
 // Writes the robot in MJCF, MuJoCo's format, with its loops closed.
-import ./assembly { Assembly, Limits, Matrix, Motor, Part, Vector }
+import ./assembly { Assembly, Limits, Motor, Part, Vector }
 import ./balance { Balance }
 import ./bodies { Body }
 import ./frames { Frame }
+import ./inertias { Figures }
 import ./numbers { decimal, kilograms, triple }
 import ./robot { Robot }
 import ./rules
@@ -44,21 +45,16 @@ fn Model.is_held(self, connection: Size) -> Bool {
   @limits[connection] is some(ends) and range(ends.lower, ends.upper) == "0 0"
 }
 
-fn full_inertia(inertia: Matrix) -> Text {
-  places = numbers.places_for(inertia)
-  entries = [inertia.x.x, inertia.y.y, inertia.z.z, inertia.y.x, inertia.z.x, inertia.z.y]
-  entries.map(entry => decimal(entry, places)).join(" ")
-}
-
 fn Model.add_inertial(self, edit out: Writer, number: Size) {
   body = @bodies[number]
   if body.mass == 0 { return }
   whole = @balances[body.link] else panic("a body only has mass if its link does")
   share = F64(body.mass) / F64(@built.links[body.link].mass)
+  Figures { xx, yy, zz, xy, xz, yz } = inertias.figures(whole.inertia, share)
   out.add("inertial", [
     ("pos", triple(@frames[number].local(whole.center))),
     ("mass", kilograms(body.mass)),
-    ("fullinertia", full_inertia(whole.inertia * share)),
+    ("fullinertia", "{xx} {yy} {zz} {xy} {xz} {yz}"),
   ])
 }
 

@@ -1,4 +1,5 @@
 import vectors { vec3 }
+import ./assembly { Matrix }
 import ./samples { assembly_of, fixed, hinge, limited, powered, slider }
 
 fn model_of(design: Assembly) -> Text { write(design, robot.build(design)) }

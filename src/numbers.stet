@@ -1,10 +1,10 @@
 // Writes numbers for the robot description and the report, without the noise in their last bits.
-import ./assembly { Matrix, Milligrams, Vector }
+import ./assembly { Milligrams, Vector }
 import ./urdf_rules
 
 // Nine places of a meter are a nanometer.
 pub fn decimal(value: F64, places: Int = 9) -> Text {
-  require 1 <= places <= 18
+  require 1 <= places <= 100
 
   var digits = value.to_fixed(places)
   while digits.ends_with("0") { _ = digits.pop() }
@@ -13,12 +13,6 @@ pub fn decimal(value: F64, places: Int = 9) -> Text {
 
 pub fn triple(vector: Vector) -> Text {
   "{decimal(vector.x)} {decimal(vector.y)} {decimal(vector.z)}"
-}
-
-// A screw's inertia is far below a billionth of a kg m², so a small one gets more places.
-pub fn places_for(inertia: Matrix) -> Int {
-  largest = max(inertia.x.x, max(inertia.y.y, inertia.z.z))
-  if largest < 1e-6 { 18 } else { 12 }
 }
 
 // This is exact, since it never goes through a float.

@@ -4,6 +4,7 @@ part proofs/urdf
 import ./assembly { Assembly, Joint, Limits, Matrix, Milligrams, Motor, Part }
 import ./balance
 import ./frames { Frame }
+import ./inertias { Figures }
 import ./numbers { decimal, kilograms, triple }
 import ./robot { Link, Robot }
 import ./rules
@@ -61,17 +62,8 @@ fn open_joint(edit lines: List<Line>, name: Str, kind: Str, parent: Str, child: 
 fn inertia_element(inertia: Matrix) -> Text {
   claim result.starts_with("<inertia")
 
-  places = numbers.places_for(inertia)
-  entries = [
-    ("ixx", inertia.x.x),
-    ("ixy", inertia.y.x),
-    ("ixz", inertia.z.x),
-    ("iyy", inertia.y.y),
-    ("iyz", inertia.z.y),
-    ("izz", inertia.z.z),
-  ]
-  attributes = entries.map(((name, value)) => "{name}=\"{decimal(value, places)}\"")
-  "<inertia {attributes.join(" ")}/>"
+  Figures { xx, yy, zz, xy, xz, yz } = inertias.figures(inertia)
+  "<inertia ixx=\"{xx}\" ixy=\"{xy}\" ixz=\"{xz}\" iyy=\"{yy}\" iyz=\"{yz}\" izz=\"{zz}\"/>"
 }
 
 fn add_mesh(edit lines: List<Line>, part: Part, frame: Frame) {

@@ -41,7 +41,7 @@ def plate(scale):
 
 
 def row(_):
-    step = triple(100)
+    step = triple(20)
     return [part([round(k * each, 2) for each in step]) for k in range(3)]
 
 
