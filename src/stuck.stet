@@ -76,16 +76,22 @@ fn Confine.stuck_among(
   within = couplings.filter(each => @allows(each.joint))
   var joined = graph.UnionFind.new()
   for each in within { _ = joined.union(each.first, each.second) }
-  suspects.filter(each => {
-    if @allows(each.joint) or joined.find(each.first) != joined.find(each.second) { return false }
-    way = mobility.network_of(link_count, within)
-        .shortest_path(each.first, each.second, List.filled(within.size, u32(1)))
-      else panic("its ends are joined")
-    @stops(way.edges.map(edge => within[edge]), each)
+  closing = suspects.filter(each => {
+    not @allows(each.joint) and joined.find(each.first) == joined.find(each.second)
+  })
+
+  if closing.is_empty() { return [] }
+  (network, costs) = (mobility.network_of(link_count, within), List.filled(within.size, u32(1)))
+  var held = graph.UnionFind.new()
+  closing.filter(each => {
+    if held.find(each.first) == held.find(each.second) { return false }
+    way = network.shortest_path(each.first, each.second, costs) else panic("its ends are joined")
+    @stops(way.edges.map(edge => within[edge]), each) and held.union(each.first, each.second)
   })
 }
 
-// Returns those of the suspects that a loop through `couplings` keeps from moving.
+// Returns suspects that a loop through `couplings` keeps from moving. It may leave out one whose
+// links the others already join.
 pub fn among(link_count: Size, couplings: [Coupling], suspects: [Coupling]) -> List<Coupling> {
   confines(link_count, couplings)
     .flat_map(confine => confine.stuck_among(link_count, couplings, suspects))

@@ -96,3 +96,12 @@ arms = [hinge(0, 1, 100, 0)]
 for k in range(2, SIZE, 2):
     arms += [hinge(0, k, 0, 0), hinge(k, k + 1, 0, 50), hinge(k + 1, 1, 100, 80)]
 expect("arms on one shaft", SIZE, arms, "0 locked", welds=SIZE // 2 - 1)
+
+# A row of five-bars, each with its first hinge mistyped. Those hinges are all on one axle.
+mistyped = []
+for k in range(1, SIZE - 3, 4):
+    x = 75 * k
+    mistyped += [{**hinge(max(k - 4, 0), k, x, 0), "axis": [1, 0, 0]}, hinge(k, k + 1, x - 40, 90)]
+    mistyped += [hinge(k + 1, k + 2, x + 50, 170), hinge(k + 2, k + 3, x + 140, 90), hinge(k + 3, 0, x + 100, 0)]
+count = len(mistyped) // 5
+expect("mistyped five-bars", 4 * count + 1, mistyped, f"{count} cut, {count} locked", welds=count)
