@@ -3,6 +3,9 @@
 ## Open questions
 - When cut bearings' stops meet, the ticket warns of "the first of them in the file". Does a bearing with
   no limits count? For now it doesn't, since it has none to lose.
+- If all of a joint's bearings are cut, the MJCF closes each on its own axis, as the ticket leaves it. Where
+  they're only just in line, the welds have to give by that much, which strains rule 15. Should they share
+  one axis? For now each stays where the assembly has it, by rule 7.
 
 ## Rules that must always hold
 1. Every part belongs to exactly one link.
@@ -32,9 +35,9 @@
   all, such as a pinned triangle.
 - A triangle that's fused alone is fused in any linkage and in any order, even if its pins are loose. What's
   left is then judged again, with the triangle as one body.
-- A joint is stuck, even if the rest of its loop moves, when it leaves the plane that the rest moves in. So
-  is a hinge whose loop otherwise has only sliders, and hinges that are parallel to each other but not to
-  it. It's then like any rigid joint. It has to be off by over 0.002 radians, and by more if the rest is too.
+- Even if the rest of its loop moves, a joint is stuck if it leaves the plane that the rest moves in. So is a
+  hinge whose loop otherwise has only sliders, or those and hinges that all point one other way. It's then
+  like any rigid joint. It has to be off by over 0.002 radians, and by more if the rest is a little off too.
 - A rigid loop with a motor in it is cut at an unpowered joint, and the report warns that the motor is
   jammed. Whatever would be rigid even without that motor is still fused, as far as that keeps the motor.
 - A rigid loop isn't fused if that would leave a loop of motors alone. So two motors on one axis, whose

@@ -45,7 +45,7 @@ There are some things that joint-tree doesn't find:
   Examples are two mistyped axes on one loop, one that misses the center of a spherical linkage, and a mast
   that's held by a ball-ended strut, with hinges for its ball ends.
 - A rigid loop that's drawn flat, such as a triangle with its pins in a row, looks like a piston at dead
-  center, and isn't fused. Nor is a large linkage that's only just rigid, if no small part of it is.
+  center, and isn't fused. A large linkage that's only just rigid may not be either, if no small part of it is.
 - Stops that meet only through a linkage, such as those on a parallelogram's two cranks, get no warning.
   Only bearings or rails that are in line between the same two links are compared, whether kept or cut.
 
@@ -135,7 +135,7 @@ NOTES.md has the finer rules.
 The proofs cover every run that finishes. They don't rule out a panic or an endless loop.
 
 Nothing that's worked out from the geometry is proved. It's only tested which parts are rigid, which motors
-are jammed and which cuts are a second bearing or rail. So are the degrees of freedom, lost constraints,
+are jammed and which bearings or rails are in line. So are the degrees of freedom, lost constraints,
 balance points, inertias, and the places and axes of joints. The rules below take those answers as given.
 
 **Reading** (src/assembly_file.stet). If a file is accepted, the assembly has its base, its parts with
@@ -236,5 +236,5 @@ assembly or the other output is only tested.
 
 No test loads the URDF or the MJCF in a real simulator.
 
-A thousand parts usually take a fraction of a second. If they're all in one truss or linkage, they can take
-from a few seconds to half a minute.
+A thousand parts usually take a fraction of a second. If they're all in one linkage, they can take from a
+second to half a minute.

@@ -1,5 +1,7 @@
 # Reviews
 
+Bugs 1 to 6 below have been fixed, and so has the flat link whose largest moment was written too large.
+
 ## 2027-01-08, of commit 79ded71
 
 ### What was tried
