@@ -4,7 +4,7 @@
 // moves.
 import ./assembly { Joint }
 import ./bearings
-import ./mobility { Coupling }
+import ./linkage { Coupling }
 import ./spanning { Leg }
 
 // Rounding can give this much speed to a joint of a small rigid loop. It's safe to be generous,

@@ -3,8 +3,9 @@
 // comes first, or is cut.
 import ./assembly { Assembly, Joint }
 import ./frames
-import ./mobility { Coupling, smallest_loop_size, tolerance }
+import ./linkage { Coupling, sides }
 import ./robot { Robot }
+import ./tolerances { smallest_loop_size, tolerance }
 
 // Each coordinate is measured by itself, as it is in a loop's equations.
 fn misalignment(a: Joint, b: Joint) -> F64 {
@@ -46,8 +47,6 @@ fn chains(couplings: [Coupling]) -> List<List<Size>> {
 
   found
 }
-
-pub fn sides(first: Size, second: Size) -> (Size, Size) { (min(first, second), max(first, second)) }
 
 fn by_sides(couplings: [Coupling]) -> List<List<Coupling>> {
   couplings.group_by(each => sides(each.first, each.second)).values()

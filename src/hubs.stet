@@ -1,13 +1,13 @@
 // A hub is a link with many joints, such as a louvre's rod. The loops of a whole linkage may go
 // between far ends of it, and then a lock that's plain between neighbors can pass for rounding.
-import ./mobility { Coupling }
+import ./linkage { Coupling }
 
 // With fewer joints, a link has only one set of three to look at.
 const fewest_joints = 4
 
 // For each joint of each hub, returns two short loops: from it to each of the hub's nearest two.
 pub fn neighborhoods(link_count: Size, couplings: [Coupling]) -> List<List<Coupling>> {
-  network = mobility.network_of(link_count, couplings)
+  network = linkage.network_of(link_count, couplings)
   var at_link = List.filled(link_count, List<(Size, Size)>())
   for edge, each in couplings {
     at_link[each.first].push((edge, each.second))

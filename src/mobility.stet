@@ -7,33 +7,12 @@ import ./bearings
 import ./equations
 import ./frames
 import ./hubs
+import ./linkage { Coupling, couplings_of }
 import ./loops { Crossing }
 import ./robot { Loop, Robot, Tie }
 import ./stuck
+import ./tolerances { likely_rounding, safe_rounding, smallest_loop_size, tolerance }
 import ./triangles
-
-// A drawing's numbers are rounded, so a misalignment of less than this counts as none. It's in
-// radians, or is a fraction of the loop's size. If it's too large, a rigid loop is only cut and
-// reported, but if it's too small, a linkage that moves is fused.
-pub const tolerance = 1e-3
-pub const smallest_loop_size = 0.1  // In meters, so that 0.1 mm is always within the tolerance.
-
-// What each joint is off by, in the same units, with the digits that README.md asks for. In a large
-// linkage that adds up to more than the tolerance. Counts go by the likely figure, and fusing by
-// the safe one.
-pub const likely_rounding = 1.5e-4
-const safe_rounding = tolerance
-
-// A joint between two links.
-pub data Coupling { first: Size, second: Size, joint: Joint }
-
-fn couplings_of(design: Assembly, link_of: [Size], joints: [Size]) -> List<Coupling> {
-  joints.map(index => Coupling {
-    first: link_of[design.connections[index].first],
-    second: link_of[design.connections[index].second],
-    joint: frames.joint_at(design, index),
-  })
-}
 
 // Distances on a loop are taken from `origin`, in units of `size`, so they compare with angles.
 data Circuit { crossings: List<Crossing>, origin: Vector, size: F64 }
@@ -121,23 +100,8 @@ pub fn can_follow(rest: [Coupling], last: Coupling) -> Bool {
     <= solve(couplings, [open], safe_rounding).solution.rank
 }
 
-fn ends_of(couplings: [Coupling]) -> List<(Int, Int)> {
-  couplings.map(each => (Int(each.first), Int(each.second)))
-}
-
-pub fn network_of(link_count: Size, couplings: [Coupling]) -> graph.Network {
-  loops.network(link_count, ends_of(couplings))
-}
-
-// The positions of the couplings on each group of loops, in order.
-pub fn on_loops(link_count: Size, couplings: [Coupling]) -> List<List<Size>> {
-  loops.groups(link_count, ends_of(couplings)).map(group => {
-    Set.of(group.flat_map(crossings => crossings.map(each => each.edge))).keys().sorted()
-  })
-}
-
 fn mechanisms_among(link_count: Size, couplings: [Coupling], rounding: F64) -> List<Mechanism> {
-  loops.groups(link_count, ends_of(couplings))
+  linkage.loop_groups(link_count, couplings)
     .map(group => solve(couplings, group.map(crossings => Circuit(couplings, crossings)), rounding))
 }
 
@@ -211,7 +175,7 @@ fn merge_rigid(design: Assembly, body_count: Size, edit body_of: List<Size>, joi
 fn bodies(design: Assembly, bolted: Robot, joints: [Size]) -> List<Size> {
   var body_of = bolted.link_of
   count = bolted.links.size
-  for group in on_loops(count, couplings_of(design, bolted.link_of, joints)) {
+  for group in linkage.on_loops(count, couplings_of(design, bolted.link_of, joints)) {
     own = group.map(k => joints[k])
 
     // A door's middle hinge may be on a bracket, which has to join the frame before the door is

@@ -3,7 +3,9 @@
 // every pose, so a joint that would take their loop out of it can never move.
 import graph
 import ./assembly { Joint, Vector }
-import ./mobility { Coupling, tolerance }
+import ./linkage { Coupling }
+import ./mobility
+import ./tolerances { likely_rounding, tolerance }
 
 // The kinds of motion that a chain of joints can never leave, if each of them is within it.
 type Confine =
@@ -30,7 +32,7 @@ fn Confine.allows(self, joint: Joint) -> Bool { @departure(joint) <= leeway }
 // far away are nearly parallel too, and yet their loop can move. So the loop's equations decide,
 // unless the rest is only off by rounding, and the last by far more.
 fn Confine.stops(self, rest: [Coupling], last: Coupling) -> Bool {
-  negligible = min(2.0 * mobility.likely_rounding, @departure(last.joint) / 50.0)
+  negligible = min(2.0 * likely_rounding, @departure(last.joint) / 50.0)
   rest.all(each => @departure(each.joint) <= negligible) or not mobility.can_follow(rest, last)
 }
 
@@ -46,7 +48,7 @@ fn distinct(directions: [Vector]) -> List<Vector> {
 fn slider_normals(link_count: Size, couplings: [Coupling]) -> List<Vector> {
   sliders = couplings.filter(each => each.joint.motion == :slider)
   var normals = List<Vector>()
-  for group in mobility.on_loops(link_count, sliders) {
+  for group in linkage.on_loops(link_count, sliders) {
     var axes_at = Map<Size, List<Vector>>()
     for each in group.map(k => sliders[k]) {
       for link in [each.first, each.second] {
@@ -81,7 +83,7 @@ fn Confine.stuck_among(
   })
 
   if closing.is_empty() { return [] }
-  (network, costs) = (mobility.network_of(link_count, within), List.filled(within.size, u32(1)))
+  (network, costs) = (linkage.network_of(link_count, within), List.filled(within.size, u32(1)))
   var held = graph.UnionFind.new()
   closing.filter(each => {
     if held.find(each.first) == held.find(each.second) { return false }

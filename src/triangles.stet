@@ -1,7 +1,8 @@
 // Finds rigid triangles by trying each one alone. The equations of a whole linkage can miss one,
 // since they allow for the rounding of all its joints.
 import ./bearings
-import ./mobility { Coupling }
+import ./linkage { Coupling }
+import ./mobility
 
 // A close call can depend on the order, which the file mustn't decide.
 const orders = [[0, 1, 2], [0, 2, 1], [1, 0, 2], [1, 2, 0], [2, 0, 1], [2, 1, 0]]
@@ -41,7 +42,7 @@ fn rank(at_link: Map<Size, List<(Size, Coupling)>>, link: Size) -> (Size, Size) 
 // so a triangle has at most one side from each.
 pub fn rigid_among(lines: [List<Coupling>]) -> List<Coupling> {
   at_link = seen_from_links(lines)
-  between = lines.flat_map(line => line).group_by(each => bearings.sides(each.first, each.second))
+  between = lines.flat_map(line => line).group_by(each => linkage.sides(each.first, each.second))
   var rigid = List<Coupling>()
   for corner, own in at_link {
     outward = own
@@ -51,7 +52,7 @@ pub fn rigid_among(lines: [List<Coupling>]) -> List<Coupling> {
     for k, line in outward {
       for (_, a) in outward[..k].flat_map(earlier => earlier) {
         for (_, b) in line {
-          closing = between.get(bearings.sides(a.second, b.second)) else continue
+          closing = between.get(linkage.sides(a.second, b.second)) else continue
           if closing.any(c => is_rigid(a, b, c)) { rigid.extend([a, b]) }
         }
       }
