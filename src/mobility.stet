@@ -1,74 +1,16 @@
-// Works out from their geometry how loops can move. Going once around a loop, the joints'
-// velocities have to cancel, which makes six linear equations. These hold in the pose that's drawn.
+// Finds the parts that can't move against each other, and counts how the rest can move.
 import graph
-import ./assembly { Assembly, Connection, Joint, Vector }
+import ./assembly { Assembly, Connection }
 import ./axles
 import ./bearings
-import ./equations
 import ./frames
 import ./hubs
+import ./kinematics
 import ./linkage { Coupling, couplings_of }
-import ./loops { Crossing }
 import ./robot { Loop, Robot, Tie }
 import ./stuck
-import ./tolerances { likely_rounding, safe_rounding, smallest_loop_size, tolerance }
+import ./tolerances { likely_rounding, safe_rounding }
 import ./triangles
-
-// Distances on a loop are taken from `origin`, in units of `size`, so they compare with angles.
-data Circuit { crossings: List<Crossing>, origin: Vector, size: F64 }
-
-fn Circuit.new(couplings: [Coupling], take crossings: List<Crossing>) -> Circuit {
-  // Where a slider is drawn makes no difference to how it moves.
-  points = crossings
-    .map(each => couplings[each.edge].joint)
-    .filter(joint => joint.motion == :hinge)
-    .map(joint => joint.point)
-  origin = points.first() else Vector.zero()
-  var size = smallest_loop_size
-  for point in points { size = max(size, (point - origin).length()) }
-  Circuit { crossings, origin, size }
-}
-
-// The couplings as a single loop, in which a sign can't change the rank.
-fn Circuit.around(couplings: [Coupling]) -> Circuit {
-  Circuit(couplings, List.filled_by(couplings.size, edge => Crossing { edge, sign: 1.0 }))
-}
-
-// The angular and linear velocity that a joint adds when it moves by a radian, or by one `stroke`.
-fn Circuit.twist(self, joint: Joint, stroke: F64) -> [F64; 6] {
-  (angular, linear) = match joint.motion {
-    :hinge => (joint.axis, (joint.point - @origin).cross(joint.axis) / @size)
-    :slider => (Vector.zero(), joint.axis * (stroke / @size))
-  }
-
-  [angular.x, angular.y, angular.z, linear.x, linear.y, linear.z]
-}
-
-// The joints on some loops, and how they can move together.
-data Mechanism { couplings: List<Coupling>, solution: equations.Solution }
-
-fn solve(couplings: [Coupling], circuits: [Circuit], rounding: F64) -> Mechanism {
-  var columns = Map<Size, Size>()
-  for circuit in circuits {
-    for each in circuit.crossings { _ = columns.get_or_insert(each.edge, columns.size) }
-  }
-
-  stroke = circuits.min_by(circuit => circuit.size)?.size else panic("a mechanism has a loop")
-  var rows = List.filled(6 * circuits.size, List.filled(columns.size, 0.0))
-  for number, circuit in circuits {
-    for each in circuit.crossings {
-      column = columns.get(each.edge) else panic("each joint was given a column")
-      for k, velocity in circuit.twist(couplings[each.edge].joint, stroke) {
-        rows[6 * number + k][column] = each.sign * velocity
-      }
-    }
-  }
-
-  Mechanism {
-    couplings: columns.keys().map(edge => couplings[edge]),
-    solution: equations.solve(rows, columns.size, tolerance, rounding),
-  }
-}
 
 // How many independent constraints the cut joint put on the other joints of its loop, from 0 to 5.
 pub fn constraints_lost(design: Assembly, built: Robot, cut: Loop) -> Int {
@@ -82,27 +24,7 @@ pub fn constraints_lost(design: Assembly, built: Robot, cut: Loop) -> Int {
   }
 
   // One equation only gives the velocity of the cut joint itself.
-  couplings = couplings_of(design, built.link_of, joints)
-  solve(couplings, [Circuit.around(couplings)], likely_rounding).solution.rank - 1
-}
-
-// Whether no joint of this one loop can move.
-pub fn is_rigid_loop(couplings: [Coupling]) -> Bool {
-  solve(couplings, [Circuit.around(couplings)], safe_rounding).solution.rank == couplings.size
-}
-
-// Whether the rest of a loop has a motion, as drawn, that lets its last joint move.
-pub fn can_follow(rest: [Coupling], last: Coupling) -> Bool {
-  couplings = rest + [last]
-  whole = Circuit.around(couplings)
-  open = Circuit { ..whole, crossings: whole.crossings[..rest.size] }
-  solve(couplings, [whole], safe_rounding).solution.rank
-    <= solve(couplings, [open], safe_rounding).solution.rank
-}
-
-fn mechanisms_among(link_count: Size, couplings: [Coupling], rounding: F64) -> List<Mechanism> {
-  linkage.loop_groups(link_count, couplings)
-    .map(group => solve(couplings, group.map(crossings => Circuit(couplings, crossings)), rounding))
+  kinematics.loop_rank(couplings_of(design, built.link_of, joints), likely_rounding) - 1
 }
 
 // Returns couplings that hold each other still.
@@ -114,7 +36,7 @@ fn rigid_among(link_count: Size, take suspects: List<Coupling>) -> List<Coupling
   var rigid = List<Coupling>()
   while not suspects.is_empty() {
     var still = List<Coupling>()
-    for mechanism in mechanisms_among(
+    for mechanism in kinematics.mechanisms_among(
       link_count,
       bearings.without_repeats(suspects),
       safe_rounding,
@@ -227,6 +149,6 @@ pub fn find_rigid(design: Assembly, bolted: Robot) -> Rigidity {
 // How many independent ways the robot could move from the drawn pose, if no joint were cut.
 pub fn degrees_of_freedom(design: Assembly, built: Robot) -> Int {
   couplings = bearings.without_repeats(couplings_of(design, built.link_of, built.moving_joints()))
-  mechanisms = mechanisms_among(built.links.size, couplings, likely_rounding)
+  mechanisms = kinematics.mechanisms_among(built.links.size, couplings, likely_rounding)
   couplings.size - mechanisms.sum(each => each.solution.rank)
 }

@@ -1,6 +1,6 @@
 import random
 import vectors { vec3 }
-import ./assembly { Connection }
+import ./assembly { Connection, Vector }
 import ./conversion
 import ./samples { assembly_of, fixed, hinge, powered, redrawn, slider, x_axis, y_axis, z_axis }
 

@@ -3,8 +3,8 @@
 // every pose, so a joint that would take their loop out of it can never move.
 import graph
 import ./assembly { Joint, Vector }
+import ./kinematics
 import ./linkage { Coupling }
-import ./mobility
 import ./tolerances { likely_rounding, tolerance }
 
 // The kinds of motion that a chain of joints can never leave, if each of them is within it.
@@ -33,7 +33,7 @@ fn Confine.allows(self, joint: Joint) -> Bool { @departure(joint) <= leeway }
 // unless the rest is only off by rounding, and the last by far more.
 fn Confine.stops(self, rest: [Coupling], last: Coupling) -> Bool {
   negligible = min(2.0 * likely_rounding, @departure(last.joint) / 50.0)
-  rest.all(each => @departure(each.joint) <= negligible) or not mobility.can_follow(rest, last)
+  rest.all(each => @departure(each.joint) <= negligible) or not kinematics.can_follow(rest, last)
 }
 
 // Leaves out most of the directions that only differ by rounding.

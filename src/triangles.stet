@@ -1,8 +1,8 @@
 // Finds rigid triangles by trying each one alone. The equations of a whole linkage can miss one,
 // since they allow for the rounding of all its joints.
 import ./bearings
+import ./kinematics
 import ./linkage { Coupling }
-import ./mobility
 
 // A close call can depend on the order, which the file mustn't decide.
 const orders = [[0, 1, 2], [0, 2, 1], [1, 0, 2], [1, 2, 0], [2, 0, 1], [2, 1, 0]]
@@ -16,7 +16,7 @@ fn is_rigid(a: Coupling, b: Coupling, c: Coupling) -> Bool {
   }
 
   sides = [a, b, c]
-  orders.any(order => mobility.is_rigid_loop(order.map(k => sides[k])))
+  orders.any(order => kinematics.is_rigid_loop(order.map(k => sides[k])))
 }
 
 // Each coupling under both of its links, as seen from there, and with its line's number.
