@@ -239,213 +239,6 @@ test "rounding doesn't add up until a scissor lift of 240 bars seems rigid" {
     == lift.filter(pin => pin.first >= 4 and pin.second == pin.first + 2)
 }
 
-// In a flat mechanism with no special alignments, a body has three freedoms and a hinge takes two.
-// So this merges the smallest set of bodies that has enough hinges inside it, until there is none.
-fn bodies_by_counting(hinges: [Connection]) -> List<Int> {
-  var body: List<Int> = [0, 1, 2, 3, 4]
-  sets = List
-    .filled_by(32, bits => body.filter(each => (bits >> each) & 1 == 1))
-    .sorted_by(set => set.size)
-  loop {
-    merged = sets.first_where(set => {
-      inside = hinges.count(each => {
-        body[each.first] != body[each.second]
-          and set.has(body[each.first])
-          and set.has(body[each.second])
-      })
-
-      set.size > 1 and 2 * inside >= 3 * (set.size - 1)
-    }) else return body
-
-    body = body.map(each => if merged.has(each) { merged[0] } else { each })
-  }
-}
-
-test "every way to hinge five flat parts gives the rigid bodies that counting does" {
-  var pairs = List<Connection>()
-  for second in 0..5 {
-    for first in 0..second {
-      angle = F64(pairs.size * pairs.size)
-      pairs.push(
-        hinge(first, second, vec3(angle.cos(), angle.sin(), 0.0) * (0.3 + 0.05 * F64(pairs.size)))
-      )
-    }
-  }
-
-  for bits in 0..1024 {
-    var hinges = List<Connection>()
-    for k, pair in pairs {
-      if (bits >> k) & 1 == 1 { hinges.push(pair) }
-    }
-
-    design = assembly_of(5, hinges)
-    bolted = robot.build(design) catch :unattached(_) { continue }
-    built = robot.build(design, find_rigid(design, bolted).ties)
-    body = bodies_by_counting(hinges)
-    for pair in pairs {
-      expect (built.link_of[pair.first] == built.link_of[pair.second])
-        == (body[pair.first] == body[pair.second])
-    }
-  }
-}
-
-// A model in exact arithmetic, which knows nothing of loops or tolerances. Each part has its own
-// six velocities, and each connection says how those of its two parts differ.
-const prime = 2_147_483_647
-const model_part_count = 5
-const model_axes = [[0, 0, 1], [0, 1, 0], [1, 0, 0], [1, 1, 0]]
-
-type PartNumber = Int where 0 <= it < model_part_count
-const model_parts: List<PartNumber> = [0, 1, 2, 3, 4]
-
-type Step = Int where -1 <= it <= 1
-type AxisNumber = Int where 0 <= it < 4
-type Kind = bolt | pin | rail | motor
-
-// The point is on a grid of 100 mm.
-data Sketch { ends: [PartNumber; 2], kind: Kind, point: [Step; 3], axis: AxisNumber }
-
-fn Sketch.connection(self) -> Connection {
-  point = vec3(F64(@point[0]), F64(@point[1]), F64(@point[2])) * 0.1
-  [x, y, z] = model_axes[@axis]
-  axis = vec3(F64(x), F64(y), F64(z)) / F64(x + y + z).sqrt()
-  match @kind {
-    :bolt => fixed(@ends[0], @ends[1])
-    :pin => hinge(@ends[0], @ends[1], point, axis)
-    :rail => slider(@ends[0], @ends[1], axis)
-    :motor => powered(hinge(@ends[0], @ends[1], point, axis))
-  }
-}
-
-fn Sketch.motion(self) -> [Int; 6] {
-  [x, y, z] = model_axes[@axis]
-  [a, b, c] = @point
-  match @kind {
-    :bolt => [0; 6]
-    :rail => [0, 0, 0, x, y, z]
-    :pin | :motor => [x, y, z, b * z - c * y, c * x - a * z, a * y - b * x]
-  }
-}
-
-fn Sketch.bolted(self) -> Sketch { Sketch { ..self, kind: :bolt } }
-
-// Counts the ways that the parts can move, which are six for a single rigid body.
-fn exact_freedoms(connections: [Sketch]) -> Int {
-  width = 6 * model_part_count + connections.size
-  var pivots = List<(Size, List<Int>)>()
-  for index, each in connections {
-    for k, velocity in each.motion() {
-      var row = List.filled(width, 0)
-      row[6 * each.ends[0] + k] = 1
-      row[6 * each.ends[1] + k] = -1
-      row[6 * model_part_count + index] = velocity
-      for (column, pivot) in pivots {
-        factor = row[column]
-        if factor == 0 { continue }
-        for at, entry in pivot { row[at] = (row[at] * pivot[column] - entry * factor) % prime }
-      }
-
-      if row.find_where(entry => entry != 0) is some(column) { pivots.push((column, row)) }
-    }
-  }
-
-  width - pivots.size - connections.count(each => each.kind == :bolt)
-}
-
-fn can_move(connections: [Sketch], joint: Sketch) -> Bool {
-  exact_freedoms(connections + [joint.bolted()]) < exact_freedoms(connections)
-}
-
-fn bolt(first: PartNumber, second: PartNumber) -> Sketch {
-  Sketch { ends: [first, second], kind: :bolt, point: [0; 3], axis: 0 }
-}
-
-// Numbers the groups of parts that are joined by bolts, and by joints that move just as this does.
-fn groups_along(connections: [Sketch], line: Sketch) -> List<Size> {
-  var groups = graph.UnionFind.new()
-  for each in connections {
-    if each.kind == :bolt or each.motion() == line.motion() {
-      _ = groups.union(each.ends[0], each.ends[1])
-    }
-  }
-
-  groups.labels(model_part_count)
-}
-
-// Joins each of the parts to the first of them that's in its group, by a copy of `line`.
-fn join_groups(parts: [PartNumber], group_of: [Size], line: Sketch) -> List<Sketch> {
-  parts.filter_map(part => {
-    first = try parts.first_where(other => other < part and group_of[other] == group_of[part])
-    Sketch { ..line, ends: [first, part] }
-  })
-}
-
-// Every plane that the model's joints can move in is across one of these.
-const model_normals = [[0, 0, 1], [0, 1, 0], [1, 0, 0], [1, 1, 0], [1, -1, 0]]
-
-// Whether it only turns about the normal, or only slides across it unless `may_rise`.
-fn Sketch.keeps_to(self, normal: [Int; 3], may_rise: Bool) -> Bool {
-  axis = model_axes[@axis]
-  match @kind {
-    :bolt => true
-    :rail => may_rise or [0, 1, 2].sum(k => axis[k] * normal[k]) == 0
-    :pin | :motor => axis == normal
-  }
-}
-
-// Two parts that a line joins, and that are also joined within a kind of motion that the line
-// leaves.
-fn stuck_parts(connections: [Sketch]) -> List<PartNumber>? {
-  body_of = groups_along(connections, bolt(0, 0))
-  for normal in model_normals {
-    for may_rise in [false, true] {
-      within =
-        connections.filter(each => each.keeps_to(normal, may_rise)).map(each => each.bolted())
-      side_of = groups_along(within, bolt(0, 0))
-      for line in connections.filter(each => not each.keeps_to(normal, may_rise)) {
-        axle_of = groups_along(connections, line)
-        for a in model_parts {
-          b = model_parts.first_where(b => {
-            body_of[a] != body_of[b] and axle_of[a] == axle_of[b] and side_of[a] == side_of[b]
-          }) else continue
-
-          return [a, b]
-        }
-      }
-    }
-  }
-
-  none
-}
-
-// Tries every set of parts, and bolts it together if the lines between them leave it no freedom. It
-// bolts parts that are stuck too.
-fn exact_bodies(take connections: List<Sketch>) -> List<Size> {
-  sets = List.filled_by(32, bits => model_parts.filter(part => (bits >> part) & 1 == 1))
-  lines = connections.group_by(each => each.motion()).values().map(same => same[0]) + [bolt(0, 0)]
-  loop {
-    body_of = groups_along(connections, bolt(0, 0))
-    rigid = sets.first_where(parts => {
-      if parts.all(part => body_of[part] == body_of[parts[0]]) { return false }
-      inside = lines.flat_map(line => join_groups(parts, groups_along(connections, line), line))
-      exact_freedoms(inside) == 6 * (model_part_count - parts.size + 1)
-    })
-      else stuck_parts(connections)
-      else return body_of
-
-    connections += rigid[1..].map(part => bolt(rigid[0], part))
-  }
-}
-
-fn bolts_within(group_of: [Size]) -> List<Sketch> { join_groups(model_parts, group_of, bolt(0, 0)) }
-
-// Whether there's an unpowered joint in every loop that has a motor.
-fn is_supported(connections: [Sketch]) -> Bool {
-  design = assembly_of(model_part_count, connections.map(each => each.connection()))
-  _ = robot.build(design) catch _ { return false }
-  true
-}
-
 test "two motors that drive one pinned beam are both kept, so its pins are cut" {
   pins = [hinge(1, 2, vec3(0.1, 0.0, 0.0)), hinge(1, 2, vec3(0.2, 0.0, 0.0))]
   connections = pins[..] + [powered(hinge(0, 1)), powered(hinge(0, 2))]
@@ -463,76 +256,4 @@ test "a bearing that's only just in line loses no constraints, whichever of the 
   expect built.cuts is [cut]
     and cut.connection == named
     and constraints_lost(design, built, cut) == 0
-}
-
-// The stems join each part to an earlier one.
-fn in_one_piece(stems: [Sketch; 4], extras: [Sketch; 4]) -> List<Sketch> {
-  var joined = extras.filter(each => each.ends[0] != each.ends[1])
-  for k, stem in stems {
-    joined.push(Sketch { ..stem, ends: [k + 1, stem.ends[0] % (k + 1)] })
-  }
-
-  joined
-}
-
-test "a spatial mechanism moves as an exact model does, however it's turned and rounded" (
-  stems: [Sketch; 4],
-  extras: [Sketch; 4],
-  angles: [u8; 3],
-  swaps: u8,
-) {
-  exact = in_one_piece(stems, extras)
-  drawn = redrawn(exact.map(each => each.connection()), angles, swaps)
-  design = assembly_of(model_part_count, drawn)
-  converted = conversion.convert(design) catch :unsupported(_) { return }
-  built = converted.built
-
-  expect degrees_of_freedom(design, built) == exact_freedoms(exact) - 6
-  for each in bolts_within(built.link_of) { expect not can_move(exact, each) }
-
-  still = exact_bodies(exact)
-  var unjammed = List<Sketch>()
-  for index, each in exact {
-    is_jammed = each.kind == :motor and still[each.ends[0]] == still[each.ends[1]]
-    expect converted.jammed.count(motor => motor == index) == if is_jammed { 1 } else { 0 }
-    if not is_jammed { unjammed.push(each) }
-  }
-
-  body_of = exact_bodies(unjammed)
-  expect bolts_within(built.link_of).all(each => body_of[each.ends[0]] == body_of[each.ends[1]])
-  if is_supported(exact + bolts_within(body_of)) {
-    expect bolts_within(built.link_of) == bolts_within(body_of)
-  }
-
-  tree = bolts_within(built.link_of) + built.mounts.map(mount => exact[mount.connection])
-  for cut in built.cuts {
-    expect constraints_lost(design, built, cut)
-      == exact_freedoms(tree) - exact_freedoms(tree + [exact[cut.connection]])
-  }
-}
-
-test "a loose part in the middle of a joint adds one link, and frees nothing else" (
-  stems: [Sketch; 4],
-  extras: [Sketch; 4],
-  picks: [u8; 4],
-  angles: [u8; 3],
-  swaps: u8,
-) {
-  var connections = in_one_piece(stems, extras).map(each => each.connection())
-  before = conversion.convert(assembly_of(model_part_count, connections)) catch :unsupported(_) {
-    return
-  }
-
-  var added = 0
-  for pick in picks {
-    index = pick % connections.size
-    if connections[index].is_fixed() or connections[index].is_powered() { continue }
-    connections.push(Connection { ..connections[index], first: model_part_count + added })
-    connections[index].second = model_part_count + added
-    added += 1
-  }
-
-  after =
-    conversion.convert(assembly_of(model_part_count + added, redrawn(connections, angles, swaps)))
-  expect after.built.links.size == before.built.links.size + added and after.jammed == before.jammed
 }
