@@ -1,6 +1,6 @@
 // The whole conversion, which joins what's known from the connections and from their geometry.
 import ./assembly { Assembly }
-import ./mobility
+import ./rigidity
 import ./robot { Robot }
 import ./rules
 
@@ -29,11 +29,7 @@ pub fn convert(design: Assembly, named: Set<Size> = Set()) -> Conversion {
   claim if succeeds { rules.keeps_motors(design, result.built) }
   claim if succeeds { rules.keeps_fixed_together(design, result.built.link_of) }
   claim if succeeds {
-    rules.fuses_only(
-      design,
-      mobility.find_rigid(design, robot.build(design)).ties,
-      result.built.link_of,
-    )
+    rules.fuses_only(design, rigidity.find(design, robot.build(design)).ties, result.built.link_of)
   }
 
   claim if succeeds { rules.accounts_for_every_joint(design, result.built) }
@@ -55,8 +51,8 @@ pub fn convert(design: Assembly, named: Set<Size> = Set()) -> Conversion {
 
   // What's rigid is judged without the names, since a close call can depend on the links' order.
   bolted = robot.build(design)
-  rigidity = mobility.find_rigid(design, bolted)
-  built = robot.build(design, rigidity.ties, named)
+  rigid = rigidity.find(design, bolted)
+  built = robot.build(design, rigid.ties, named)
   uncut = uncut_among(design, named, built)
-  Conversion { built, jammed: rigidity.jammed, uncut }
+  Conversion { built, jammed: rigid.jammed, uncut }
 }

@@ -5,7 +5,8 @@ import ./conversion
 import ./exact_model {
   Sketch, bolts_within, can_move, exact_bodies, exact_freedoms, model_part_count,
 }
-import ./mobility { constraints_lost, degrees_of_freedom, find_rigid }
+import ./mobility { constraints_lost, degrees_of_freedom }
+import ./rigidity
 import ./robot
 import ./samples { assembly_of, hinge, redrawn }
 
@@ -50,7 +51,7 @@ test "every way to hinge five flat parts gives the rigid bodies that counting do
 
     design = assembly_of(5, hinges)
     bolted = robot.build(design) catch :unattached(_) { continue }
-    built = robot.build(design, find_rigid(design, bolted).ties)
+    built = robot.build(design, rigidity.find(design, bolted).ties)
     body = bodies_by_counting(hinges)
     for pair in pairs {
       expect (built.link_of[pair.first] == built.link_of[pair.second])

@@ -38,6 +38,18 @@ pub fn limited(take connection: Connection, lower: F64, upper: F64) -> Connectio
   connection
 }
 
+// Hinges about z at these points, each joining a part to the next, and the last back to the first.
+pub fn flat_ring(points: [(F64, F64)]) -> List<Connection> {
+  List.filled_by(
+    points.size,
+    k => hinge(k, (k + 1) % points.size, vec3(points[k].0, points[k].1, 0.0)),
+  )
+}
+
+pub fn four_bar() -> List<Connection> {
+  flat_ring([(0.0, 0.0), (0.1, 0.2), (0.5, 0.3), (0.4, 0.0)])
+}
+
 // The parts weigh 1 kg, 2 kg, 4 kg and so on, and start again after z with aa. The connections are
 // named c0, c1 and so on.
 pub fn assembly_of(part_count: Size, take connections: List<Connection>) -> Assembly {
