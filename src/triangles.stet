@@ -40,7 +40,7 @@ fn rank(at_link: Map<Size, List<(Size, Coupling)>>, link: Size) -> (Size, Size) 
 
 // Returns two sides of each rigid triangle. The couplings come in lists that are each on one line,
 // so a triangle has at most one side from each.
-pub fn rigid_among(lines: [List<Coupling>]) -> List<Coupling> {
+pub fn rigid_sides(lines: [List<Coupling>]) -> List<Coupling> {
   at_link = seen_from_links(lines)
   between = lines.flat_map(line => line).group_by(each => linkage.sides(each.first, each.second))
   var rigid = List<Coupling>()
