@@ -66,6 +66,13 @@ pub fn in_line_with(design: Assembly, built: Robot, joint: Size) -> List<Size> {
   take_chain(joint, edit beside, index => frames.joint_at(design, index))
 }
 
+// Whether a joint is in line with another between the same two links. Most pairs are a chain by
+// themselves, and trying that first saves a search through all the connections for each cut.
+pub fn repeats(design: Assembly, built: Robot, joint: Size, other: Size) -> Bool {
+  is_in_line(frames.joint_at(design, other), frames.joint_at(design, joint))
+    or in_line_with(design, built, other).has(joint)
+}
+
 // Keeps just the middle one of each set of bearings or rails that are in line.
 pub fn without_repeats(couplings: [Coupling]) -> List<Coupling> {
   by_sides(couplings).flat_map(beside => chains(beside).map(chain => {

@@ -16,6 +16,13 @@ type Confine =
 // A direction is taken from a joint's axis, which may itself be off by the tolerance.
 const leeway = 2.0 * tolerance
 
+// How many times as far out of a confine a joint has to be as the rest of its loop, to be plainly
+// the odd one. Where axes meet far away, each is tilted by its distance from the others, so they
+// only differ this much if one joint is this many times as far off as the rest are apart. The
+// figure is a margin, and isn't derived. At the leeway, it leaves the rest 4e-5 radians, which is
+// about what four places do to an axis.
+const plain_contrast = 50.0
+
 // How far the joint is from being within it, as the sine of an angle.
 fn Confine.departure(self, joint: Joint) -> F64 {
   match (self, joint.motion) {
@@ -32,7 +39,7 @@ fn Confine.allows(self, joint: Joint) -> Bool { @departure(joint) <= leeway }
 // far away are nearly parallel too, and yet their loop can move. So the loop's equations decide,
 // unless the rest is only off by rounding, and the last by far more.
 fn Confine.stops(self, rest: [Coupling], last: Coupling) -> Bool {
-  negligible = min(2.0 * likely_rounding, @departure(last.joint) / 50.0)
+  negligible = min(2.0 * likely_rounding, @departure(last.joint) / plain_contrast)
   rest.all(each => @departure(each.joint) <= negligible) or not kinematics.can_follow(rest, last)
 }
 
