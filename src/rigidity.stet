@@ -53,7 +53,8 @@ fn some_rigid(link_count: Size, couplings: [Coupling]) -> List<Coupling> {
   shortcuts = axles.shortcuts(distinct)
   indirect = shortcuts.flat_map(axle => axle)
 
-  // The same clash, where a loose pin hides it, as with a plate on two dowels.
+  // The same clash, where a loose pin hides it, as with a plate on two dowels. This needs every
+  // bearing too, since a shortcut may be in line with just one of a set.
   hidden_clashes = bearings.clashing(couplings + indirect)
   if not hidden_clashes.is_empty() { return hidden_clashes }
 
