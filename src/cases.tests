@@ -1,41 +1,16 @@
-// The owner's worked examples, each from its assembly file to its URDF and its whole report.
-import ./assembly_file
-import ./conversion
-import ./report
-import ./urdf
+// The owner's worked examples of stops and inertias.
+import server/scenarios
+import ./cases/helpers { assembly_text, blocks, check_run, saved, urdf_joint }
 
-// Parts of one gram that get no warning.
-fn blocks(names: [Str]) -> Text {
-  body = `"mass_mg": 1000, "inertia_kg_mm2": {"xx": 1, "yy": 1, "zz": 1}`
-  names.map(name => "\{\"name\": \"{name}\", {body}}").join(", ")
-}
-
-// Returns the URDF and the report.
-fn texts_for(parts: Str, connections: Str) -> (Text, Text) {
-  lists = "\"parts\": [{parts}], \"connections\": [{connections}]"
-  design = assembly_file.read(`{"name": "t", "base": "base", ` + lists + "}")
-  converted = conversion.convert(design)
-  (urdf.write(design, converted.built), report.of_conversion(design, converted).trim())
-}
-
-// The joint's type, and then the attributes of its limit element, if it has one.
-fn joint_in(description: Str, name: Str) -> Text? {
-  joint = (try description.cut_text("<joint name=\"{name}\" type=\"").1).cut_text("</joint>").0
-  limit = joint.cut_text("<limit").1 else ""
-  "{joint.cut('"').0}{limit.cut('/').0}"
-}
-
-test "a motor gets its bearing's stops" {
-  (description, printed) = texts_for(blocks(["base", "arm"]), `
+test "a motor gets its bearing's stops" with scenarios {
+  source = assembly_text("base", blocks(["base", "arm"]), `
     {"name": "bearing", "type": "hinge", "parts": ["base", "arm"],
      "point_mm": [0, 0, 40], "axis": [0, 0, 1], "limits_deg": [-30, 90]},
     {"name": "shoulder", "type": "hinge", "parts": ["base", "arm"],
      "point_mm": [0, 0, 0], "axis": [0, 0, 1],
      "motor": {"torque_nm": 2, "speed_deg_s": 180}}
     `)
-  expect joint_in(description, "shoulder")
-    == `revolute lower="-0.523598776" upper="1.570796327" effort="2" velocity="3.141592654"`
-  expect printed == `
+  printed = `
     t: 2 parts, 2 links, 1 joint kept, 1 cut, 0 locked
     Mass: 2,000 mg in the parts, 2,000 mg in the links
     Degrees of freedom: 1 in the assembly as drawn, 1 in the tree
@@ -53,10 +28,15 @@ test "a motor gets its bearing's stops" {
         Axis in both links: 0 0 1
         Limits passed to shoulder: -0.523598776 to 1.570796327 rad
     `
+  check_run(source, "", printed, () => {
+    expect urdf_joint("shoulder").kind == "revolute"
+    expect urdf_joint("shoulder").limit
+      == `lower="-0.523598776" upper="1.570796327" effort="2" velocity="3.141592654"`
+  })
 }
 
-test "a screw runs only as far as both of its rails" {
-  (description, printed) = texts_for(blocks(["base", "car"]), `
+test "a screw runs only as far as both of its rails" with scenarios {
+  source = assembly_text("base", blocks(["base", "car"]), `
     {"name": "near", "type": "slider", "parts": ["base", "car"],
      "point_mm": [0, 50, 0], "axis": [1, 0, 0], "limits_mm": [-30, 250]},
     {"name": "screw", "type": "slider", "parts": ["base", "car"],
@@ -65,9 +45,7 @@ test "a screw runs only as far as both of its rails" {
     {"name": "far", "type": "slider", "parts": ["base", "car"],
      "point_mm": [0, -50, 0], "axis": [-1, 0, 0], "limits_mm": [-300, 20]}
     `)
-  expect joint_in(description, "screw")
-    == `prismatic lower="-0.02" upper="0.25" effort="100" velocity="0.01"`
-  expect printed == `
+  printed = `
     t: 2 parts, 2 links, 1 joint kept, 2 cut, 0 locked
     Mass: 2,000 mg in the parts, 2,000 mg in the links
     Degrees of freedom: 1 in the assembly as drawn, 1 in the tree
@@ -92,10 +70,14 @@ test "a screw runs only as far as both of its rails" {
         Axis in both links: -1 0 0
         Limits passed to screw: -0.02 to 0.3 m
     `
+  check_run(source, "", printed, () => {
+    expect urdf_joint("screw").kind == "prismatic"
+    expect urdf_joint("screw").limit == `lower="-0.02" upper="0.25" effort="100" velocity="0.01"`
+  })
 }
 
-test "swapped sides mirror the limits, and an opposite axis mirrors them back" {
-  (description, printed) = texts_for(blocks(["door", "base", "leaf"]), `
+test "swapped sides mirror the limits, and an opposite axis mirrors them back" with scenarios {
+  source = assembly_text("base", blocks(["door", "base", "leaf"]), `
     {"name": "top", "type": "hinge", "parts": ["door", "base"],
      "point_mm": [0, 0, 0], "axis": [0, 0, 1]},
     {"name": "bolt", "type": "fixed", "parts": ["door", "leaf"]},
@@ -104,10 +86,7 @@ test "swapped sides mirror the limits, and an opposite axis mirrors them back" {
     {"name": "low", "type": "hinge", "parts": ["base", "door"],
      "point_mm": [0, 0, -200], "axis": [0, 0, -1], "limits_deg": [-45, 120]}
     `)
-  expect joint_in(description, "top")
-    == `revolute lower="-0.785398163" upper="0" effort="0" velocity="1000"`
-  expect description.contains(`<axis xyz="0 0 -1"/>`)
-  expect printed == `
+  printed = `
     t: 3 parts, 2 links, 1 joint kept, 2 cut, 0 locked
     Mass: 3,000 mg in the parts, 3,000 mg in the links
     Degrees of freedom: 1 in the assembly as drawn, 1 in the tree
@@ -133,10 +112,15 @@ test "swapped sides mirror the limits, and an opposite axis mirrors them back" {
         Axis in both links: 0 0 -1
         Limits passed to top: -0.785398163 to 2.094395102 rad
     `
+  check_run(source, "", printed, () => {
+    expect urdf_joint("top").kind == "revolute"
+    expect urdf_joint("top").limit == `lower="-0.785398163" upper="0" effort="0" velocity="1000"`
+    expect urdf_joint("top").axis == "0 0 -1"
+  })
 }
 
-test "limits are lost over two joints, or along with a constraint" {
-  (description, printed) = texts_for(blocks(["base", "pin", "arm", "cam"]), `
+test "limits are lost over two joints, or along with a constraint" with scenarios {
+  source = assembly_text("base", blocks(["base", "pin", "arm", "cam"]), `
     {"name": "a", "type": "hinge", "parts": ["base", "pin"],
      "point_mm": [0, 0, 0], "axis": [0, 0, 1]},
     {"name": "b", "type": "hinge", "parts": ["pin", "arm"],
@@ -149,9 +133,7 @@ test "limits are lost over two joints, or along with a constraint" {
     {"name": "peg", "type": "hinge", "parts": ["base", "cam"],
      "point_mm": [140, 0, 0], "axis": [0, 0, 1], "limits_deg": [-45, 45]}
     `)
-  expect joint_in(description, "a") == "continuous" and joint_in(description, "b") == "continuous"
-  expect joint_in(description, "drive") == `continuous effort="2" velocity="3.141592654"`
-  expect printed == `
+  printed = `
     t: 4 parts, 4 links, 3 joints kept, 2 cut, 0 locked
     Mass: 4,000 mg in the parts, 4,000 mg in the links
     Degrees of freedom: 2 in the assembly as drawn, 3 in the tree
@@ -181,19 +163,25 @@ test "limits are lost over two joints, or along with a constraint" {
     Warnings
       Powered joint drive can move in the tree, but the assembly jams it.
     `
+  check_run(source, "", printed, () => {
+    for name in ["a", "b"] {
+      expect urdf_joint(name).kind == "continuous" and urdf_joint(name).limit is none
+    }
+
+    expect urdf_joint("drive").kind == "continuous"
+    expect urdf_joint("drive").limit == `effort="2" velocity="3.141592654"`
+  })
 }
 
-test "a joint whose stops meet is kept, with a warning" {
-  (description, printed) = texts_for(blocks(["base", "car"]), `
+test "a joint whose stops meet is kept, with a warning" with scenarios {
+  source = assembly_text("base", blocks(["base", "car"]), `
     {"name": "left", "type": "slider", "parts": ["base", "car"],
      "point_mm": [0, 0, 0], "axis": [1, 0, 0], "limits_mm": [0, 50],
      "motor": {"force_n": 100, "speed_mm_s": 10}},
     {"name": "right", "type": "slider", "parts": ["car", "base"],
      "point_mm": [0, 90, 0], "axis": [1, 0, 0], "limits_mm": [0, 50]}
     `)
-  expect joint_in(description, "left")
-    == `prismatic lower="0" upper="0" effort="100" velocity="0.01"`
-  expect printed == `
+  printed = `
     t: 2 parts, 2 links, 1 joint kept, 1 cut, 0 locked
     Mass: 2,000 mg in the parts, 2,000 mg in the links
     Degrees of freedom: 1 in the assembly as drawn, 1 in the tree
@@ -214,26 +202,29 @@ test "a joint whose stops meet is kept, with a warning" {
     Warnings
       Joint left has no travel, as its stops meet.
     `
+  check_run(source, "", printed, () => {
+    expect urdf_joint("left").kind == "prismatic"
+    expect urdf_joint("left").limit == `lower="0" upper="0" effort="100" velocity="0.01"`
+  })
 }
 
-test "a rounded plate gets a warning, unless it's fused into a real body, and an exact one doesn't" {
-  parts = `
-    {"name": "base", "mass_mg": 1000, "inertia_kg_mm2": {"xx": 10, "yy": 10, "zz": 10}},
-    {"name": "lid", "mass_mg": 1000, "inertia_kg_mm2": {"xx": 36, "yy": 16, "zz": 53}},
-    {"name": "flap", "mass_mg": 1000, "inertia_kg_mm2": {"xx": 36, "yy": 16, "zz": 52},
-     "rotation_deg": [20, 35, 50]},
-    {"name": "shim", "mass_mg": 1000, "inertia_kg_mm2": {"xx": 36, "yy": 16, "zz": 53}}
-    `
-  (description, printed) = texts_for(parts, `
+test "a rounded plate gets a warning, unless it's fused into a real body, and an exact one doesn't"
+    with scenarios {
+  parts: List<Text> = [
+    `{"name": "base", "mass_mg": 1000, "inertia_kg_mm2": {"xx": 10, "yy": 10, "zz": 10}}`,
+    `{"name": "lid", "mass_mg": 1000, "inertia_kg_mm2": {"xx": 36, "yy": 16, "zz": 53}}`,
+    `{"name": "flap", "mass_mg": 1000, "inertia_kg_mm2": {"xx": 36, "yy": 16, "zz": 52}, `
+      + `"rotation_deg": [20, 35, 50]}`,
+    `{"name": "shim", "mass_mg": 1000, "inertia_kg_mm2": {"xx": 36, "yy": 16, "zz": 53}}`,
+  ]
+  source = assembly_text("base", parts, `
     {"name": "a", "type": "hinge", "parts": ["base", "lid"],
      "point_mm": [0, 0, 0], "axis": [0, 0, 1]},
     {"name": "b", "type": "hinge", "parts": ["base", "flap"],
      "point_mm": [100, 0, 0], "axis": [0, 0, 1]},
     {"name": "bolt", "type": "fixed", "parts": ["base", "shim"]}
     `)
-  expect (description.cut_text(`<link name="lid">`).1 else "").cut_text("</link>").0
-    .contains(`ixx="0.000036" ixy="0" ixz="0" iyy="0.000016" iyz="0" izz="0.000053"`)
-  expect printed == `
+  printed = `
     t: 4 parts, 3 links, 2 joints kept, 0 cut, 0 locked
     Mass: 4,000 mg in the parts, 4,000 mg in the links
     Degrees of freedom: 2 in the assembly as drawn, 2 in the tree
@@ -247,4 +238,8 @@ test "a rounded plate gets a warning, unless it's fused into a real body, and an
     Warnings
       Link lid has an inertia that no real body has. Give its parts' inertia_kg_mm2 to more places.
     `
+  check_run(source, "", printed, () => {
+    expect (saved("r.urdf").cut_text(`<link name="lid">`).1 else "").cut_text("</link>").0
+      .contains(`ixx="0.000036" ixy="0" ixz="0" iyy="0.000016" iyz="0" izz="0.000053"`)
+  })
 }

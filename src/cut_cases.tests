@@ -1,19 +1,8 @@
 // The owner's worked examples for --cut, each through the real command.
 import server/scenarios { CommandResult, read_file, run_command }
-import ./mjcf_cases { assembly_text, block, body_in, parent_of, with_assembly }
-
-fn blocks(names: [Str]) -> List<Text> { names.map(name => block(name)) }
-
-fn saved(file: Str) -> Text { read_file(file) else panic("it wasn't saved") }
-
-fn urdf_joints() -> List<Text> {
-  saved("r.urdf").split_text(`<joint name="`).list()[1..].map(rest => "{rest.cut('"').0}")
-}
-
-fn urdf_joint(name: Str) -> Text {
-  description = saved("r.urdf")
-  rest = description.cut_text("<joint name=\"{name}\"").1 else panic("there's no such joint")
-  rest.cut_text("</joint>").0
+import ./cases/helpers {
+  assembly_text, block, blocks, body_in, check_run, parent_of, saved, urdf_joint, urdf_joint_names,
+  with_assembly,
 }
 
 const four_bar_parts: List<Text> = blocks(["frame", "crank", "rod", "rocker"])
@@ -51,13 +40,11 @@ test "a four-bar that's cut at its elbow keeps the rocker's stops" with scenario
         Point in link rod: -0.13 -0.05 0 m
         Axis in both links: 0 0 1
     `
-  with_assembly(source, () => {
-    expect run_command("a.json --out r.urdf --cut elbow") == CommandResult { stdout: "{printed}\n" }
+  check_run(source, "--cut elbow", printed, () => {
     expect not saved("r.urdf").contains("elbow")
     pivot = urdf_joint("pivot")
-    expect pivot.contains(`<parent link="frame"/>`) and pivot.contains(`<child link="rocker"/>`)
-    expect pivot.contains(`<axis xyz="0 0 -1"/>`)
-    expect pivot.contains(`lower="-0.523598776" upper="0.785398163"`)
+    expect pivot.parent == "frame" and pivot.child == "rocker" and pivot.axis == "0 0 -1"
+    expect pivot.limit == `lower="-0.523598776" upper="0.785398163" effort="0" velocity="1000"`
   })
 }
 
@@ -99,9 +86,7 @@ test "of two named joints on one loop, the later is cut and closed again" with s
     Warnings
       Joint wrist is not cut, though --cut names it.
     `
-  with_assembly(source, () => {
-    expect run_command("a.json --out r.urdf --mjcf r.xml --cut elbow --cut wrist")
-      == CommandResult { stdout: "{printed}\n" }
+  check_run(source, "--mjcf r.xml --cut elbow --cut wrist", printed, () => {
     model = saved("r.xml")
     expect parent_of(model, "rod@elbow") == "crank"
     expect model.contains(`<weld body1="rod@elbow" body2="rod"/>`)
@@ -135,10 +120,9 @@ test "a named bearing passes its limits to the later one" with scenarios {
         Axis in both links: 0 0 1
         Limits passed to bottom: -2.094395102 to 0 rad
     `
-  with_assembly(source, () => {
-    expect run_command("a.json --out r.urdf --cut top") == CommandResult { stdout: "{printed}\n" }
-    expect urdf_joint("bottom").contains(`<axis xyz="0 0 -1"/>`)
-    expect urdf_joint("bottom").contains(`lower="-1.570796327" upper="0"`)
+  check_run(source, "--cut top", printed, () => {
+    expect urdf_joint("bottom").axis == "0 0 -1"
+    expect urdf_joint("bottom").limit == `lower="-1.570796327" upper="0" effort="0" velocity="1000"`
   })
 }
 
@@ -178,10 +162,8 @@ test "a locked joint and one on no loop are each warned of once" with scenarios 
       Joint heel is not cut, though --cut names it.
       Joint swing is not cut, though --cut names it.
     `
-  with_assembly(source, () => {
-    expect run_command("a.json --out r.urdf --cut swing --cut heel --cut swing")
-      == CommandResult { stdout: "{printed}\n" }
-    expect urdf_joints() == ["swing"]
+  check_run(source, "--cut swing --cut heel --cut swing", printed, () => {
+    expect urdf_joint_names() == ["swing"]
   })
 }
 
@@ -227,10 +209,8 @@ test "two loops are cut at two named joints" with scenarios {
         Point in link right: -0.03 -0.08 0 m
         Axis in both links: 0 0 1
     `
-  with_assembly(source, () => {
-    expect run_command("a.json --out r.urdf --cut right_foot --cut mid_foot")
-      == CommandResult { stdout: "{printed}\n" }
-    expect urdf_joints() == ["drive", "left_top", "mid_top", "right_top"]
+  check_run(source, "--cut right_foot --cut mid_foot", printed, () => {
+    expect urdf_joint_names() == ["drive", "left_top", "mid_top", "right_top"]
   })
 }
 

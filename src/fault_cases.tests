@@ -1,18 +1,13 @@
 // The owner's examples of faults, each through the real command.
 import big
-import server/scenarios { CommandResult, read_file, run_command }
-import ./mjcf_cases { assembly_text, block, with_assembly }
-
-fn blocks(names: [Str]) -> List<Text> { names.map(name => block(name)) }
-
-fn saved(file: Str) -> Text { read_file(file) else panic("it wasn't saved") }
+import server/scenarios
+import ./cases/helpers { assembly_text, block, blocks, check_report, check_run, saved, urdf_joint }
 
 fn check_door(source: Str, options: Str, printed: Str) {
-  with_assembly(source, () => {
-    expect run_command("a.json --out r.urdf {options}") == CommandResult { stdout: "{printed}\n" }
-    (description, model) = (saved("r.urdf"), saved("r.xml"))
-    expect description.contains(`<joint name="top" type="revolute">`)
-    expect description.contains(`lower="0" upper="0.785398163"`)
+  check_run(source, options, printed, () => {
+    expect urdf_joint("top").kind == "revolute"
+    expect urdf_joint("top").limit == `lower="0" upper="0.785398163" effort="0" velocity="1000"`
+    model = saved("r.xml")
     expect model.contains(`<joint name="top" type="hinge" axis="0 0 1" range="0 0.785398163"/>`)
     expect not model.contains("<weld")
   })
@@ -88,12 +83,6 @@ test "a door on three hinges turns when the middle one is last in the file" with
         Axis in both links: 0 0 1
     `
   check_door(source, "--mjcf r.xml", printed)
-}
-
-fn check_report(source: Str, printed: Str) {
-  with_assembly(source, () => {
-    expect run_command("a.json --out r.urdf") == CommandResult { stdout: "{printed}\n" }
-  })
 }
 
 test "stops that meet are warned of when both of their bearings are cut" with scenarios {
@@ -381,9 +370,7 @@ test "a wire, a slanted row and a plate's copy are written with possible inertia
     Closed again in the MJCF
       pivot: on plate@pivot, with 56,053 mg of link plate
     `
-  with_assembly(source, () => {
-    expect run_command("a.json --out r.urdf --mjcf r.xml")
-      == CommandResult { stdout: "{printed}\n" }
+  check_run(source, "--mjcf r.xml", printed, () => {
     (links, bodies) =
       (figures_after(saved("r.urdf"), "<inertia "), figures_after(saved("r.xml"), "fullinertia="))
     expect links.size == 4 and bodies.size == 5

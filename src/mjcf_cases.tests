@@ -1,45 +1,6 @@
 // The owner's worked examples for --mjcf, each through the real command.
 import server/scenarios { CommandResult, read_file, run_command }
-import ./main
-
-pub fn block(name: Str, mass: Int = 1000, more: Str = "") -> Text {
-  inertia = `"inertia_kg_mm2": {"xx": 1, "yy": 1, "zz": 1}`
-  "\{\"name\": \"{name}\", \"mass_mg\": {mass}, {inertia}{more}}"
-}
-
-pub fn assembly_text(base: Str, parts: [Text], connections: Str) -> Text {
-  lists = "\"parts\": [{parts.join(", ")}], \"connections\": [{connections}]"
-  "\{\"name\": \"t\", \"base\": \"{base}\", {lists}}"
-}
-
-pub fn with_assembly(source: Str, scene: fn()) {
-  scenarios.run(main.main, autostart: false, files: [("a.json", source.bytes)], scene)
-}
-
-fn check_model(source: Str, printed: Str, check: fn(Str)) {
-  with_assembly(source, () => {
-    expect run_command("a.json --out r.urdf --mjcf r.xml")
-      == CommandResult { stdout: "{printed}\n" }
-    check(read_file("r.xml") else panic("the MJCF wasn't saved"))
-  })
-}
-
-// The name of the body that this one is directly inside.
-pub fn parent_of(model: Str, name: Str) -> Text? {
-  var open = List<Text>()
-  for line in model.cut_text("<body name=\"{name}\"").0.lines() {
-    if line.cut_text("<body name=\"").1 is some(rest) { open.push(rest.cut('"').0) }
-    if line.contains("</body>") { _ = open.pop() }
-  }
-
-  open.last()
-}
-
-// The body's own text, from its position up to any body inside it.
-pub fn body_in(model: Str, name: Str) -> Text {
-  rest = model.cut_text("<body name=\"{name}\" ").1 else panic("there's no such body")
-  rest.cut_text("body").0
-}
+import ./cases/helpers { assembly_text, block, body_in, check_run, parent_of, saved, with_assembly }
 
 fn four_bar() -> Text {
   parts = [
@@ -85,7 +46,8 @@ test "a four-bar that's cut at the base is closed on a copy of its rocker" with 
     Closed again in the MJCF
       pivot: on rocker@pivot, with 500 mg of link rocker
     `
-  check_model(four_bar(), printed, model => {
+  check_run(four_bar(), "--mjcf r.xml", printed, () => {
+    model = saved("r.xml")
     expect parent_of(model, "rocker@pivot") == "frame"
     twin = body_in(model, "rocker@pivot")
     expect twin.starts_with(`pos="0.14 0 0"`)
@@ -143,7 +105,8 @@ test "a piston's bore comes back on a copy of its whole link" with scenarios {
     Closed again in the MJCF
       bore: on piston@bore, with 43,250 mg of link piston
     `
-  check_model(source, printed, model => {
+  check_run(source, "--mjcf r.xml", printed, () => {
+    model = saved("r.xml")
     expect parent_of(model, "piston@bore") == "frame"
     expect body_in(model, "piston@bore")
       .contains(`name="bore" type="slide" axis="-1 0 0" range="-0.01 0.08"`)
@@ -197,7 +160,8 @@ test "a bar shares its mass with two copies, on a base named world" with scenari
       mid_top: on bar@mid_top, with 333 mg of link bar
       right_top: on bar@right_top, with 333 mg of link bar
     `
-  check_model(source, printed, model => {
+  check_run(source, "--mjcf r.xml", printed, () => {
+    model = saved("r.xml")
     expect model.contains("<worldbody>\n    <body name=\"world_\"")
     expect body_in(model, "bar").contains(`mass="0.000334"`)
     for name in ["bar@mid_top", "bar@right_top"] {
@@ -246,7 +210,8 @@ test "a screw whose stops meet is held, and its rail gets no copy" with scenario
     Warnings
       Joint screw has no travel, as its stops meet.
     `
-  check_model(source, printed, model => {
+  check_run(source, "--mjcf r.xml", printed, () => {
+    model = saved("r.xml")
     expect model.count("<body ") == 2 and not model.contains("<weld")
     expect model.contains("<equality>\n    <joint joint1=\"screw\"/>")
     expect model.contains(`kv="10000"`)
@@ -313,7 +278,8 @@ test "a stop on two joints and a peg that jams a motor both come back" with scen
     Warnings
       Powered joint drive can move in the tree, but the assembly jams it.
     `
-  check_model(source, printed, model => {
+  check_run(source, "--mjcf r.xml", printed, () => {
+    model = saved("r.xml")
     expect parent_of(model, "arm@stop_") == "frame" and parent_of(model, "cam@peg") == "frame"
     expect body_in(model, "arm@stop_")
       .contains(`name="stop" type="hinge" axis="0 0 1" range="0 1.570796327"`)
