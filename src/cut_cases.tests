@@ -1,26 +1,13 @@
 // The owner's worked examples for --cut, each through the real command.
 import server/scenarios { CommandResult, read_file, run_command }
+import ./cases/four_bars { four_bar_parts, four_bar_text, leaning }
 import ./cases/helpers {
-  assembly_text, block, blocks, body_in, check_run, parent_of, saved, urdf_joint, urdf_joint_names,
-  with_assembly,
+  Hinge, assembly_text, entries, block, blocks, body_in, check_run, parent_of, saved, urdf_joint,
+  urdf_joint_names, with_assembly,
 }
 
-const four_bar_parts: List<Text> = blocks(["frame", "crank", "rod", "rocker"])
-
-const four_bar_joints = `
-  {"name": "drive", "type": "hinge", "parts": ["frame", "crank"],
-   "point_mm": [0, 0, 0], "axis": [0, 0, 1],
-   "motor": {"torque_nm": 2, "speed_deg_s": 180}},
-  {"name": "elbow", "type": "hinge", "parts": ["crank", "rod"],
-   "point_mm": [20, 40, 0], "axis": [0, 0, 1]},
-  {"name": "wrist", "type": "hinge", "parts": ["rod", "rocker"],
-   "point_mm": [150, 90, 0], "axis": [0, 0, 1]},
-  {"name": "pivot", "type": "hinge", "parts": ["rocker", "frame"],
-   "point_mm": [140, 0, 0], "axis": [0, 0, 1], "limits_deg": [-30, 45]}
-  `
-
 test "a four-bar that's cut at its elbow keeps the rocker's stops" with scenarios {
-  source = assembly_text("frame", four_bar_parts, four_bar_joints)
+  source = four_bar_text(leaning.hinges())
   printed = `
     t: 4 parts, 4 links, 3 joints kept, 1 cut, 0 locked
     Mass: 4,000 mg in the parts, 4,000 mg in the links
@@ -49,17 +36,8 @@ test "a four-bar that's cut at its elbow keeps the rocker's stops" with scenario
 }
 
 test "of two named joints on one loop, the later is cut and closed again" with scenarios {
-  source = assembly_text("frame", blocks(["frame", "crank", "rod", "rocker"]), `
-    {"name": "drive", "type": "hinge", "parts": ["frame", "crank"],
-     "point_mm": [0, 0, 0], "axis": [0, 0, 1],
-     "motor": {"torque_nm": 2, "speed_deg_s": 180}},
-    {"name": "wrist", "type": "hinge", "parts": ["rod", "rocker"],
-     "point_mm": [150, 90, 0], "axis": [0, 0, 1]},
-    {"name": "elbow", "type": "hinge", "parts": ["crank", "rod"],
-     "point_mm": [20, 40, 0], "axis": [0, 0, 1], "limits_deg": [-20, 60]},
-    {"name": "pivot", "type": "hinge", "parts": ["rocker", "frame"],
-     "point_mm": [140, 0, 0], "axis": [0, 0, 1], "limits_deg": [-30, 45]}
-    `)
+  elbow = Hinge { ..leaning.crank_pin, limits_deg: [-20, 60] }
+  source = four_bar_text([leaning.drive, leaning.rocker_pin, elbow, leaning.pivot])
   printed = `
     t: 4 parts, 4 links, 3 joints kept, 1 cut, 0 locked
     Mass: 4,000 mg in the parts, 4,000 mg in the links
@@ -226,13 +204,13 @@ fn check_refused(source: Str, name: Str) {
 }
 
 test "a name that nothing has is refused" with scenarios {
-  check_refused(assembly_text("frame", four_bar_parts, four_bar_joints), "knee")
+  check_refused(four_bar_text(leaning.hinges()), "knee")
 }
 
 test "a fixed connection's name is refused" with scenarios {
   clip = `, {"name": "clip", "type": "fixed", "parts": ["rod", "tag"]}`
   check_refused(
-    assembly_text("frame", four_bar_parts + [block("tag")], four_bar_joints + clip),
+    assembly_text("frame", four_bar_parts + [block("tag")], entries(leaning.hinges()) + clip),
     "clip",
   )
 }

@@ -1,7 +1,10 @@
 // The owner's examples of faults, each through the real command.
 import big
 import server/scenarios
-import ./cases/helpers { assembly_text, block, blocks, check_report, check_run, saved, urdf_joint }
+import ./cases/four_bars { four_bar_text, upright }
+import ./cases/helpers {
+  Hinge, assembly_text, block, blocks, check_report, check_run, entries, saved, urdf_joint,
+}
 
 fn check_door(source: Str, options: Str, printed: Str) {
   check_run(source, options, printed, () => {
@@ -86,19 +89,13 @@ test "a door on three hinges turns when the middle one is last in the file" with
 }
 
 test "stops that meet are warned of when both of their bearings are cut" with scenarios {
-  source = assembly_text("frame", blocks(["frame", "crank", "rod", "rocker"]), `
-    {"name": "drive", "type": "hinge", "parts": ["frame", "crank"],
-     "point_mm": [0, 0, 0], "axis": [0, 0, 1],
-     "motor": {"torque_nm": 2, "speed_deg_s": 180}},
-    {"name": "elbow", "type": "hinge", "parts": ["crank", "rod"],
-     "point_mm": [0, 40, 0], "axis": [0, 0, 1]},
-    {"name": "knee", "type": "hinge", "parts": ["rod", "rocker"],
-     "point_mm": [100, 80, 0], "axis": [0, 0, 1]},
-    {"name": "top", "type": "hinge", "parts": ["frame", "rocker"],
-     "point_mm": [100, 0, 20], "axis": [0, 0, 1], "limits_deg": [0, 45]},
-    {"name": "low", "type": "hinge", "parts": ["frame", "rocker"],
-     "point_mm": [100, 0, -20], "axis": [0, 0, 1], "limits_deg": [-45, 0]}
-    `)
+  source = four_bar_text([
+    upright.drive,
+    upright.crank_pin,
+    upright.rocker_pin,
+    Hinge { ..upright.pivot, name: "top", point_mm: [100.0, 0.0, 20.0], limits_deg: [0, 45] },
+    Hinge { ..upright.pivot, name: "low", point_mm: [100.0, 0.0, -20.0], limits_deg: [-45, 0] },
+  ])
   printed = `
     t: 4 parts, 4 links, 3 joints kept, 2 cut, 0 locked
     Mass: 4,000 mg in the parts, 4,000 mg in the links
@@ -132,25 +129,29 @@ test "stops that meet are warned of when both of their bearings are cut" with sc
   check_report(source, printed)
 }
 
-fn hinge_text(name: Str, first: Str, second: Str, x: Int, y: Int, more: Str = "") -> Text {
-  sides = "\"type\": \"hinge\", \"parts\": [\"{first}\", \"{second}\"]"
-  "\{\"name\": \"{name}\", {sides}, \"point_mm\": [{x}, {y}, 0], \"axis\": [0, 0, 1]{more}}"
-}
-
-// The last slat is bolted to the frame. `drive` goes on the first one's hinge.
-fn louvre(count: Size, pitch: Int, arm: Int, drive: Str) -> Text {
+// The last slat is bolted to the frame. Any motor is on the first one's hinge.
+fn louvre(count: Size, pitch: Int, arm: Int, has_motor: Bool) -> Text {
   slats = List.filled_by(count, k => "s{k}")
   var connections = List<Text>()
   for k, slat in slats {
+    x = F64(pitch * k)
+    foot = Hinge {
+      name: "p{k}",
+      parts: ["frame", slat],
+      point_mm: [x, 0.0, 0.0],
+      is_powered: has_motor and k == 0,
+    }
+
+    tip = Hinge { name: "q{k}", parts: [slat, "rod"], point_mm: [x, F64(arm), 0.0] }
     connections.push(
       if k == count - 1 {
         "\{\"name\": \"bolt\", \"type\": \"fixed\", \"parts\": [\"frame\", \"{slat}\"]}"
       } else {
-        hinge_text("p{k}", "frame", slat, pitch * k, 0, if k == 0 { drive } else { "" })
+        foot.entry()
       }
     )
 
-    connections.push(hinge_text("q{k}", slat, "rod", pitch * k, arm))
+    connections.push(tip.entry())
   }
 
   parts = blocks(["frame", "s0", "rod"]) + slats[1..].map(slat => block(slat))
@@ -180,7 +181,7 @@ test "a louvre with one slat bolted is one link" with scenarios {
                                      rod
     `
   rows = List.filled_by(23, k => "{" ".repeat(33)}s{k + 1}\n").join("")
-  check_report(louvre(24, 100, 15, ""), "{start}\n{rows}\n{locked_slats(0, 24)}")
+  check_report(louvre(24, 100, 15, has_motor: false), "{start}\n{rows}\n{locked_slats(0, 24)}")
 }
 
 test "a motor on a bolted louvre is jammed, and the rest is fused" with scenarios {
@@ -215,7 +216,7 @@ test "a motor on a bolted louvre is jammed, and the rest is fused" with scenario
     `
   warnings = "Warnings\n  Powered joint p0 can move in the tree, but the assembly jams it."
   check_report(
-    louvre(12, 200, 10, `, "motor": {"torque_nm": 2, "speed_deg_s": 180}`),
+    louvre(12, 200, 10, has_motor: true),
     "{start}\n\n{locked_slats(1, 12)}\n\n{warnings}",
   )
 }
@@ -333,19 +334,17 @@ test "a wire, a slanted row and a plate's copy are written with possible inertia
     `{"name": "nut", "mass_mg": 500, "position_mm": [-12.59, 15.54, 0]}`,
     `{"name": "weight", "mass_mg": 10000, "position_mm": [-25.17, 31.09, 0]}`,
   ]
-  source = assembly_text("frame", parts, `
-    {"name": "drive", "type": "hinge", "parts": ["frame", "crank"],
-     "point_mm": [0, 0, 0], "axis": [0, 0, 1],
-     "motor": {"torque_nm": 2, "speed_deg_s": 180}},
-    {"name": "elbow", "type": "hinge", "parts": ["crank", "wire"],
-     "point_mm": [0, 40, 0], "axis": [0, 0, 1]},
-    {"name": "knee", "type": "hinge", "parts": ["wire", "plate"],
-     "point_mm": [100, 80, 0], "axis": [0, 0, 1]},
-    {"name": "pivot", "type": "hinge", "parts": ["frame", "plate"],
-     "point_mm": [100, 0, 0], "axis": [0, 0, 1]},
-    {"name": "x", "type": "fixed", "parts": ["crank", "nut"]},
-    {"name": "y", "type": "fixed", "parts": ["crank", "weight"]}
-    `)
+
+  // The four-bar's rod is the wire, and its rocker is the plate.
+  hinges = entries(upright.hinges()).replace("rod", "wire").replace("rocker", "plate")
+  source = assembly_text(
+    "frame",
+    parts,
+    hinges + ", " + `
+      {"name": "x", "type": "fixed", "parts": ["crank", "nut"]},
+      {"name": "y", "type": "fixed", "parts": ["crank", "weight"]}
+      `,
+  )
   printed = `
     t: 6 parts, 4 links, 3 joints kept, 1 cut, 0 locked
     Mass: 125,667 mg in the parts, 125,667 mg in the links

@@ -1,28 +1,12 @@
 // The owner's worked examples for --mjcf, each through the real command.
 import server/scenarios { CommandResult, read_file, run_command }
+import ./cases/four_bars { four_bar_parts, four_bar_text, leaning }
 import ./cases/helpers { assembly_text, block, body_in, check_run, parent_of, saved, with_assembly }
 
-fn four_bar() -> Text {
-  parts = [
-    block("frame"),
-    block("crank"),
-    block("rod"),
-    block("rocker", 1001, `, "position_mm": [140, 0, 0], "center_mm": [5, 45, 0]`),
-  ]
-  assembly_text("frame", parts, `
-    {"name": "drive", "type": "hinge", "parts": ["frame", "crank"],
-     "point_mm": [0, 0, 0], "axis": [0, 0, 1],
-     "motor": {"torque_nm": 2, "speed_deg_s": 180}},
-    {"name": "elbow", "type": "hinge", "parts": ["crank", "rod"],
-     "point_mm": [20, 40, 0], "axis": [0, 0, 1]},
-    {"name": "wrist", "type": "hinge", "parts": ["rod", "rocker"],
-     "point_mm": [150, 90, 0], "axis": [0, 0, 1]},
-    {"name": "pivot", "type": "hinge", "parts": ["rocker", "frame"],
-     "point_mm": [140, 0, 0], "axis": [0, 0, -1], "limits_deg": [-30, 45]}
-    `)
-}
-
 test "a four-bar that's cut at the base is closed on a copy of its rocker" with scenarios {
+  var four_bar = leaning, parts = four_bar_parts
+  four_bar.pivot.axis = [0, 0, -1]
+  parts[3] = block("rocker", 1001, `, "position_mm": [140, 0, 0], "center_mm": [5, 45, 0]`)
   printed = `
     t: 4 parts, 4 links, 3 joints kept, 1 cut, 0 locked
     Mass: 4,001 mg in the parts, 4,001 mg in the links
@@ -46,7 +30,7 @@ test "a four-bar that's cut at the base is closed on a copy of its rocker" with 
     Closed again in the MJCF
       pivot: on rocker@pivot, with 500 mg of link rocker
     `
-  check_run(four_bar(), "--mjcf r.xml", printed, () => {
+  check_run(four_bar_text(four_bar.hinges(), parts), "--mjcf r.xml", printed, () => {
     model = saved("r.xml")
     expect parent_of(model, "rocker@pivot") == "frame"
     twin = body_in(model, "rocker@pivot")
@@ -290,7 +274,7 @@ test "a stop on two joints and a peg that jams a motor both come back" with scen
 }
 
 test "neither file is saved if they're the same one" with scenarios {
-  with_assembly(four_bar(), () => {
+  with_assembly(four_bar_text(leaning.hinges()), () => {
     expect run_command("a.json --out r.urdf --mjcf ./r.urdf")
       == CommandResult { exit_code: 2, stderr: "joint-tree: --mjcf would overwrite the URDF\n" }
     expect read_file("r.urdf") is none

@@ -11,6 +11,26 @@ pub fn block(name: Str, mass: Int = 1000, more: Str = "") -> Text {
 
 pub fn blocks(names: [Str]) -> List<Text> { names.map(name => block(name)) }
 
+// For hinges that are generated, or that several examples share.
+pub data Hinge {
+  name: Text,
+  parts: [Text; 2],
+  point_mm: [F64; 3],
+  axis: [Int; 3] = [0, 0, 1],
+  limits_deg: [Int; 2]? = none,
+  is_powered: Bool = false,
+}
+
+pub fn Hinge.entry(self) -> Text {
+  sides = "\"type\": \"hinge\", \"parts\": [\"{@parts[0]}\", \"{@parts[1]}\"]"
+  line = "\"point_mm\": {@point_mm}, \"axis\": {@axis}"
+  limits = @limits_deg.map(ends => ", \"limits_deg\": {ends}") else ""
+  motor = if @is_powered { `, "motor": {"torque_nm": 2, "speed_deg_s": 180}` } else { "" }
+  "\{\"name\": \"{@name}\", {sides}, {line}{limits}{motor}}"
+}
+
+pub fn entries(hinges: [Hinge]) -> Text { hinges.map(hinge => hinge.entry()).join(", ") }
+
 pub fn assembly_text(base: Str, parts: [Text], connections: Str) -> Text {
   lists = "\"parts\": [{parts.join(", ")}], \"connections\": [{connections}]"
   "\{\"name\": \"t\", \"base\": \"{base}\", {lists}}"
