@@ -2,7 +2,7 @@
 import server/scenarios { CommandResult, read_file, run_command }
 import ./cases/four_bars { four_bar_parts, four_bar_text, leaning }
 import ./cases/helpers {
-  Hinge, assembly_text, entries, block, blocks, body_in, check_run, parent_of, saved, urdf_joint,
+  Hinge, assembly_text, block, blocks, body_in, check_run, entries, parent_of, saved, urdf_joint,
   urdf_joint_names, with_assembly,
 }
 
@@ -70,37 +70,6 @@ test "of two named joints on one loop, the later is cut and closed again" with s
     expect model.contains(`<weld body1="rod@elbow" body2="rod"/>`)
     expect body_in(model, "rod@elbow")
       .contains(`<joint name="elbow" type="hinge" axis="0 0 1" range="-0.34906585 1.047197551"/>`)
-  })
-}
-
-test "a named bearing passes its limits to the later one" with scenarios {
-  source = assembly_text("post", blocks(["post", "door"]), `
-    {"name": "top", "type": "hinge", "parts": ["post", "door"],
-     "point_mm": [0, 0, 900], "axis": [0, 0, 1], "limits_deg": [0, 120]},
-    {"name": "bottom", "type": "hinge", "parts": ["door", "post"],
-     "point_mm": [0, 0, 100], "axis": [0, 0, 1], "limits_deg": [-90, 10]}
-    `)
-  printed = `
-    t: 2 parts, 2 links, 1 joint kept, 1 cut, 0 locked
-    Mass: 2,000 mg in the parts, 2,000 mg in the links
-    Degrees of freedom: 1 in the assembly as drawn, 1 in the tree
-
-    Link  Parent  Joint       Mass  Parts
-    post  -       -       1,000 mg  post
-    door  post    bottom  1,000 mg  door
-
-    Cut joints
-      top: a hinge between the parts post and door
-        Rest of its loop: bottom
-        Constraints lost: none, as the rest of the loop allows just the same motion
-        Point in link post: 0 0 0.9 m
-        Point in link door: 0 0 0.8 m
-        Axis in both links: 0 0 1
-        Limits passed to bottom: -2.094395102 to 0 rad
-    `
-  check_run(source, "--cut top", printed, () => {
-    expect urdf_joint("bottom").axis == "0 0 -1"
-    expect urdf_joint("bottom").limit == `lower="-1.570796327" upper="0" effort="0" velocity="1000"`
   })
 }
 

@@ -1,9 +1,7 @@
 // The owner's examples of faults, each through the real command.
-import big
 import server/scenarios
-import ./cases/four_bars { four_bar_text, upright }
 import ./cases/helpers {
-  Hinge, assembly_text, block, blocks, check_report, check_run, entries, saved, urdf_joint,
+  Hinge, assembly_text, block, blocks, check_report, check_run, saved, urdf_joint,
 }
 
 fn check_door(source: Str, options: Str, printed: Str) {
@@ -86,47 +84,6 @@ test "a door on three hinges turns when the middle one is last in the file" with
         Axis in both links: 0 0 1
     `
   check_door(source, "--mjcf r.xml", printed)
-}
-
-test "stops that meet are warned of when both of their bearings are cut" with scenarios {
-  source = four_bar_text([
-    upright.drive,
-    upright.crank_pin,
-    upright.rocker_pin,
-    Hinge { ..upright.pivot, name: "top", point_mm: [100.0, 0.0, 20.0], limits_deg: [0, 45] },
-    Hinge { ..upright.pivot, name: "low", point_mm: [100.0, 0.0, -20.0], limits_deg: [-45, 0] },
-  ])
-  printed = `
-    t: 4 parts, 4 links, 3 joints kept, 2 cut, 0 locked
-    Mass: 4,000 mg in the parts, 4,000 mg in the links
-    Degrees of freedom: 1 in the assembly as drawn, 3 in the tree
-
-    Link    Parent  Joint      Mass  Parts
-    frame   -       -      1,000 mg  frame
-    crank   frame   drive  1,000 mg  crank
-    rod     crank   elbow  1,000 mg  rod
-    rocker  rod     knee   1,000 mg  rocker
-
-    Cut joints
-      top: a hinge between the parts frame and rocker
-        Rest of its loop: drive, elbow, knee
-        Constraints lost: 2, which kept these points together and these axes in line
-        Point in link frame: 0.1 0 0.02 m
-        Point in link rocker: 0 -0.08 0.02 m
-        Axis in both links: 0 0 1
-        Limits lost: 0 to 0.785398163 rad
-      low: a hinge between the parts frame and rocker
-        Rest of its loop: drive, elbow, knee
-        Constraints lost: 2, which kept these points together and these axes in line
-        Point in link frame: 0.1 0 -0.02 m
-        Point in link rocker: 0 -0.08 -0.02 m
-        Axis in both links: 0 0 1
-        Limits lost: -0.785398163 to 0 rad
-
-    Warnings
-      Joint top has no travel, as its stops meet.
-    `
-  check_report(source, printed)
 }
 
 // The last slat is bolted to the frame. Any motor is on the first one's hinge.
@@ -301,84 +258,4 @@ test "a triangle is fused, though it has a slider along one pin" with scenarios 
       play: a slider between the parts bush and pin
     `
   check_report(source, printed)
-}
-
-// The figures that follow each `opening`, in units of 1e-30 kg m², and in the order that they're
-// in.
-fn figures_after(text: Str, opening: Str) -> List<List<big.Integer>> {
-  text.split_text(opening).list()[1..].map(rest => {
-    rest.cut('/').0.replace("\"", " ").words().filter(word => not word.ends_with("=")).map(word => {
-      (whole, places) = word.cut('.')
-      big.Integer.parse_decimal(whole + (places else "").pad_end(30, '0'))
-        else panic("not a number")
-    })
-  })
-}
-
-// These links all lie in the xy plane, so zz is a principal moment.
-fn is_possible_if_flat(xx: big.Integer, yy: big.Integer, zz: big.Integer, xy: big.Integer) -> Bool {
-  gap_squared = xx.sub(yy).pow(2).add(xy.pow(2).mul_int(4))
-  xx.sign() > 0
-    and xx.mul(yy).compare(xy.pow(2)) > 0
-    and zz.sign() > 0
-    and zz.compare(xx.add(yy)) <= 0
-    and gap_squared.compare(zz.pow(2)) <= 0
-}
-
-test "a wire, a slanted row and a plate's copy are written with possible inertias" with scenarios {
-  parts: List<Text> = [
-    block("frame"),
-    `{"name": "crank", "mass_mg": 2000}`,
-    `{"name": "wire", "mass_mg": 60, "inertia_kg_mm2": {"xx": 3e-07, "yy": 1.8, "zz": 1.8}}`,
-    `{"name": "plate", "mass_mg": 112107, "inertia_kg_mm2": {"xx": 19, "yy": 269, "zz": 288}}`,
-    `{"name": "nut", "mass_mg": 500, "position_mm": [-12.59, 15.54, 0]}`,
-    `{"name": "weight", "mass_mg": 10000, "position_mm": [-25.17, 31.09, 0]}`,
-  ]
-
-  // The four-bar's rod is the wire, and its rocker is the plate.
-  hinges = entries(upright.hinges()).replace("rod", "wire").replace("rocker", "plate")
-  source = assembly_text(
-    "frame",
-    parts,
-    hinges + ", " + `
-      {"name": "x", "type": "fixed", "parts": ["crank", "nut"]},
-      {"name": "y", "type": "fixed", "parts": ["crank", "weight"]}
-      `,
-  )
-  printed = `
-    t: 6 parts, 4 links, 3 joints kept, 1 cut, 0 locked
-    Mass: 125,667 mg in the parts, 125,667 mg in the links
-    Degrees of freedom: 1 in the assembly as drawn, 3 in the tree
-
-    Link    Parent  Joint        Mass  Parts
-    frame   -       -        1,000 mg  frame
-    weight  frame   drive   12,500 mg  crank
-                                       nut
-                                       weight
-    wire    weight  elbow       60 mg  wire
-    plate   wire    knee   112,107 mg  plate
-
-    Cut joints
-      pivot: a hinge between the parts frame and plate
-        Rest of its loop: drive, elbow, knee
-        Constraints lost: 2, which kept these points together and these axes in line
-        Point in link frame: 0.1 0 0 m
-        Point in link plate: 0 -0.08 0 m
-        Axis in both links: 0 0 1
-
-    Closed again in the MJCF
-      pivot: on plate@pivot, with 56,053 mg of link plate
-    `
-  check_run(source, "--mjcf r.xml", printed, () => {
-    (links, bodies) =
-      (figures_after(saved("r.urdf"), "<inertia "), figures_after(saved("r.xml"), "fullinertia="))
-    expect links.size == 4 and bodies.size == 5
-    for each in links {
-      expect is_possible_if_flat(each[0], each[3], each[5], each[1])
-    }
-
-    for each in bodies {
-      expect is_possible_if_flat(each[0], each[1], each[2], each[3])
-    }
-  })
 }

@@ -154,57 +154,6 @@ test "a bar shares its mass with two copies, on a base named world" with scenari
   })
 }
 
-test "a screw whose stops meet is held, and its rail gets no copy" with scenarios {
-  parts = [
-    block("frame"),
-    block("car"),
-    block(
-      "cover",
-      400,
-      `, "position_mm": [10, 0, 20], "rotation_deg": [90, 0, 45], "mesh": "cover.stl"`,
-    ),
-  ]
-  source = assembly_text("frame", parts, `
-    {"name": "screw", "type": "slider", "parts": ["frame", "car"],
-     "point_mm": [0, 0, 0], "axis": [1, 0, 0], "limits_mm": [0, 50],
-     "motor": {"force_n": 100, "speed_mm_s": 10}},
-    {"name": "rail", "type": "slider", "parts": ["car", "frame"],
-     "point_mm": [0, 90, 0], "axis": [1, 0, 0], "limits_mm": [0, 50]},
-    {"name": "bolt", "type": "fixed", "parts": ["car", "cover"]}
-    `)
-  printed = `
-    t: 3 parts, 2 links, 1 joint kept, 1 cut, 0 locked
-    Mass: 2,400 mg in the parts, 2,400 mg in the links
-    Degrees of freedom: 1 in the assembly as drawn, 1 in the tree
-
-    Link   Parent  Joint      Mass  Parts
-    frame  -       -      1,000 mg  frame
-    car    frame   screw  1,400 mg  car
-                                    cover
-
-    Cut joints
-      rail: a slider between the parts car and frame
-        Rest of its loop: screw
-        Constraints lost: none, as the rest of the loop allows just the same motion
-        Point in link car: 0 0.09 0 m
-        Point in link frame: 0 0.09 0 m
-        Axis in both links: 1 0 0
-        Limits passed to screw: -0.05 to 0 m
-
-    Warnings
-      Joint screw has no travel, as its stops meet.
-    `
-  check_run(source, "--mjcf r.xml", printed, () => {
-    model = saved("r.xml")
-    expect model.count("<body ") == 2 and not model.contains("<weld")
-    expect model.contains("<equality>\n    <joint joint1=\"screw\"/>")
-    expect model.contains(`kv="10000"`)
-    car = body_in(model, "car")
-    expect car.contains(`<joint name="screw" type="slide" axis="1 0 0"/>`)
-    expect car.contains(`mesh="cover" pos="0.01 0 0.02" euler="1.570796327 0 0.785398163"`)
-  })
-}
-
 test "a stop on two joints and a peg that jams a motor both come back" with scenarios {
   parts = [block("frame"), block("arm@stop"), block("arm"), block("cam"), block("tab")]
   source = assembly_text("frame", parts, `

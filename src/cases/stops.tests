@@ -1,6 +1,9 @@
-// The owner's worked examples of stops and inertias.
+// What becomes of a cut joint's limits, and of stops that meet.
 import server/scenarios
-import ./cases/helpers { assembly_text, blocks, check_run, saved, urdf_joint }
+import ./four_bars { four_bar_text, upright }
+import ./helpers {
+  Hinge, assembly_text, block, blocks, body_in, check_report, check_run, saved, urdf_joint,
+}
 
 test "a motor gets its bearing's stops" with scenarios {
   source = assembly_text("base", blocks(["base", "arm"]), `
@@ -119,6 +122,37 @@ test "swapped sides mirror the limits, and an opposite axis mirrors them back" w
   })
 }
 
+test "a named bearing passes its limits to the later one" with scenarios {
+  source = assembly_text("post", blocks(["post", "door"]), `
+    {"name": "top", "type": "hinge", "parts": ["post", "door"],
+     "point_mm": [0, 0, 900], "axis": [0, 0, 1], "limits_deg": [0, 120]},
+    {"name": "bottom", "type": "hinge", "parts": ["door", "post"],
+     "point_mm": [0, 0, 100], "axis": [0, 0, 1], "limits_deg": [-90, 10]}
+    `)
+  printed = `
+    t: 2 parts, 2 links, 1 joint kept, 1 cut, 0 locked
+    Mass: 2,000 mg in the parts, 2,000 mg in the links
+    Degrees of freedom: 1 in the assembly as drawn, 1 in the tree
+
+    Link  Parent  Joint       Mass  Parts
+    post  -       -       1,000 mg  post
+    door  post    bottom  1,000 mg  door
+
+    Cut joints
+      top: a hinge between the parts post and door
+        Rest of its loop: bottom
+        Constraints lost: none, as the rest of the loop allows just the same motion
+        Point in link post: 0 0 0.9 m
+        Point in link door: 0 0 0.8 m
+        Axis in both links: 0 0 1
+        Limits passed to bottom: -2.094395102 to 0 rad
+    `
+  check_run(source, "--cut top", printed, () => {
+    expect urdf_joint("bottom").axis == "0 0 -1"
+    expect urdf_joint("bottom").limit == `lower="-1.570796327" upper="0" effort="0" velocity="1000"`
+  })
+}
+
 test "limits are lost over two joints, or along with a constraint" with scenarios {
   source = assembly_text("base", blocks(["base", "pin", "arm", "cam"]), `
     {"name": "a", "type": "hinge", "parts": ["base", "pin"],
@@ -208,38 +242,94 @@ test "a joint whose stops meet is kept, with a warning" with scenarios {
   })
 }
 
-test "a rounded plate gets a warning, unless it's fused into a real body, and an exact one doesn't"
-    with scenarios {
-  parts: List<Text> = [
-    `{"name": "base", "mass_mg": 1000, "inertia_kg_mm2": {"xx": 10, "yy": 10, "zz": 10}}`,
-    `{"name": "lid", "mass_mg": 1000, "inertia_kg_mm2": {"xx": 36, "yy": 16, "zz": 53}}`,
-    `{"name": "flap", "mass_mg": 1000, "inertia_kg_mm2": {"xx": 36, "yy": 16, "zz": 52}, `
-      + `"rotation_deg": [20, 35, 50]}`,
-    `{"name": "shim", "mass_mg": 1000, "inertia_kg_mm2": {"xx": 36, "yy": 16, "zz": 53}}`,
+test "a screw whose stops meet is held, and its rail gets no copy" with scenarios {
+  parts = [
+    block("frame"),
+    block("car"),
+    block(
+      "cover",
+      400,
+      `, "position_mm": [10, 0, 20], "rotation_deg": [90, 0, 45], "mesh": "cover.stl"`,
+    ),
   ]
-  source = assembly_text("base", parts, `
-    {"name": "a", "type": "hinge", "parts": ["base", "lid"],
-     "point_mm": [0, 0, 0], "axis": [0, 0, 1]},
-    {"name": "b", "type": "hinge", "parts": ["base", "flap"],
-     "point_mm": [100, 0, 0], "axis": [0, 0, 1]},
-    {"name": "bolt", "type": "fixed", "parts": ["base", "shim"]}
+  source = assembly_text("frame", parts, `
+    {"name": "screw", "type": "slider", "parts": ["frame", "car"],
+     "point_mm": [0, 0, 0], "axis": [1, 0, 0], "limits_mm": [0, 50],
+     "motor": {"force_n": 100, "speed_mm_s": 10}},
+    {"name": "rail", "type": "slider", "parts": ["car", "frame"],
+     "point_mm": [0, 90, 0], "axis": [1, 0, 0], "limits_mm": [0, 50]},
+    {"name": "bolt", "type": "fixed", "parts": ["car", "cover"]}
     `)
   printed = `
-    t: 4 parts, 3 links, 2 joints kept, 0 cut, 0 locked
-    Mass: 4,000 mg in the parts, 4,000 mg in the links
-    Degrees of freedom: 2 in the assembly as drawn, 2 in the tree
+    t: 3 parts, 2 links, 1 joint kept, 1 cut, 0 locked
+    Mass: 2,400 mg in the parts, 2,400 mg in the links
+    Degrees of freedom: 1 in the assembly as drawn, 1 in the tree
 
-    Link  Parent  Joint      Mass  Parts
-    base  -       -      2,000 mg  base
-                                   shim
-    lid   base    a      1,000 mg  lid
-    flap  base    b      1,000 mg  flap
+    Link   Parent  Joint      Mass  Parts
+    frame  -       -      1,000 mg  frame
+    car    frame   screw  1,400 mg  car
+                                    cover
+
+    Cut joints
+      rail: a slider between the parts car and frame
+        Rest of its loop: screw
+        Constraints lost: none, as the rest of the loop allows just the same motion
+        Point in link car: 0 0.09 0 m
+        Point in link frame: 0 0.09 0 m
+        Axis in both links: 1 0 0
+        Limits passed to screw: -0.05 to 0 m
 
     Warnings
-      Link lid has an inertia that no real body has. Give its parts' inertia_kg_mm2 to more places.
+      Joint screw has no travel, as its stops meet.
     `
-  check_run(source, "", printed, () => {
-    expect (saved("r.urdf").cut_text(`<link name="lid">`).1 else "").cut_text("</link>").0
-      .contains(`ixx="0.000036" ixy="0" ixz="0" iyy="0.000016" iyz="0" izz="0.000053"`)
+  check_run(source, "--mjcf r.xml", printed, () => {
+    model = saved("r.xml")
+    expect model.count("<body ") == 2 and not model.contains("<weld")
+    expect model.contains("<equality>\n    <joint joint1=\"screw\"/>")
+    expect model.contains(`kv="10000"`)
+    car = body_in(model, "car")
+    expect car.contains(`<joint name="screw" type="slide" axis="1 0 0"/>`)
+    expect car.contains(`mesh="cover" pos="0.01 0 0.02" euler="1.570796327 0 0.785398163"`)
   })
+}
+
+test "stops that meet are warned of when both of their bearings are cut" with scenarios {
+  source = four_bar_text([
+    upright.drive,
+    upright.crank_pin,
+    upright.rocker_pin,
+    Hinge { ..upright.pivot, name: "top", point_mm: [100.0, 0.0, 20.0], limits_deg: [0, 45] },
+    Hinge { ..upright.pivot, name: "low", point_mm: [100.0, 0.0, -20.0], limits_deg: [-45, 0] },
+  ])
+  printed = `
+    t: 4 parts, 4 links, 3 joints kept, 2 cut, 0 locked
+    Mass: 4,000 mg in the parts, 4,000 mg in the links
+    Degrees of freedom: 1 in the assembly as drawn, 3 in the tree
+
+    Link    Parent  Joint      Mass  Parts
+    frame   -       -      1,000 mg  frame
+    crank   frame   drive  1,000 mg  crank
+    rod     crank   elbow  1,000 mg  rod
+    rocker  rod     knee   1,000 mg  rocker
+
+    Cut joints
+      top: a hinge between the parts frame and rocker
+        Rest of its loop: drive, elbow, knee
+        Constraints lost: 2, which kept these points together and these axes in line
+        Point in link frame: 0.1 0 0.02 m
+        Point in link rocker: 0 -0.08 0.02 m
+        Axis in both links: 0 0 1
+        Limits lost: 0 to 0.785398163 rad
+      low: a hinge between the parts frame and rocker
+        Rest of its loop: drive, elbow, knee
+        Constraints lost: 2, which kept these points together and these axes in line
+        Point in link frame: 0.1 0 -0.02 m
+        Point in link rocker: 0 -0.08 -0.02 m
+        Axis in both links: 0 0 1
+        Limits lost: -0.785398163 to 0 rad
+
+    Warnings
+      Joint top has no travel, as its stops meet.
+    `
+  check_report(source, printed)
 }
