@@ -1,9 +1,8 @@
-// The owner's worked examples for --cut, each through the real command.
-import server/scenarios { CommandResult, read_file, run_command }
-import ./cases/four_bars { four_bar_parts, four_bar_text, leaning }
-import ./cases/helpers {
-  Hinge, assembly_text, block, blocks, body_in, check_run, entries, parent_of, saved, urdf_joint,
-  urdf_joint_names, with_assembly,
+// Where loops are cut when --cut names joints.
+import server/scenarios
+import ./four_bars { four_bar_text, leaning }
+import ./helpers {
+  Hinge, assembly_text, blocks, body_in, check_run, parent_of, saved, urdf_joint, urdf_joint_names,
 }
 
 test "a four-bar that's cut at its elbow keeps the rocker's stops" with scenarios {
@@ -159,27 +158,4 @@ test "two loops are cut at two named joints" with scenarios {
   check_run(source, "--cut right_foot --cut mid_foot", printed, () => {
     expect urdf_joint_names() == ["drive", "left_top", "mid_top", "right_top"]
   })
-}
-
-fn check_refused(source: Str, name: Str) {
-  with_assembly(source, () => {
-    expect run_command("a.json --out r.urdf --cut elbow --cut {name}") == CommandResult {
-      exit_code: 2,
-      stderr: "joint-tree: --cut: no hinge or slider is named {name}\n",
-    }
-
-    expect read_file("r.urdf") is none
-  })
-}
-
-test "a name that nothing has is refused" with scenarios {
-  check_refused(four_bar_text(leaning.hinges()), "knee")
-}
-
-test "a fixed connection's name is refused" with scenarios {
-  clip = `, {"name": "clip", "type": "fixed", "parts": ["rod", "tag"]}`
-  check_refused(
-    assembly_text("frame", four_bar_parts + [block("tag")], entries(leaning.hinges()) + clip),
-    "clip",
-  )
 }

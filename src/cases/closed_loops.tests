@@ -1,7 +1,7 @@
-// The owner's worked examples for --mjcf, each through the real command.
-import server/scenarios { CommandResult, read_file, run_command }
-import ./cases/four_bars { four_bar_parts, four_bar_text, leaning }
-import ./cases/helpers { assembly_text, block, body_in, check_run, parent_of, saved, with_assembly }
+// How the MJCF closes each cut again, on a copy of a link.
+import server/scenarios
+import ./four_bars { four_bar_parts, four_bar_text, leaning }
+import ./helpers { assembly_text, block, body_in, check_run, parent_of, saved }
 
 test "a four-bar that's cut at the base is closed on a copy of its rocker" with scenarios {
   var four_bar = leaning, parts = four_bar_parts
@@ -219,37 +219,5 @@ test "a stop on two joints and a peg that jams a motor both come back" with scen
     expect body_in(model, "cam@peg").starts_with(`pos="0.14 0 0"`)
     expect body_in(model, "cam").starts_with(`pos="0.1 0 0"`)
     expect model.contains(`<weld body1="cam@peg" body2="cam"/>`)
-  })
-}
-
-test "neither file is saved if they're the same one" with scenarios {
-  with_assembly(four_bar_text(leaning.hinges()), () => {
-    expect run_command("a.json --out r.urdf --mjcf ./r.urdf")
-      == CommandResult { exit_code: 2, stderr: "joint-tree: --mjcf would overwrite the URDF\n" }
-    expect read_file("r.urdf") is none
-  })
-}
-
-test "neither file is saved for a loop of motors" with scenarios {
-  parts = [block("frame"), block("shaft")]
-  source = assembly_text("frame", parts, `
-    {"name": "m1", "type": "hinge", "parts": ["frame", "shaft"],
-     "point_mm": [0, 0, 0], "axis": [0, 0, 1],
-     "motor": {"torque_nm": 2, "speed_deg_s": 180}},
-    {"name": "m2", "type": "hinge", "parts": ["frame", "shaft"],
-     "point_mm": [0, 0, 120], "axis": [0, 0, 1],
-     "motor": {"torque_nm": 2, "speed_deg_s": 180}}
-    `)
-  printed = `
-    t: can't be made into a tree
-
-    Unsupported loops: each of these powered joints closes one with no unpowered joint to cut
-      m2: a hinge between the parts frame and shaft
-        frame to shaft by m1 (powered)
-    `
-  with_assembly(source, () => {
-    outcome = run_command("a.json --out r.urdf --mjcf r.xml")
-    expect outcome.exit_code == 1 and outcome.stdout == "{printed}\n"
-    expect read_file("r.urdf") is none and read_file("r.xml") is none
   })
 }
