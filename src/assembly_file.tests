@@ -81,6 +81,10 @@ test "numbers are checked as they come in" {
   expect refusal(`"force_n": 40`, `"force_n": 0`).contains("must be above 0")
 }
 
+test "a mass is written in digits alone" {
+  expect refusal("1000}", each("1000.0}", "1e3}")).starts_with(`line 4: "parts[1].mass_mg"`)
+}
+
 // Otherwise a powered joint would be taken for an unpowered one, and might be cut.
 test "a misspelled field is refused" { expect refusal(`"motor"`, `"moter"`).contains("moter") }
 

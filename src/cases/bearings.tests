@@ -1,6 +1,6 @@
 // Which bearings count as in line.
 import server/scenarios
-import ./helpers { assembly_text, blocks, check_run, saved, urdf_joint }
+import ./helpers { assembly_text, blocks, check_report, check_run, saved, urdf_joint }
 
 fn check_door(source: Str, options: Str, printed: Str) {
   check_run(source, options, printed, () => {
@@ -82,4 +82,30 @@ test "a door on three hinges turns when the middle one is last in the file" with
         Axis in both links: 0 0 1
     `
   check_door(source, "--mjcf r.xml", printed)
+}
+
+test "a door is held still by a hinge that no chain puts in line" with scenarios {
+  source = assembly_text("frame", blocks(["frame", "door"]), `
+    {"name": "top", "type": "hinge", "parts": ["frame", "door"],
+     "point_mm": [0, 0, 40], "axis": [0, 0, 1]},
+    {"name": "mid", "type": "hinge", "parts": ["frame", "door"],
+     "point_mm": [0.08, 0, 0], "axis": [0, 0, 1]},
+    {"name": "low", "type": "hinge", "parts": ["frame", "door"],
+     "point_mm": [0.24, 0, -40], "axis": [0, 0, 1]}
+    `)
+  printed = `
+    t: 2 parts, 1 link, 0 joints kept, 0 cut, 3 locked
+    Mass: 2,000 mg in the parts, 2,000 mg in the links
+    Degrees of freedom: 0 in the assembly as drawn, 0 in the tree
+
+    Link   Parent  Joint      Mass  Parts
+    frame  -       -      2,000 mg  frame
+                                    door
+
+    Locked joints, whose parts can't move against each other and are fused
+      top: a hinge between the parts frame and door
+      mid: a hinge between the parts frame and door
+      low: a hinge between the parts frame and door
+    `
+  check_report(source, printed)
 }

@@ -1,6 +1,6 @@
 // Where loops are cut when --cut names joints.
-import server/scenarios
-import ./four_bars { four_bar_text, leaning }
+import server/scenarios { run_command }
+import ./four_bars { four_bar_text, leaning, upright }
 import ./helpers {
   Hinge, assembly_text, blocks, body_in, check_run, parent_of, saved, urdf_joint, urdf_joint_names,
 }
@@ -157,5 +157,48 @@ test "two loops are cut at two named joints" with scenarios {
     `
   check_run(source, "--cut right_foot --cut mid_foot", printed, () => {
     expect urdf_joint_names() == ["drive", "left_top", "mid_top", "right_top"]
+  })
+}
+
+test "a linkage is only cut at a joint with two bearings if both are named" with scenarios {
+  source = four_bar_text([
+    upright.drive,
+    Hinge { ..upright.crank_pin, name: "near", point_mm: [0.0, 40.0, 10.0] },
+    Hinge { ..upright.crank_pin, name: "far", point_mm: [0.0, 40.0, -10.0] },
+    upright.rocker_pin,
+    upright.pivot,
+  ])
+  printed = `
+    t: 4 parts, 4 links, 3 joints kept, 2 cut, 0 locked
+    Mass: 4,000 mg in the parts, 4,000 mg in the links
+    Degrees of freedom: 1 in the assembly as drawn, 3 in the tree
+
+    Link    Parent  Joint      Mass  Parts
+    frame   -       -      1,000 mg  frame
+    crank   frame   drive  1,000 mg  crank
+    rod     crank   far    1,000 mg  rod
+    rocker  rod     knee   1,000 mg  rocker
+
+    Cut joints
+      near: a hinge between the parts crank and rod
+        Rest of its loop: far
+        Constraints lost: none, as the rest of the loop allows just the same motion
+        Point in link crank: 0 0.04 0.01 m
+        Point in link rod: 0 0 0.02 m
+        Axis in both links: 0 0 1
+      pivot: a hinge between the parts frame and rocker
+        Rest of its loop: drive, far, knee
+        Constraints lost: 2, which kept these points together and these axes in line
+        Point in link frame: 0.1 0 0 m
+        Point in link rocker: 0 -0.08 0 m
+        Axis in both links: 0 0 1
+
+    Warnings
+      Joint drive is not cut, though --cut names it.
+    `
+  check_run(source, "--cut near --cut drive", printed, () => {
+    expect urdf_joint_names() == ["drive", "far", "knee"]
+    expect run_command("a.json --out r.urdf --cut near --cut far").exit_code == 0
+    expect urdf_joint_names() == ["drive", "pivot", "knee"]
   })
 }

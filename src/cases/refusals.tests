@@ -1,7 +1,7 @@
 // Runs that are refused, and so save nothing.
 import server/scenarios { CommandResult, read_file, run_command }
 import ./four_bars { four_bar_parts, four_bar_text, leaning }
-import ./helpers { assembly_text, block, entries, with_assembly }
+import ./helpers { assembly_text, block, blocks, entries, with_assembly }
 
 test "neither file is saved if they're the same one" with scenarios {
   with_assembly(four_bar_text(leaning.hinges()), () => {
@@ -56,4 +56,24 @@ test "--cut refuses a fixed connection's name" with scenarios {
     assembly_text("frame", four_bar_parts + [block("tag")], entries(leaning.hinges()) + clip),
     "clip",
   )
+}
+
+test "nothing is saved if some parts aren't connected to the base" with scenarios {
+  source = assembly_text("frame", blocks(["frame", "door", "nut", "screw"]), `
+    {"name": "top", "type": "hinge", "parts": ["frame", "door"],
+     "point_mm": [0, 0, 0], "axis": [0, 0, 1]},
+    {"name": "thread", "type": "fixed", "parts": ["nut", "screw"]}
+    `)
+  printed = `
+    t: can't be made into a tree
+
+    Parts that aren't connected to the base, frame
+      nut
+      screw
+    `
+  with_assembly(source, () => {
+    outcome = run_command("a.json --out r.urdf")
+    expect outcome.exit_code == 1 and outcome.stdout == "{printed}\n"
+    expect read_file("r.urdf") is none
+  })
 }

@@ -333,3 +333,63 @@ test "stops that meet are warned of when both of their bearings are cut" with sc
     `
   check_report(source, printed)
 }
+
+test "of cut bearings, the first with limits is warned of, and each keeps its own axis"
+    with scenarios {
+  source = four_bar_text([
+    upright.drive,
+    upright.crank_pin,
+    upright.rocker_pin,
+    Hinge { ..upright.pivot, name: "free" },
+    Hinge { ..upright.pivot, name: "top", point_mm: [100.08, 0.0, 20.0], limits_deg: [0, 45] },
+    Hinge { ..upright.pivot, name: "low", point_mm: [100.0, 0.0, -20.0], limits_deg: [-45, 0] },
+  ])
+  printed = `
+    t: 4 parts, 4 links, 3 joints kept, 3 cut, 0 locked
+    Mass: 4,000 mg in the parts, 4,000 mg in the links
+    Degrees of freedom: 1 in the assembly as drawn, 3 in the tree
+
+    Link    Parent  Joint      Mass  Parts
+    frame   -       -      1,000 mg  frame
+    crank   frame   drive  1,000 mg  crank
+    rod     crank   elbow  1,000 mg  rod
+    rocker  rod     knee   1,000 mg  rocker
+
+    Cut joints
+      free: a hinge between the parts frame and rocker
+        Rest of its loop: drive, elbow, knee
+        Constraints lost: 2, which kept these points together and these axes in line
+        Point in link frame: 0.1 0 0 m
+        Point in link rocker: 0 -0.08 0 m
+        Axis in both links: 0 0 1
+      top: a hinge between the parts frame and rocker
+        Rest of its loop: drive, elbow, knee
+        Constraints lost: 2, which kept these points together and these axes in line
+        Point in link frame: 0.10008 0 0.02 m
+        Point in link rocker: 0.00008 -0.08 0.02 m
+        Axis in both links: 0 0 1
+        Limits lost: 0 to 0.785398163 rad
+      low: a hinge between the parts frame and rocker
+        Rest of its loop: drive, elbow, knee
+        Constraints lost: 2, which kept these points together and these axes in line
+        Point in link frame: 0.1 0 -0.02 m
+        Point in link rocker: 0 -0.08 -0.02 m
+        Axis in both links: 0 0 1
+        Limits lost: -0.785398163 to 0 rad
+
+    Closed again in the MJCF
+      free: on rocker@free, with 250 mg of link rocker
+      top: on rocker@top, with 250 mg of link rocker
+      low: on rocker@low, with 250 mg of link rocker
+
+    Warnings
+      Joint top has no travel, as its stops meet.
+    `
+  check_run(source, "--mjcf r.xml", printed, () => {
+    model = saved("r.xml")
+    expect model.count("<weld ") == 3
+    expect body_in(model, "rocker@top").starts_with(`pos="0.10008 0 0.02"`)
+    expect body_in(model, "rocker@top").contains(`range="0 0.785398163"`)
+    expect body_in(model, "rocker@low").contains(`range="-0.785398163 0"`)
+  })
+}
