@@ -7,8 +7,8 @@ import extra/space
 import ./assembly {
   Assembly, Connection, Joint, Limits, Matrix, Milligrams, Motion, Motor, Part, Vector,
 }
-import ./balance
 import ./rules
+import ./soundness
 
 pub data InvalidAssembly { message: Text }
 
@@ -104,7 +104,7 @@ fn PartEntry.part(self) -> Part {
   }
 
   if @inertia_kg_mm2 is some(inertia) { part.inertia = inertia.matrix() }
-  if not balance.is_possible(part.inertia) {
+  if not soundness.is_acceptable_for_part(part.inertia) {
     fail invalid("part \"{@name}\" has an inertia that no real body has")
   }
 

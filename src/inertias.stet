@@ -2,8 +2,8 @@
 // what's possible, so rounding alone can take it past what a simulator accepts.
 import big { Integer }
 import ./assembly { Matrix }
-import ./balance
 import ./numbers { decimal }
+import ./soundness
 
 pub data Figures { xx: Text, yy: Text, zz: Text, xy: Text, xz: Text, yz: Text }
 
@@ -38,7 +38,7 @@ fn lowest_sign(entries: [Integer]) -> Int {
 
 // Whether the digits give principal moments that are all above 0, with none above the other two
 // together. A flat plate is just at that bound, so this is exact.
-fn Rounded.is_possible(self) -> Bool {
+fn Rounded.is_possible_as_written(self) -> Bool {
   digits = @entries().map(entry => {
     Integer.parse_decimal(entry.to_fixed(@places).replace(".", ""))
       else panic("an inertia is finite")
@@ -64,8 +64,8 @@ fn usual(inertia: Matrix) -> Rounded {
 // A link with no warning has moments above a billionth of their sum, which 13 digits keep. One may
 // be above the other two by a millionth of the sum, which adding twice that to each of them mends.
 fn mended(inertia: Matrix) -> Rounded {
-  sum = balance.trace(inertia)
-  lift = if balance.has_excess_moment(inertia, -1e-10) { 2e-6 * sum } else { 0.0 }
+  sum = soundness.trace(inertia)
+  lift = if soundness.is_flat(inertia) { 2e-6 * sum } else { 0.0 }
   magnitude = sum.log10().floor().to_int() else panic("the moments are above 0")
   Rounded { inertia: inertia + Matrix.identity() * lift, places: max(12, 12 - magnitude) }
 }
@@ -74,10 +74,9 @@ fn mended(inertia: Matrix) -> Rounded {
 // have, unless the report warns of the link.
 pub fn figures(link: Matrix, share: F64 = 1.0) -> Figures {
   var rounded = usual(link * share)
-  is_sound = balance.resists_every_turn(link) and balance.is_strictly_possible(link)
-  if is_sound and not rounded.is_possible() {
+  if soundness.flaw_of_link(link) is none and not rounded.is_possible_as_written() {
     rounded = mended(link * share)
-    if not rounded.is_possible() { panic("a sound inertia can be mended") }
+    if not rounded.is_possible_as_written() { panic("a sound inertia can be mended") }
   }
 
   rounded.figures()

@@ -10,6 +10,7 @@ import ./numbers { decimal, triple }
 import ./report_rules { lists_links, read_rows }
 import ./robot { Loop, Robot }
 import ./rules
+import ./soundness
 import ./stops
 
 // What the report says, before it's laid out.
@@ -181,6 +182,11 @@ fn closed_lines(design: Assembly, built: Robot, link_frames: [Frame]) -> List<Te
   })
 }
 
+table describe_flaw(flaw: soundness.Flaw) -> Str {
+  :no_inertia_about_an_axis => "no inertia about some axis. Give its parts inertia_kg_mm2."
+  :excess_moment            => "an inertia that no real body has. Give its parts' inertia_kg_mm2 to more places."
+}
+
 fn mass_warnings(design: Assembly, built: Robot, link_frames: [Frame]) -> List<Text> {
   var lines = List<Text>()
   for number, link in built.links {
@@ -190,14 +196,8 @@ fn mass_warnings(design: Assembly, built: Robot, link_frames: [Frame]) -> List<T
       continue
     }
 
-    if not balance.resists_every_turn(combined.inertia) {
-      lines.push("  Link {name} has no inertia about some axis. Give its parts inertia_kg_mm2.\n")
-    } else if not balance.is_strictly_possible(combined.inertia) {
-      lines.push(
-        "  Link {name} has an inertia that no real body has. "
-          + "Give its parts' inertia_kg_mm2 to more places.\n"
-      )
-    }
+    flaw = soundness.flaw_of_link(combined.inertia) else continue
+    lines.push("  Link {name} has {describe_flaw(flaw)}\n")
   }
 
   lines

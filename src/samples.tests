@@ -1,11 +1,13 @@
 // Short ways to write assemblies in tests. Parts are named a, b, c and so on, and a is the base.
 import vectors { vec3 }
 import extra/space
-import ./assembly { Assembly, Connection, Joint, Limits, Motor, Part, Vector }
+import ./assembly { Assembly, Connection, Joint, Limits, Matrix, Motor, Part, Vector }
 
 pub const x_axis: Vector = vec3(1.0, 0.0, 0.0)
 pub const y_axis: Vector = vec3(0.0, 1.0, 0.0)
 pub const z_axis: Vector = vec3(0.0, 0.0, 1.0)
+
+pub fn diagonal(x: F64, y: F64, z: F64) -> Matrix { Matrix.from_scale(vec3(x, y, z)) }
 
 pub fn fixed(first: Size, second: Size) -> Connection { Connection { name: "", first, second } }
 
