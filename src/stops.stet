@@ -1,5 +1,8 @@
 // Keeps the stops of cut bearings and rails. Such a cut only repeats the motion of a joint that's
 // kept, so its limits can pass to that joint.
+//
+// Joints in line go as far as the `overlap` of their limits, once each is seen from one of them.
+// That gives both the limits that are written, and the warning that stops meet.
 import ./assembly { Assembly, Limits }
 import ./bearings
 import ./frames
@@ -18,16 +21,30 @@ fn are_opposed(design: Assembly, built: Robot, a: Size, b: Size) -> Bool {
   has_opposite_axis != has_swapped_sides
 }
 
-fn mirrored(limits: Limits) -> Limits { Limits { lower: -limits.upper, upper: -limits.lower } }
+// A joint's own limits, as another that's in line with it measures travel.
+fn limits_as_seen_by(design: Assembly, built: Robot, joint: Size, other: Size) -> Limits? {
+  own = try frames.joint_at(design, joint).limits
+  if are_opposed(design, built, joint, other) {
+    Limits { lower: -own.upper, upper: -own.lower }
+  } else {
+    own
+  }
+}
 
-fn overlap(a: Limits, b: Limits) -> Limits {
-  Limits { lower: max(a.lower, b.lower), upper: min(a.upper, b.upper) }
+// The travel that both allow. With no limits so far, any travel is allowed.
+fn overlap(so_far: Limits?, more: Limits) -> Limits {
+  ends = so_far else return more
+  Limits { lower: max(ends.lower, more.lower), upper: min(ends.upper, more.upper) }
 }
 
 // If the cut is a second bearing or rail, returns the kept joint whose motion it repeats.
 pub fn repeated_joint(design: Assembly, built: Robot, cut: Loop) -> Size? {
   [kept] = built.joints_around(cut) else return none
   if mobility.constraints_lost(design, built, cut) == 0 { kept } else { none }
+}
+
+fn has_limits(design: Assembly, cut: Loop) -> Bool {
+  frames.joint_at(design, cut.connection).limits is not none
 }
 
 // Returns none if the cut has no limits, or loses them.
@@ -40,10 +57,9 @@ pub fn passed_by(design: Assembly, built: Robot, cut: Loop) -> Passed? {
     }
   }
 
-  limits = try frames.joint_at(design, cut.connection).limits
+  if not has_limits(design, cut) { return none }
   kept = try repeated_joint(design, built, cut)
-  is_opposed = are_opposed(design, built, cut.connection, kept)
-  Passed { kept, limits: if is_opposed { mirrored(limits) } else { limits } }
+  Passed { kept, limits: try limits_as_seen_by(design, built, cut.connection, kept) }
 }
 
 // Returns each connection's limits, narrowed by all that are passed to it.
@@ -58,20 +74,22 @@ pub fn of_connections(design: Assembly, built: Robot) -> List<Limits?> {
   var limits: List<Limits?> = design.connections.map(each => each.joint?.limits)
   for cut in built.cuts {
     passed = passed_by(design, built, cut) else continue
-    limits[passed.kept] = overlap(limits[passed.kept] else passed.limits, passed.limits)
+    limits[passed.kept] = overlap(limits[passed.kept], passed.limits)
   }
 
   limits
 }
 
-// Whether these joints, which are in line, have limits that together leave only 0.
+// Whether the limits of these joints, which are in line, overlap in 0 alone. That's the same from
+// any of them. So if one is kept, this is whether `of_connections` leaves it no travel.
 fn stops_meet(design: Assembly, built: Robot, joints: [Size]) -> Bool {
-  ranges = joints.filter_map(index => {
-    limits = try frames.joint_at(design, index).limits
-    if are_opposed(design, built, index, joints[0]) { mirrored(limits) } else { limits }
-  })
+  var shared_limits: Limits? = none
+  for joint in joints {
+    limits = limits_as_seen_by(design, built, joint, joints[0]) else continue
+    shared_limits = overlap(shared_limits, limits)
+  }
 
-  ranges.any(ends => ends.lower == 0.0) and ranges.any(ends => ends.upper == 0.0)
+  shared_limits is some(ends) and ends.lower == ends.upper
 }
 
 // Returns a joint for each set of bearings or rails whose stops meet, in the file's order. It's the
@@ -79,10 +97,7 @@ fn stops_meet(design: Assembly, built: Robot, joints: [Size]) -> Bool {
 pub fn without_travel(design: Assembly, built: Robot) -> List<Size> {
   var stopped = List<Size>(), seen = Set<Size>()
   for cut in built.cuts {
-    if seen.has(cut.connection) or frames.joint_at(design, cut.connection).limits is none {
-      continue
-    }
-
+    if seen.has(cut.connection) or not has_limits(design, cut) { continue }
     in_line = bearings.in_line_with(design, built, cut.connection)
     seen.extend(in_line)
     if in_line.size > 1 and stops_meet(design, built, in_line) {
