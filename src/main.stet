@@ -46,33 +46,29 @@ type Failure = not_a_tree | bad_input(Text) | write_failed(Text)
 // Whether saving to one would replace the other. Neither has to exist yet, and a save follows even
 // a link that leads to nothing.
 fn is_same_output(first: Path, second: Path) -> Bool {
-  if io.is_same_file(first, second) { return true }
-  (a, b) = (file_details.resolve_link(first), file_details.resolve_link(second))
-  io.is_within(a, b) and io.is_within(b, a)
-}
-
-fn check_outputs(options: Options) {
-  file = options.mjcf else return
-  is_same = is_same_output(file.path(), options.out.path()) catch e {
+  {
+    if io.is_same_file(first, second) { return true }
+    (a, b) = (file_details.resolve_link(first), file_details.resolve_link(second))
+    io.is_within(a, b) and io.is_within(b, a)
+  } catch e {
     fail Failure.write_failed("{e}")
   }
-
-  if is_same { fail Failure.bad_input("--mjcf would overwrite the URDF") }
 }
 
-fn read_source(options: Options) -> List<u8> {
-  {
-    if io.is_same_file(options.assembly.path(), options.out.path()) {
-      fail Failure.bad_input("--out would overwrite the assembly")
-    }
+// Whether saving to the output would replace the input, which has to exist to be read.
+fn replaces_input(input: Path, output: Path) -> Bool {
+  io.is_same_file(input, output) catch e { fail Failure.bad_input("{e}") }
+}
 
-    if options.mjcf is some(file) and io.is_same_file(options.assembly.path(), file.path()) {
-      fail Failure.bad_input("--mjcf would overwrite the assembly")
-    }
+fn refuse_overwrites(options: Options) {
+  (source, out) = (options.assembly.path(), options.out.path())
+  if options.mjcf is some(file) and is_same_output(file.path(), out) {
+    fail Failure.bad_input("--mjcf would overwrite the URDF")
+  }
 
-    io.read(options.assembly.path())
-  } catch io.Error(e) {
-    fail Failure.bad_input("{e}")
+  if replaces_input(source, out) { fail Failure.bad_input("--out would overwrite the assembly") }
+  if options.mjcf is some(file) and replaces_input(source, file.path()) {
+    fail Failure.bad_input("--mjcf would overwrite the assembly")
   }
 }
 
@@ -158,8 +154,8 @@ fn run(options: Options) {
   claim if fails Failure.not_a_tree or fails Failure.bad_input(_) { io.save never called }
   claim conversion.convert never failed or fails Failure.not_a_tree or io.write_stdout failed _
 
-  check_outputs(options)
-  source = read_source(options)
+  refuse_overwrites(options)
+  source = io.read(options.assembly.path()) catch e { fail Failure.bad_input("{e}") }
   design = assembly_file.read(source) catch e { fail Failure.bad_input(e.message) }
   named = find_joints(design, options.cut)
   converted = conversion.convert(design, named) catch refusal {

@@ -95,6 +95,20 @@ test "--mjcf can't be the assembly or the URDF, whether or not that exists" with
   })
 }
 
+test "of several errors, an output that would overwrite a file is given first" with scenarios {
+  with_tool(() => {
+    write_file("bad.json", "[]")
+    expect run_command("bad.json -o bad.json --mjcf bad.json")
+      == failure(2, "--mjcf would overwrite the URDF")
+    expect run_command("x -o robot.urdf --mjcf robot.urdf")
+      == failure(2, "--mjcf would overwrite the URDF")
+    expect run_command("bad.json -o bad.json --mjcf robot.xml")
+      == failure(2, "--out would overwrite the assembly")
+    expect run_command("bad.json -o robot.urdf --mjcf bad.json")
+      == failure(2, "--mjcf would overwrite the assembly")
+  })
+}
+
 test "bad input saves neither file, and a failed save of either exits with 3" with scenarios {
   with_tool(() => {
     write_file("bad.json", "[]")
