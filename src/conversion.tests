@@ -34,7 +34,7 @@ table Travel  | ends: (Int, Int) {
 // Points are on a grid of 100 mm, and axes are along x, y or z.
 data DrawnPart { mass: Mass, position: [Step; 3] }
 
-data Drawn {
+data DrawnConnection {
   ends: [PartNumber; 2],
   kind: Kind,
   point: [Step; 3],
@@ -46,10 +46,10 @@ data Drawn {
   is_named: Bool,
 }
 
-fn Drawn.is_powered(self) -> Bool { @kind != :fixed and @has_motor }
+fn DrawnConnection.is_powered(self) -> Bool { @kind != :fixed and @has_motor }
 
 // A slider always has limits.
-fn Drawn.limits(self) -> (Int, Int)? {
+fn DrawnConnection.limits(self) -> (Int, Int)? {
   if @kind == :hinge and @is_free { none } else { @travel.ends }
 }
 
@@ -57,11 +57,11 @@ fn connection_name(index: Int) -> Text { "<c{index}>" }
 
 fn millimeters(point: [Step; 3]) -> List<Int> { point.map(step => 100 * step) }
 
-fn Drawn.direction(self) -> List<Int> {
+fn DrawnConnection.direction(self) -> List<Int> {
   List.filled_by(3, k => if k != @axis { 0 } else if @is_reversed { -1 } else { 1 })
 }
 
-fn Drawn.entry(self, index: Int) -> Text {
+fn DrawnConnection.entry(self, index: Int) -> Text {
   ends = @ends.map(end => json.encode(part_names[end])).join(", ")
   start = "\"name\": \"{connection_name(index)}\", \"type\": \"{@kind.name}\", \"parts\": [{ends}]"
   (unit, motor) = match @kind {
@@ -75,7 +75,7 @@ fn Drawn.entry(self, index: Int) -> Text {
   "\{{start}, {line}{limits}{if @has_motor { motor } else { "" }}}"
 }
 
-fn assembly_text(base: PartNumber, parts: [DrawnPart], connections: [Drawn]) -> Text {
+fn assembly_text(base: PartNumber, parts: [DrawnPart], connections: [DrawnConnection]) -> Text {
   part_entries = List.filled_by(parts.size, k => {
     (name, position) = (json.encode(part_names[k]), millimeters(parts[k].position))
     "\{\"name\": {name}, \"mass_mg\": {parts[k].mass}, \"position_mm\": {position}}"
@@ -197,7 +197,7 @@ fn Output.check_links(self, base: PartNumber, parts: [DrawnPart]) {
 }
 
 // Whether two joints are between the same links, and allow the same motion.
-fn Output.are_twins(self, a: Drawn, b: Drawn) -> Bool {
+fn Output.are_twins(self, a: DrawnConnection, b: DrawnConnection) -> Bool {
   a.ends.map(end => @link_with(end)).sorted() == b.ends.map(end => @link_with(end)).sorted()
     and a.kind == b.kind
     and a.axis == b.axis
@@ -205,13 +205,13 @@ fn Output.are_twins(self, a: Drawn, b: Drawn) -> Bool {
 }
 
 // The joint's travel when this link of its two moves by 1 along or about +x, +y or +z.
-fn Output.travel_of(self, drawn: Drawn, link: Str) -> Int {
+fn Output.travel_of(self, drawn: DrawnConnection, link: Str) -> Int {
   drawn.direction().sum() * if @link_with(drawn.ends[1]) == link { 1 } else { -1 }
 }
 
 // Moves the kept joint a step at a time each way, until one of these twins stops it. Returns
 // the two ends in radians or meters, or nothing if it never stops.
-fn Output.reach(self, kept: Drawn, twins: [Drawn]) -> List<F64> {
+fn Output.reach(self, kept: DrawnConnection, twins: [DrawnConnection]) -> List<F64> {
   link = @link_with(kept.ends[1])
   stops = twins.filter_map(twin => {
     (@travel_of(twin, link) * @travel_of(kept, link), try twin.limits())
@@ -225,7 +225,13 @@ fn Output.reach(self, kept: Drawn, twins: [Drawn]) -> List<F64> {
   })
 }
 
-fn Output.check_kept(self, name: Str, drawn: Drawn, joint: Str, connections: [Drawn]) {
+fn Output.check_kept(
+  self,
+  name: Str,
+  drawn: DrawnConnection,
+  joint: Str,
+  connections: [DrawnConnection],
+) {
   parent = attribute(joint, "<parent link") else panic("a joint has no parent")
   child = attribute(joint, "<child link") else panic("a joint has no child")
   ends = drawn.ends.map(end => @link_with(end))
@@ -253,7 +259,7 @@ fn Output.check_kept(self, name: Str, drawn: Drawn, joint: Str, connections: [Dr
   expect attribute(joint, "velocity") == if drawn.has_motor { speed } else { "1000" }
 }
 
-fn Output.fate_of_limits(self, cut: Drawn, connections: [Drawn]) -> Text? {
+fn Output.fate_of_limits(self, cut: DrawnConnection, connections: [DrawnConnection]) -> Text? {
   var fate = "lost", measured_by = cut
   for index, other in connections {
     if @joints.has(connection_name(index)) and @are_twins(cut, other) {
@@ -266,7 +272,7 @@ fn Output.fate_of_limits(self, cut: Drawn, connections: [Drawn]) -> Text? {
   "{fate}: {lower} to {upper} {if cut.kind == :hinge { "rad" } else { "m" }}"
 }
 
-fn Output.check_cut(self, drawn: Drawn, paragraph: Str, connections: [Drawn]) {
+fn Output.check_cut(self, drawn: DrawnConnection, paragraph: Str, connections: [DrawnConnection]) {
   ends = drawn.ends.map(end => @link_with(end))
   others = (between(paragraph, "Rest of its loop: ", "\n") else "").split_text(", ").list()
   var visited: List<Text> = [ends[0]]
@@ -290,7 +296,12 @@ fn Output.check_cut(self, drawn: Drawn, paragraph: Str, connections: [Drawn]) {
   expect between(paragraph, "Limits ", "\n") == @fate_of_limits(drawn, connections)
 }
 
-fn Output.check_connection(self, name: Str, drawn: Drawn, connections: [Drawn]) {
+fn Output.check_connection(
+  self,
+  name: Str,
+  drawn: DrawnConnection,
+  connections: [DrawnConnection],
+) {
   (first, second) = (part_names[drawn.ends[0]], part_names[drawn.ends[1]])
   heading = "\n  {name}: a {drawn.kind.name} between the parts {first} and {second}\n"
   (cuts, locked) = (@section("Cut joints\n"), @section("Locked joints"))
@@ -311,7 +322,7 @@ fn Output.check_connection(self, name: Str, drawn: Drawn, connections: [Drawn]) 
 
 // Joints in line that have no travel together get one warning. It names the one that's kept, or
 // else the first that has limits.
-fn Output.check_travel_warnings(self, connections: [Drawn]) {
+fn Output.check_travel_warnings(self, connections: [DrawnConnection]) {
   joints = List.filled_by(connections.size, index => index).filter(index => {
     ends = connections[index].ends
     @link_with(ends[0]) != @link_with(ends[1])
@@ -334,7 +345,7 @@ fn Output.check_travel_warnings(self, connections: [Drawn]) {
 fn checked_output(
   base: PartNumber,
   parts: [DrawnPart],
-  connections: [Drawn],
+  connections: [DrawnConnection],
   named: Set<Size>,
 ) -> Output? {
   design = assembly_file.read(assembly_text(base, parts, connections))
@@ -354,7 +365,7 @@ fn checked_output(
 }
 
 // Converts the file twice: as it is, and with some of its joints named to be cut.
-fn check_conversion(base: PartNumber, parts: [DrawnPart], connections: [Drawn]) {
+fn check_conversion(base: PartNumber, parts: [DrawnPart], connections: [DrawnConnection]) {
   var named = Set<Size>()
   for index, drawn in connections {
     if drawn.is_named and drawn.kind != :fixed { named.add(index) }
@@ -367,24 +378,28 @@ fn check_conversion(base: PartNumber, parts: [DrawnPart], connections: [Drawn]) 
 test "the URDF and the report keep the rules, and agree with the file and each other" (
   base: PartNumber,
   parts: [DrawnPart; 6],
-  stems: [Drawn; 5],
-  extras: List<Drawn>,
+  stems: [DrawnConnection; 5],
+  extras: List<DrawnConnection>,
 ) {
   // The stems join each part to an earlier one. robot.tests has the assemblies that are refused.
   var connections = extras.filter(each => each.ends[0] != each.ends[1]).first_items(4).list()
   for k, stem in stems {
     ends: [PartNumber; 2] = [k + 1, stem.ends[0] % (k + 1)]
-    connections.push(Drawn { ..stem, ends })
+    connections.push(DrawnConnection { ..stem, ends })
   }
 
   check_conversion(base, parts, connections)
 }
 
 // Puts each twin in line with one of the first `count` connections, and somewhere among them.
-fn with_twins(take connections: List<Drawn>, count: Size, twins: [Drawn]) -> List<Drawn> {
+fn with_twins(
+  take connections: List<DrawnConnection>,
+  count: Size,
+  twins: [DrawnConnection],
+) -> List<DrawnConnection> {
   for twin in twins {
-    Drawn { ends, kind, point, axis, .. } = connections[twin.ends[0] % count]
-    var beside = Drawn { ..twin, ends, kind, axis, has_motor: false }
+    DrawnConnection { ends, kind, point, axis, .. } = connections[twin.ends[0] % count]
+    var beside = DrawnConnection { ..twin, ends, kind, axis, has_motor: false }
     if kind == :hinge {
       beside.point = point
       beside.point[axis] = twin.point[axis]
@@ -401,13 +416,13 @@ fn with_twins(take connections: List<Drawn>, count: Size, twins: [Drawn]) -> Lis
 test "a joint goes just as far as all the bearings or rails beside it allow" (
   base: PartNumber,
   parts: [DrawnPart; 6],
-  stems: [Drawn; 5],
-  twins: [Drawn; 6],
+  stems: [DrawnConnection; 5],
+  twins: [DrawnConnection; 6],
 ) {
-  var connections = List<Drawn>()
+  var connections = List<DrawnConnection>()
   for k, stem in stems {
     ends: [PartNumber; 2] = [k + 1, stem.ends[0] % (k + 1)]
-    connections.push(Drawn { ..stem, ends })
+    connections.push(DrawnConnection { ..stem, ends })
   }
 
   check_conversion(base, parts, with_twins(connections, stems.size, twins))
@@ -417,15 +432,15 @@ test "a joint goes just as far as all the bearings or rails beside it allow" (
 test "stops that meet are warned of once, whichever of their bearings or rails are cut" (
   base: PartNumber,
   parts: [DrawnPart; 6],
-  sides: [Drawn; 6],
-  twins: [Drawn; 6],
+  sides: [DrawnConnection; 6],
+  twins: [DrawnConnection; 6],
 ) {
   // It's flat, so that it moves. Only the joints that get twins can be cut.
-  var ring = List<Drawn>()
+  var ring = List<DrawnConnection>()
   for k, side in sides {
     ends: [PartNumber; 2] = [k, (k + 1) % part_count]
     axis: Axis = if side.kind == :slider { k % 2 } else { 2 }
-    ring.push(Drawn { ..side, ends, axis, has_motor: k >= 2 })
+    ring.push(DrawnConnection { ..side, ends, axis, has_motor: k >= 2 })
   }
 
   check_conversion(base, parts, with_twins(ring, 2, twins))

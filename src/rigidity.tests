@@ -4,7 +4,8 @@ import ./assembly { Vector }
 import ./conversion
 import ./mobility { degrees_of_freedom }
 import ./samples {
-  assembly_of, fixed, flat_ring, four_bar, hinge, powered, redrawn, slider, x_axis, y_axis, z_axis,
+  assembly_of, fixed, flat_ring, four_bar, hinge, links_of, powered, redrawn, slider, x_axis,
+  y_axis, z_axis,
 }
 
 fn rigidity_of(part_count: Size, connections: [Connection]) -> Rigidity {
@@ -82,10 +83,6 @@ test "a plate on two pins is fused, even in the loop of a jammed motor" {
   connections = [powered(triangle()[0])] + triangle()[1..] + [hinge(1, 2, vec3(0.2, 0.3, 0.0))]
   converted = conversion.convert(assembly_of(3, connections))
   expect converted.jammed == [0] and converted.built.locked == [1, 3]
-}
-
-fn links_of(part_count: Size, connections: [Connection]) -> List<List<Size>> {
-  conversion.convert(assembly_of(part_count, connections)).built.links.map(link => link.parts)
 }
 
 // Joins two parts by a pin that's a part too, and turns freely in both.

@@ -128,17 +128,18 @@ test "matches a model of the spec" (base: PartNumber, drawn: List<(PartNumber, P
   }
 }
 
-data Drawn { first: PartNumber, second: PartNumber, kind: Kind, is_named: Bool }
+// A connection, and whether --cut names it.
+data CutCandidate { first: PartNumber, second: PartNumber, kind: Kind, is_named: Bool }
 
 test "named joints are cut first, from the last back, unless a link would come loose" (
-  stems: [Drawn; 4],
-  extras: [Drawn; 4],
+  stems: [CutCandidate; 4],
+  extras: [CutCandidate; 4],
   tied: List<(PartNumber, PartNumber)>,
 ) {
   // The stems join each part to an earlier one.
   var drawn = extras.filter(each => each.first != each.second)
   for k, stem in stems {
-    drawn.push(Drawn { ..stem, first: k + 1, second: stem.second % (k + 1) })
+    drawn.push(CutCandidate { ..stem, first: k + 1, second: stem.second % (k + 1) })
   }
 
   design =

@@ -2,6 +2,7 @@
 import vectors { vec3 }
 import extra/space
 import ./assembly { Assembly, Connection, Joint, Limits, Matrix, Motor, Part, Vector }
+import ./conversion
 
 pub const x_axis: Vector = vec3(1.0, 0.0, 0.0)
 pub const y_axis: Vector = vec3(0.0, 1.0, 0.0)
@@ -62,6 +63,11 @@ pub fn assembly_of(part_count: Size, take connections: List<Connection>) -> Asse
   })
 
   Assembly { name: "sample", base: 0, parts, connections }
+}
+
+// The parts of each link that the assembly is converted to, in the table's order.
+pub fn links_of(part_count: Size, connections: [Connection]) -> List<List<Size>> {
+  conversion.convert(assembly_of(part_count, connections)).built.links.map(link => link.parts)
 }
 
 // Turns and moves a drawing, and rounds it as an export might: points to 0.01 mm, and axes to four

@@ -2,7 +2,9 @@ import random
 import vectors { vec3 }
 import ./assembly { Connection, Vector }
 import ./conversion
-import ./samples { assembly_of, fixed, hinge, powered, redrawn, slider, x_axis, y_axis, z_axis }
+import ./samples {
+  assembly_of, fixed, hinge, links_of, powered, redrawn, slider, x_axis, y_axis, z_axis,
+}
 
 type Step = Int where -3 <= it <= 3
 type Heading = Int where 0 <= it < 6
@@ -15,9 +17,9 @@ fn toward(heading: Heading, rise: F64) -> Vector {
   vec3(angle.cos() * rise.cos(), angle.sin() * rise.cos(), rise.sin())
 }
 
-data Drawn { is_slider: Bool, place: [Step; 2], heading: Heading }
+data LoopJoint { is_slider: Bool, place: [Step; 2], heading: Heading }
 
-fn Drawn.flat(self, first: Size, second: Size) -> Connection {
+fn LoopJoint.flat(self, first: Size, second: Size) -> Connection {
   if @is_slider {
     slider(first, second, toward(@heading, 0.0))
   } else {
@@ -25,17 +27,12 @@ fn Drawn.flat(self, first: Size, second: Size) -> Connection {
   }
 }
 
-fn Drawn.tilted(self, first: Size, second: Size, tilt: F64) -> Connection {
+fn LoopJoint.tilted(self, first: Size, second: Size, tilt: F64) -> Connection {
   if @is_slider {
     slider(first, second, toward(@heading, tilt))
   } else {
     hinge(first, second, at(@place), toward(@heading, F64(90).to_radians() - tilt))
   }
-}
-
-fn links_of(part_count: Size, connections: [Connection]) -> List<List<Size>> {
-  built = conversion.convert(assembly_of(part_count, connections)).built
-  built.links.map(link => link.parts).sorted()
 }
 
 // The joint `odd` is between parts 0 and 1. It has to be jammed if it's powered, and otherwise act
@@ -44,7 +41,7 @@ fn check_stuck(odd: Connection, rest: [Connection], count: Size, seed: u8, angle
   driven = assembly_of(count, redrawn([powered(odd)] + rest, angles, seed))
   expect conversion.convert(driven).jammed == [0]
 
-  bolted = links_of(count, redrawn([fixed(0, 1)] + rest, angles, seed))
+  bolted = links_of(count, redrawn([fixed(0, 1)] + rest, angles, seed)).sorted()
   has_loose_part = each(false, true)
   var rng = random.new(seed), connections = rest + [odd]
   if has_loose_part {
@@ -53,15 +50,15 @@ fn check_stuck(odd: Connection, rest: [Connection], count: Size, seed: u8, angle
 
   rng.shuffle(edit connections)
   if has_loose_part {
-    expect links_of(count + 1, redrawn(connections, angles, seed)) == bolted + [[count]]
+    expect links_of(count + 1, redrawn(connections, angles, seed)).sorted() == bolted + [[count]]
   } else {
-    expect links_of(count, redrawn(connections, angles, seed)) == bolted
+    expect links_of(count, redrawn(connections, angles, seed)).sorted() == bolted
   }
 }
 
 test "a joint that leaves its loop's plane is as good as a bolt" (
-  odd: Drawn,
-  others: [Drawn; 8],
+  odd: LoopJoint,
+  others: [LoopJoint; 8],
   seed: u8,
   angles: [u8; 3],
 ) {
@@ -71,7 +68,7 @@ test "a joint that leaves its loop's plane is as good as a bolt" (
 }
 
 test "so is a hinge whose loop otherwise has only sliders" (
-  odd: Drawn,
+  odd: LoopJoint,
   headings: [Heading; 6],
   seed: u8,
   angles: [u8; 3],
