@@ -3,6 +3,7 @@
 import json
 import ./assembly_file
 import ./report
+import ./samples { Stem, in_one_piece }
 import ./urdf
 
 const part_names: List<Text> = [
@@ -44,6 +45,13 @@ data DrawnConnection {
   is_free: Bool,
   has_motor: Bool,
   is_named: Bool,
+}
+
+DrawnConnection is Stem {
+  fn first_part(self) -> Size { @ends[0] }
+  fn joining(self, first: Size, second: Size) -> DrawnConnection {
+    DrawnConnection { ..self, ends: [first, second] }
+  }
 }
 
 fn DrawnConnection.is_powered(self) -> Bool { @kind != :fixed and @has_motor }
@@ -381,14 +389,9 @@ test "the URDF and the report keep the rules, and agree with the file and each o
   stems: [DrawnConnection; 5],
   extras: List<DrawnConnection>,
 ) {
-  // The stems join each part to an earlier one. robot.tests has the assemblies that are refused.
-  var connections = extras.filter(each => each.ends[0] != each.ends[1]).first_items(4).list()
-  for k, stem in stems {
-    ends: [PartNumber; 2] = [k + 1, stem.ends[0] % (k + 1)]
-    connections.push(DrawnConnection { ..stem, ends })
-  }
-
-  check_conversion(base, parts, connections)
+  // robot.tests has the assemblies that are refused.
+  closing = extras.filter(each => each.ends[0] != each.ends[1])
+  check_conversion(base, parts, closing.first_items(4) + in_one_piece(stems))
 }
 
 // Puts each twin in line with one of the first `count` connections, and somewhere among them.
@@ -419,13 +422,7 @@ test "a joint goes just as far as all the bearings or rails beside it allow" (
   stems: [DrawnConnection; 5],
   twins: [DrawnConnection; 6],
 ) {
-  var connections = List<DrawnConnection>()
-  for k, stem in stems {
-    ends: [PartNumber; 2] = [k + 1, stem.ends[0] % (k + 1)]
-    connections.push(DrawnConnection { ..stem, ends })
-  }
-
-  check_conversion(base, parts, with_twins(connections, stems.size, twins))
+  check_conversion(base, parts, with_twins(in_one_piece(stems), stems.size, twins))
 }
 
 // In a ring, all of a joint's bearings may be cut.

@@ -4,7 +4,7 @@
 import graph
 import vectors { vec3 }
 import ./assembly { Connection }
-import ./samples { fixed, hinge, powered, slider }
+import ./samples { Stem, fixed, hinge, powered, slider }
 
 const prime = 2_147_483_647
 pub const model_part_count = 5
@@ -19,6 +19,11 @@ pub type Kind = bolt | pin | rail | motor
 
 // The point is on a grid of 100 mm.
 pub data Sketch { ends: [PartNumber; 2], kind: Kind, point: [Step; 3], axis: AxisNumber }
+
+pub Sketch is Stem {
+  fn first_part(self) -> Size { @ends[0] }
+  fn joining(self, first: Size, second: Size) -> Sketch { Sketch { ..self, ends: [first, second] } }
+}
 
 pub fn Sketch.connection(self) -> Connection {
   point = vec3(F64(@point[0]), F64(@point[1]), F64(@point[2])) * 0.1

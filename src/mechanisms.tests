@@ -8,7 +8,7 @@ import ./exact_model {
 import ./mobility { constraints_lost, degrees_of_freedom }
 import ./rigidity
 import ./robot
-import ./samples { assembly_of, hinge, redrawn }
+import ./samples { assembly_of, hinge, in_one_piece, redrawn }
 
 // In a flat mechanism with no special alignments, a body has three freedoms and a hinge takes two.
 // So this merges the smallest set of bodies that has enough hinges inside it, until there is none.
@@ -67,14 +67,8 @@ fn is_supported(connections: [Sketch]) -> Bool {
   true
 }
 
-// The stems join each part to an earlier one.
-fn in_one_piece(stems: [Sketch; 4], extras: [Sketch; 4]) -> List<Sketch> {
-  var joined = extras.filter(each => each.ends[0] != each.ends[1])
-  for k, stem in stems {
-    joined.push(Sketch { ..stem, ends: [k + 1, stem.ends[0] % (k + 1)] })
-  }
-
-  joined
+fn mechanism_of(stems: [Sketch; 4], extras: [Sketch; 4]) -> List<Sketch> {
+  extras.filter(each => each.ends[0] != each.ends[1]) + in_one_piece(stems)
 }
 
 test "a spatial mechanism moves as an exact model does, however it's turned and rounded" (
@@ -83,7 +77,7 @@ test "a spatial mechanism moves as an exact model does, however it's turned and 
   angles: [u8; 3],
   swaps: u8,
 ) {
-  exact = in_one_piece(stems, extras)
+  exact = mechanism_of(stems, extras)
   drawn = redrawn(exact.map(each => each.connection()), angles, swaps)
   design = assembly_of(model_part_count, drawn)
   converted = conversion.convert(design) catch :unsupported(_) { return }
@@ -120,7 +114,7 @@ test "a loose part in the middle of a joint adds one link, and frees nothing els
   angles: [u8; 3],
   swaps: u8,
 ) {
-  var connections = in_one_piece(stems, extras).map(each => each.connection())
+  var connections = mechanism_of(stems, extras).map(each => each.connection())
   before = conversion.convert(assembly_of(model_part_count, connections)) catch :unsupported(_) {
     return
   }

@@ -1,4 +1,4 @@
-import ./samples { assembly_of, fixed, hinge, powered, slider }
+import ./samples { Stem, assembly_of, fixed, hinge, in_one_piece, powered, slider }
 
 test "fixed parts are fused, and joints hang from the side that's nearer the base" {
   robot = build(assembly_of(5, [fixed(3, 1), hinge(1, 2), fixed(0, 2), slider(3, 4)]))
@@ -131,17 +131,19 @@ test "matches a model of the spec" (base: PartNumber, drawn: List<(PartNumber, P
 // A connection, and whether --cut names it.
 data CutCandidate { first: PartNumber, second: PartNumber, kind: Kind, is_named: Bool }
 
+CutCandidate is Stem {
+  fn first_part(self) -> Size { @first }
+  fn joining(self, first: Size, second: Size) -> CutCandidate {
+    CutCandidate { ..self, first, second }
+  }
+}
+
 test "named joints are cut first, from the last back, unless a link would come loose" (
   stems: [CutCandidate; 4],
   extras: [CutCandidate; 4],
   tied: List<(PartNumber, PartNumber)>,
 ) {
-  // The stems join each part to an earlier one.
-  var drawn = extras.filter(each => each.first != each.second)
-  for k, stem in stems {
-    drawn.push(CutCandidate { ..stem, first: k + 1, second: stem.second % (k + 1) })
-  }
-
+  drawn = extras.filter(each => each.first != each.second) + in_one_piece(stems)
   design =
     assembly_of(part_count, drawn.map(each => connection_of(each.first, each.second, each.kind)))
   ties = tied.first_items(2).map(((first, second)) => Tie { first, second })

@@ -65,6 +65,17 @@ pub fn assembly_of(part_count: Size, take connections: List<Connection>) -> Asse
   Assembly { name: "sample", base: 0, parts, connections }
 }
 
+// A generated connection, whose parts are any at all until it's made a stem.
+pub trait Stem {
+  first_part(self) -> Size
+  joining(self, first: Size, second: Size) -> Self
+}
+
+// Has stem k join part k + 1 to an earlier part, so that together they hold all in one piece.
+pub fn in_one_piece<T: Stem>(stems: [T]) -> List<T> {
+  List.filled_by(stems.size, k => stems[k].joining(k + 1, stems[k].first_part() % (k + 1)))
+}
+
 // The parts of each link that the assembly is converted to, in the table's order.
 pub fn links_of(part_count: Size, connections: [Connection]) -> List<List<Size>> {
   conversion.convert(assembly_of(part_count, connections)).built.links.map(link => link.parts)
