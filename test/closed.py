@@ -7,15 +7,13 @@ A joint that's left out has to repeat one that's there, whose range has to end a
 All that has to hold again, with the same links, when random joints are named to be cut.
 """
 import collections
-import json
 import math
-import os
 import random
-import subprocess
 import xml.etree.ElementTree as xml
 from decimal import Decimal
 
-from poses import AXES, meters, moments, motion, part_moments, random_part, shift, times, triple
+from helpers.assemblies import convert, random_part, run, triple
+from helpers.matrices import AXES, meters, moments, motion, part_moments, shift, times
 
 random.seed(1)
 naming = random.Random(1)
@@ -220,10 +218,7 @@ def check(assembly, model):
 
 for _ in range(500):
     assembly = random_assembly()
-    with open("assembly.json", "w") as file:
-        json.dump(assembly, file)
-    command = [os.environ["PROGRAM"], "assembly.json", "--out", "robot.urdf", "--mjcf", "robot.xml"]
-    outcome = subprocess.run(command, capture_output=True, encoding="utf-8")
+    outcome = run(assembly, "--mjcf", "robot.xml")
     if outcome.returncode == 1 and "Unsupported loops" in outcome.stdout:
         continue
     assert outcome.returncode == 0, outcome.stderr
@@ -231,7 +226,7 @@ for _ in range(500):
 
     joints = [each["name"] for each in assembly["connections"] if each["type"] != "fixed"]
     options = [word for name in naming.sample(joints, len(joints) // 2) for word in ("--cut", name)]
-    subprocess.run(command + options, check=True, stdout=subprocess.DEVNULL)
+    convert(assembly, "--mjcf", "robot.xml", *options)
     named = xml.parse("robot.xml").getroot()
     assert check(assembly, named) == check(assembly, plain)
     seen["moved cuts"] += xml.tostring(named) != xml.tostring(plain)

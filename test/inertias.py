@@ -5,16 +5,14 @@ Unless the report warns of a link, each inertia that's written for it or its cop
 body can have, in exact arithmetic. It also has to be close to the link's own.
 """
 import collections
-import json
-import os
 import random
 import re
-import subprocess
 import xml.etree.ElementTree as xml
 from decimal import Decimal
 from fractions import Fraction
 
-from poses import AXES, part_moments, shift, triple
+from helpers.assemblies import assembly_of, convert, fixed, hinge, triple
+from helpers.matrices import AXES, part_moments, shift
 
 random.seed(1)
 KEYS = ["xx", "yy", "zz", "xy", "xz", "yz"]
@@ -47,10 +45,6 @@ def row(_):
 
 def three_points(scale):
     return [part(triple(scale ** 0.5)) for _ in range(3)]
-
-
-def hinge(link, x):
-    return {"type": "hinge", "parts": ["base", link], "point_mm": [x, 0, 0], "axis": [0, 0, 1]}
 
 
 def tensor(figures):
@@ -94,16 +88,12 @@ for shape in [wire, plate, row, three_points] * 4:
     for link, own in links.items():
         own.sort(key=lambda each: -each["mass_mg"])
         parts += [{**each, "name": link + "'" * k} for k, each in enumerate(own)]
-        connections += [{"type": "fixed", "parts": [link, link + "'" * k]} for k in range(1, len(own))]
+        connections += [fixed(link, link + "'" * k) for k in range(1, len(own))]
 
         # Each pin beside a jammed motor gives the link a copy.
-        connections.append({**hinge(link, 0), "motor": {"torque_nm": 1, "speed_deg_s": 1}})
-        connections += [hinge(link, 10 * k + 10) for k in range(random.choice([0, 1, 2, 6]))]
-    with open("assembly.json", "w") as file:
-        named = [{"name": f"c{k}", **each} for k, each in enumerate(connections)]
-        json.dump({"name": "thin", "base": "base", "parts": parts, "connections": named}, file)
-    command = [os.environ["PROGRAM"], "assembly.json", "--out", "robot.urdf", "--mjcf", "robot.xml"]
-    report = subprocess.run(command, check=True, stdout=subprocess.PIPE, text=True).stdout
+        connections.append({**hinge("base", link, (0, 0, 0)), "motor": {"torque_nm": 1, "speed_deg_s": 1}})
+        connections += [hinge("base", link, (10 * k + 10, 0, 0)) for k in range(random.choice([0, 1, 2, 6]))]
+    report = convert(assembly_of("thin", parts, connections), "--mjcf", "robot.xml")
     warned = re.findall(r"^  Link (\S+) has", report, re.MULTILINE)
     sound = {link: inertia_per_milligram(own) for link, own in links.items() if link not in warned}
     seen[shape.__name__] += len(sound)

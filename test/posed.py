@@ -4,14 +4,12 @@
 The assembly and the robot are then put in the same random pose, each by its own rules. They have to
 have the same balance point and inertia, which a wrong origin, axis, sign or fusion would change.
 """
-import json
-import os
 import random
-import subprocess
 import xml.etree.ElementTree as xml
 from decimal import Decimal
 
-from poses import meters, moments, motion, part_moments, random_part, shift, times, triple
+from helpers.assemblies import convert, random_part, triple
+from helpers.matrices import meters, moments, motion, part_moments, shift, times
 
 random.seed(1)
 
@@ -45,10 +43,7 @@ expected = [part_moments(part, pose) for part, pose in zip(parts, moved)]
 base = parts[0]["name"]
 random.shuffle(parts)
 random.shuffle(connections)
-with open("assembly.json", "w") as file:
-    json.dump({"name": "random", "base": base, "parts": parts, "connections": connections}, file)
-command = [os.environ["PROGRAM"], "assembly.json", "--out", "robot.urdf"]
-report = subprocess.run(command, check=True, stdout=subprocess.PIPE, encoding="utf-8").stdout
+report = convert({"name": "random", "base": base, "parts": parts, "connections": connections})
 
 robot = xml.parse("robot.urdf").getroot()
 links, joints = robot.findall("link"), robot.findall("joint")

@@ -4,19 +4,14 @@
 Each has far more joints than it needs, so it only moves because they line up. However it's turned,
 ordered and rounded, it has to keep its one degree of freedom, and no joint that moves may be locked.
 """
-import json
 import math
-import os
 import random
-import subprocess
 import sys
+
+from helpers.assemblies import assembly_of, convert, hinge
 
 TRIES = int(sys.argv[1]) if len(sys.argv) > 1 else 40
 random.seed(1)
-
-
-def hinge(first, second, point, axis=(0, 0, 1)):
-    return [str(first), str(second)], point, [each / math.hypot(*axis) for each in axis]
 
 
 def twin_scissors(part_count, size=None):
@@ -47,7 +42,8 @@ def expanding_ring(part_count):
 def folded_sheet(part_count):
     def crease(first, second, far_corner):
         start, end = [(40 * i + 15 * (j % 2), 40 * j, 20 * (i % 2)) for i, j in (second, far_corner)]
-        return hinge(first, second, start, [b - a for a, b in zip(start, end)])
+        along = [b - a for a, b in zip(start, end)]
+        return hinge(first, second, start, [each / math.hypot(*along) for each in along])
 
     for i in range(math.isqrt(part_count)):
         for j in range(math.isqrt(part_count)):
@@ -74,11 +70,11 @@ def exported(hinges):
     angles = [random.uniform(0, math.tau) for _ in range(3)]
     connections = [
         {
-            "name": f"c{k}", "type": "hinge", "parts": random.sample(parts, 2),
-            "point_mm": [round(each, 2) for each in turned(point, angles)],
-            "axis": [each + random.uniform(-5e-5, 5e-5) for each in turned(axis, angles)],
+            "name": f"c{k}", "type": "hinge", "parts": random.sample(joint["parts"], 2),
+            "point_mm": [round(each, 2) for each in turned(joint["point_mm"], angles)],
+            "axis": [each + random.uniform(-5e-5, 5e-5) for each in turned(joint["axis"], angles)],
         }
-        for k, (parts, point, axis) in enumerate(hinges)
+        for k, joint in enumerate(hinges)
     ]
     if random.random() < 0.5:
         random.shuffle(connections)
@@ -96,20 +92,14 @@ def worst_lift():
     def rounded(vector, places):
         return [round(sum(a * b for a, b in zip(row, vector)), places) for row in turn]
 
-    hinges = sorted(twin_scissors(480, (80, 100, 300)), key=lambda each: [0, 300, 150].index(each[1][2]))
-    return [
-        {"name": f"c{k}", "type": "hinge", "parts": parts, "point_mm": rounded(point, 2), "axis": rounded(axis, 4)}
-        for k, (parts, point, axis) in enumerate(hinges)
-    ]
+    hinges = sorted(twin_scissors(480, (80, 100, 300)), key=lambda each: [0, 300, 150].index(each["point_mm"][2]))
+    return [hinge(*each["parts"], rounded(each["point_mm"], 2), rounded(each["axis"], 4)) for each in hinges]
 
 
 def report_on(connections):
     names = list(dict.fromkeys(name for each in connections for name in each["parts"]))
     parts = [{"name": name, "mass_mg": 1000} for name in names]
-    with open("assembly.json", "w") as file:
-        json.dump({"name": "linkage", "base": names[0], "parts": parts, "connections": connections}, file)
-    command = [os.environ["PROGRAM"], "assembly.json", "--out", "robot.urdf"]
-    return subprocess.run(command, check=True, stdout=subprocess.PIPE, text=True).stdout
+    return convert(assembly_of("linkage", parts, connections))
 
 
 assert report_on(worst_lift()).splitlines()[0].endswith(" 238 locked")

@@ -1,6 +1,5 @@
-"""Poses and moments as 4 by 4 matrices, and random parts, for the scripts that pose a robot."""
+"""Poses and moments as 4 by 4 matrices, for the scripts that read a robot back."""
 import math
-import random
 
 AXES = range(3)
 
@@ -36,21 +35,8 @@ def moments(pose, mass, inertia):
     return times(times(pose, own + [[0, 0, 0, mass]]), list(zip(*pose)))
 
 
-def triple(size):
-    return [random.uniform(-size, size) for _ in AXES]
-
-
 def meters(millimeters):
     return [each / 1000 for each in millimeters]
-
-
-def random_part(name):
-    inertia = {key: random.uniform(900, 1100) for key in ("xx", "yy", "zz")}
-    inertia.update({key: random.uniform(-90, 90) for key in ("xy", "xz", "yz")})
-    return {
-        "name": name, "mass_mg": random.randrange(1, 900_000), "position_mm": triple(400),
-        "rotation_deg": triple(180), "center_mm": triple(50), "inertia_kg_mm2": inertia,
-    }
 
 
 def part_moments(part, moved):
