@@ -5,6 +5,9 @@ import server/scenarios {
 
 const scoop: Str = embed "../examples/scoop.json"
 
+const arm: Str = embed "../examples/arm.json"
+const readme: Str = embed "../README.md"
+
 const brick = `{"name": "brick", "base": "a", "parts": [{"name": "a", "mass_mg": 5}]}`
 
 fn with_tool(scene: fn()) {
@@ -22,6 +25,15 @@ test "the description is saved, and the report is printed" with scenarios {
     saved = read_file("robot.urdf") else ""
     expect saved.contains(`<joint name="lift" type="revolute">`)
       and not saved.contains("rocker_pin")
+  })
+}
+
+test "README.md shows its examples as they run" with scenarios {
+  expect readme.contains("```json\n{arm}```")
+  with_tool(() => {
+    write_file("arm.json", arm)
+    outcome = run_command(each("arm.json -o arm.urdf", "scoop.json -o scoop.urdf --mjcf scoop.xml"))
+    expect outcome.exit_code == 0 and readme.contains("```text\n{outcome.stdout}```")
   })
 }
 
