@@ -10,6 +10,8 @@ report of what was lost. It can also save the robot for MuJoCo, with its loops c
 A thousand parts usually take a fraction of a second. If they're all in one linkage, they can take from a
 second to half a minute.
 
+This page has the main rules, and NOTES.md has the finer ones.
+
 ## A first example
 
 An assembly is a JSON file. This one is examples/arm.json, in which a motor swings a boom on a stand, and a
@@ -134,11 +136,11 @@ travel. Any other cut that has limits says `Limits lost`.
 Bearings or rails that are within about 0.1 mm and 0.001 radians are in line. Between the same two links,
 so are any two that a chain of such steps joins, like a door's outer hinges by way of its middle one.
 
-**Warnings.** The report ends with a warning for each jammed motor, each joint whose stops meet, and each
-link with no mass, no inertia about some axis, or an inertia that no real body has. Rounding can cause the
-last. Such an inertia is written as it is, and a strict simulator may refuse it. Any other link is written
-with an inertia that a body can have. Where that needs it, the figures get more places, or move by under a
-hundred-thousandth of the three moments' sum.
+**Warnings.** The report ends with any warnings. They tell of a jammed motor, of a joint whose stops meet,
+and of a link with no mass, no inertia about some axis, or an inertia that no real body has. Rounding can
+cause the last. Such an inertia is written as it is, and a strict simulator may refuse it. Any other link is
+written with an inertia that a body can have. Where that needs it, the figures get more places, or move by
+under a hundred-thousandth of the three moments' sum.
 
 ## Choosing the cuts
 
@@ -185,7 +187,7 @@ MuJoCo may refuse a body for the mass or inertia that the report warns of. It ma
 | 2 | The command line or the assembly is invalid, or can't be read. An output can't be the assembly or the other output |
 | 3 | The URDF, the MJCF or the report couldn't be written |
 
-With 1 or 2, nothing is saved. NOTES.md has the finer rules, for this and for all of the above.
+With 1 or 2, nothing is saved.
 
 ## What isn't found
 
